@@ -1,0 +1,116 @@
+// Water, and the dirt that's in it. A cell of the floor, a strand and a bucket each hold one Wash.
+// Amounts are whole numbers, so that nothing is lost to rounding when some moves between them.
+
+// Dirt lags behind water that runs off, as though `cling` more units of water had stayed put.
+pub table Dirt | label: Str     | cling: Size {
+  jam          | "Jam"          | 700
+  soot         | "Soot"         | 150
+  blue_paint   | "Blue paint"   | 400
+  yellow_paint | "Yellow paint" | 400
+}
+
+// For scale, a cell that has just been mopped has about 1,000 units of water.
+pub data Wash {
+  water: Size = 0,
+  jam: Size = 0,
+  soot: Size = 0,
+  blue_paint: Size = 0,
+  yellow_paint: Size = 0,
+}
+
+pub inline fn Wash.by_kind(water: Size, amount: fn(Dirt) -> Size) -> Wash {
+  Wash {
+    water,
+    jam: amount(:jam),
+    soot: amount(:soot),
+    blue_paint: amount(:blue_paint),
+    yellow_paint: amount(:yellow_paint),
+  }
+}
+
+pub fn Wash.dirt(self, kind: Dirt) -> Size {
+  match kind {
+    :jam => @jam
+    :soot => @soot
+    :blue_paint => @blue_paint
+    :yellow_paint => @yellow_paint
+  }
+}
+
+// All of its dirt, of whatever kind.
+pub fn Wash.grime(self) -> Int { @jam + @soot + @blue_paint + @yellow_paint }
+
+pub fn Wash.add(edit self, more: Wash) {
+  claim @water == old @water + more.water
+  claim every kind: Dirt { @dirt(kind) == old @dirt(kind) + more.dirt(kind) }
+
+  @water += more.water
+  @jam += more.jam
+  @soot += more.soot
+  @blue_paint += more.blue_paint
+  @yellow_paint += more.yellow_paint
+}
+
+pub fn Wash.remove(edit self, part: Wash) {
+  proved require part.water <= @water and every kind: Dirt { part.dirt(kind) <= @dirt(kind) }
+  claim @water == old @water - part.water
+  claim every kind: Dirt { @dirt(kind) == old @dirt(kind) - part.dirt(kind) }
+
+  @water -= part.water
+  @jam -= part.jam
+  @soot -= part.soot
+  @blue_paint -= part.blue_paint
+  @yellow_paint -= part.yellow_paint
+}
+
+// Takes out some water, with the dirt that it carries along.
+pub fn Wash.drain(edit self, water: Size) -> Wash {
+  proved require water <= @water
+  claim result.water == water and @water == old @water - water
+  claim every kind: Dirt { @dirt(kind) + result.dirt(kind) == old @dirt(kind) }
+
+  runoff = Wash.by_kind(water, kind => @dirt(kind) * water / (@water + kind.cling))
+  @remove(runoff)
+  runoff
+}
+
+// How many cells' worth of water a strand holds when it's just as wet as they are. Squeezing a
+// strand leaves it less room, which makes it wetter.
+pub type Room = Int where 1 <= it <= 10_000
+
+// A strand touches a cell, and the wetter of the two gives half of what would make them even.
+pub fn trade(edit strand: Wash, edit cell: Wash, room: Room) {
+  spec floor_is_wetter = old cell.water * room > old strand.water
+  claim strand.water + cell.water == old strand.water + old cell.water
+  claim every kind: Dirt {
+    strand.dirt(kind) + cell.dirt(kind) == old strand.dirt(kind) + old cell.dirt(kind)
+  }
+
+  // Neither water nor dirt goes from the drier to the wetter.
+  claim if floor_is_wetter { cell.water <= old cell.water } else { cell.water >= old cell.water }
+  claim every kind: Dirt {
+    if floor_is_wetter {
+      cell.dirt(kind) <= old cell.dirt(kind)
+    } else {
+      cell.dirt(kind) >= old cell.dirt(kind)
+    }
+  }
+
+  // The drier never ends up the wetter, and some water moves unless they're nearly even.
+  claim if floor_is_wetter {
+    cell.water * room >= strand.water
+  } else {
+    cell.water * room <= strand.water
+  }
+
+  claim if (old cell.water * room - old strand.water).abs() >= 4 * room {
+    cell.water != old cell.water
+  }
+
+  surplus = cell.water * room - strand.water
+  if surplus > 0 {
+    strand.add(cell.drain(surplus / (2 * room + 2)))
+  } else {
+    cell.add(strand.drain(-surplus / (2 * room + 2)))
+  }
+}
