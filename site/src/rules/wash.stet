@@ -40,6 +40,8 @@ pub fn Wash.dirt(self, kind: Dirt) -> Size {
 // All of its dirt, of whatever kind.
 pub fn Wash.grime(self) -> Int { @jam + @soot + @blue_paint + @yellow_paint }
 
+pub spec fn total(washes: [Wash], kind: Dirt) -> Int { washes.sum(one => one.dirt(kind)) }
+
 pub fn Wash.add(edit self, more: Wash) {
   claim @water == old @water + more.water
   claim every kind: Dirt { @dirt(kind) == old @dirt(kind) + more.dirt(kind) }

@@ -1,0 +1,79 @@
+// Rinsing: the strands empty into a bucket, and each comes out holding some of the mixture.
+import ./wash { Dirt, Wash }
+
+// Whether `one` has at least as much of this dirt for each unit of its water as `other` has.
+pub spec fn is_as_dirty(one: Wash, other: Wash, kind: Dirt) -> Bool {
+  one.dirt(kind) * other.water >= other.dirt(kind) * one.water
+}
+
+spec fn water_in(strands: [Wash]) -> Int { strands.sum(strand => strand.water) }
+
+// Each strand comes out with `soak` units of water, if the bucket has that much to spare.
+pub fn rinse(edit strands: List<Wash>, edit bucket: Wash, soak: Size) {
+  proved require bucket.water > 0
+  claim bucket.water > 0 and strands.size == old strands.size
+  claim bucket.water + water_in(strands) == old bucket.water + water_in(old strands)
+  claim every kind: Dirt {
+    bucket.dirt(kind) + wash.total(strands, kind)
+      == old bucket.dirt(kind) + wash.total(old strands, kind)
+  }
+
+  claim every strand in strands {
+    every kind: Dirt { is_as_dirty(strand, bucket, kind) }
+  }
+
+  spec before = bucket
+  for at, strand in strands {
+    invariant bucket.water > 0 and bucket.water == before.water + water_in(strands[..at])
+    invariant every kind: Dirt {
+      bucket.dirt(kind) == before.dirt(kind) + wash.total(strands[..at], kind)
+    }
+
+    bucket.add(strand)
+  }
+
+  strands = share_out(edit bucket, strands.size, soak)
+}
+
+fn share_out(edit bucket: Wash, count: Size, soak: Size) -> List<Wash> {
+  proved require bucket.water > 0
+  claim bucket.water > 0 and result.size == count
+  claim bucket.water + water_in(result) == old bucket.water
+  claim every kind: Dirt {
+    bucket.dirt(kind) + wash.total(result, kind) == old bucket.dirt(kind)
+  }
+
+  claim every share in result {
+    every kind: Dirt { is_as_dirty(share, bucket, kind) }
+  }
+
+  var shares = List<Wash>()
+  for _ in 0..count { shares.push(scoop(edit bucket, min(soak, bucket.water / 2))) }
+
+  shares
+}
+
+// The dirt is rounded up. If it were rounded down, a strand could come out a speck cleaner than the
+// water that's left.
+fn scoop(edit bucket: Wash, water: Size) -> Wash {
+  proved require water < bucket.water
+  claim result.water == water and bucket.water == old bucket.water - water
+  claim every kind: Dirt {
+    bucket.dirt(kind) + result.dirt(kind) == old bucket.dirt(kind)
+  }
+
+  claim every kind: Dirt {
+    is_as_dirty(result, bucket, kind) and is_as_dirty(old bucket, bucket, kind)
+  }
+
+  share = Wash.by_kind(water, kind => share_of(bucket.dirt(kind), water, bucket.water))
+  bucket.remove(share)
+  share
+}
+
+fn share_of(amount: Size, part: Size, whole: Size) -> Size {
+  proved require part < whole
+  claim result <= amount and result * whole >= amount * part
+
+  (amount * part + whole - 1) / whole
+}
