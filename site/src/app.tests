@@ -1,0 +1,41 @@
+import shading { Vec2, vec2 }
+import test_tabs { BrowserTab, TestColor, css, open_blank_tab, open_tab, wait }
+
+with test_tabs
+
+// At this size the room just fills the canvas, with two pixels to a cell.
+fn open_kitchen() -> BrowserTab {
+  tab = open_blank_tab()
+  tab.add_gpu()
+  tab.resize(820, 624)
+  tab.set_frame_rate(10)
+  tab.visit("/")
+  wait(300ms)
+  tab
+}
+
+fn on_canvas(point: Vec2) -> (F64, F64) { (F64(point.x + 10) * 2.0, F64(point.y + 92) * 2.0) }
+
+fn color_at(tab: BrowserTab, x: F32, y: F32) -> TestColor {
+  (left, top) = on_canvas(vec2(x, y))
+  tab.color_at(css("canvas"), left, top)
+}
+
+fn is_bare_tile(color: TestColor) -> Bool { color.r > 170 and color.g > 170 and color.b > 160 }
+fn is_jam(color: TestColor) -> Bool { color.r > color.g + 70 and color.b > color.g }
+fn is_soot(color: TestColor) -> Bool { color.r < 80 and color.g < 80 and color.b < 80 }
+fn is_blue(color: TestColor) -> Bool { color.b > color.r + 80 and color.b > color.g }
+fn is_yellow(color: TestColor) -> Bool { color.r > color.g > color.b + 80 }
+
+test "each kind of dirt shows in its own color, where it was spilled" {
+  tab = open_kitchen()
+  expect is_jam(color_at(tab, 110, 100))
+  expect is_soot(color_at(tab, 45, 45))
+  expect is_blue(color_at(tab, 265, 130))
+  expect is_yellow(color_at(tab, 303, 108))
+  expect is_bare_tile(color_at(tab, 135, 195))
+}
+
+test "a browser with no GPU is told so" {
+  expect open_tab("/").is_visible("This page needs WebGPU.")
+}

@@ -1,0 +1,47 @@
+// The floor, with the water and dirt that are on it.
+import graphics { Sampler, Texture }
+import shading { Rgb, Rgba, Vec2, noise, rgb, saturate, smoothstep, vec2 }
+import ../rules/mess { Mess }
+import ../rules/tiles
+import ./flooring
+import ./light { Light }
+import ./stains
+
+pub const data_sampler = Sampler { repeats: false, srgb: false, mipmaps: false }
+
+// The floor's cells, as textures. `water` is in its red channel, where 1 is a deep puddle.
+pub type Floor { dirt: Texture, water: Texture }
+
+pub fn Floor.new(mess: Mess) -> Floor {
+  dirt = mess.floor.map(cell => stains.strengths(cell, 1).to_bytes())
+  water = mess.floor.map(cell => u32(min(cell.water / 16, 255)))
+  Floor {
+    dirt: graphics.create_texture(dirt, tiles.width, sampler: data_sampler),
+    water: graphics.create_texture(water, tiles.width, sampler: data_sampler),
+  }
+}
+
+pub fn Floor.color_at(self, point: Vec2, light: Light, shadow: F32) -> Rgb {
+  lighting = light.at(point, shadow)
+  if flooring.distance_from_tiles(point) > 0 { return flooring.boards_at(point) * lighting }
+
+  // Looking a little to one side hides the square edges of the cells.
+  near = point + (vec2(noise(point * 0.6), noise(point * 0.6 + 40)) - 0.5) * 0.9
+  wetness = smoothstep(0, 0.12, @depth_at(near))
+  stained = stains.over(flooring.tiles_at(point), @dirt_at(near))
+  darkened = stained.mix(stained * rgb(0.8, 0.87, 0.92), wetness)
+  (darkened + rgb(1, 1, 1) * (@gleam_at(near) * wetness)) * lighting
+}
+
+fn Floor.dirt_at(self, point: Vec2) -> Rgba { @dirt.sample(point / tiles.size) }
+
+fn Floor.depth_at(self, point: Vec2) -> F32 { @water.sample(point / tiles.size).r }
+
+// Water shines where its edge faces the window, and a puddle has a sheen across its top.
+fn Floor.gleam_at(self, point: Vec2) -> F32 {
+  toward_window = vec2(-0.4, -0.8)
+  (here, beyond) = (@depth_at(point + toward_window), @depth_at(point + toward_window * 2.2))
+  is_puddle = smoothstep(0.3, 0.42, min(here, @depth_at(point - toward_window)))
+  sheen = smoothstep(0.62, 0.75, noise(point * vec2(0.1, 0.22) + here * 3)) * 0.05
+  (saturate((min(here, 0.45) - beyond) * 4) * 0.4 + sheen) * is_puddle
+}
