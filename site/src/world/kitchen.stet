@@ -2,9 +2,10 @@
 import shading { vec2 }
 import ../rules/mess { Mess }
 import ../rules/wash { Wash }
+import ./mop { Mop }
 import ./puddles
 
-pub type Kitchen { pub readonly mess: Mess, pub readonly ticks: Size = 0 }
+pub type Kitchen { pub readonly mess: Mess, pub readonly mop: Mop, pub readonly ticks: Size = 0 }
 
 pub fn Kitchen.new() -> Kitchen {
   var mess = Mess()
@@ -12,10 +13,12 @@ pub fn Kitchen.new() -> Kitchen {
   puddles.pour(edit mess, vec2(270, 130), 20, Wash { water: 9000, blue_paint: 40_000 })
   puddles.pour(edit mess, vec2(300, 110), 16, Wash { water: 9000, yellow_paint: 40_000 })
   puddles.pour(edit mess, vec2(45, 45), 16, Wash { soot: 40_000 })
-  Kitchen { mess }
+  mess.rinse(0, mop.soak)
+  Kitchen { mess, mop: Mop(vec2(185, 125)) }
 }
 
 pub fn Kitchen.step(edit self) {
   @ticks += 1
+  @mop.step(edit @mess)
   puddles.step(edit @mess, @ticks)
 }

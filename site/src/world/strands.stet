@@ -1,0 +1,58 @@
+// How the mop's strands move, and where they touch the floor. What they hold is in the Mess.
+import math { tau }
+import shading { Vec2, direction, random, sin }
+import ../rules/mess { Mess, StrandId, strand_count }
+import ../rules/tiles
+import ../rules/wash { Room }
+
+pub const joint_count = 9
+
+// The mop's weight squeezes a strand near its root, so that part tends to wet the floor, and the
+// loose tip tends to soak it up again.
+const room_at_joint: [Room; joint_count] = [250, 250, 250, 300, 400, 550, 700, 800, 800]
+
+// The place that the strands hang from. `curl` is how far their tips lag behind as it turns, and
+// `spread` is the share of their length that they lie out to.
+pub data Head { at: Vec2, angle: F32 = 0, curl: F32 = 0, spread: F32 = 1 }
+
+pub data Strand { id: StrandId, joints: [Vec2; joint_count], before: [Vec2; joint_count] }
+
+pub fn around(head: Head) -> List<Strand> {
+  List.filled_by(strand_count, id => {
+    var joints = [head.at; joint_count]
+    for k in 0..joint_count { joints[k] = resting_place(id, k, head) }
+    Strand { id, joints, before: joints }
+  })
+}
+
+fn link_length(id: StrandId, head: Head) -> F32 { (1.6 + random(id) * 1.1) * head.spread }
+
+fn resting_place(id: StrandId, joint: Int, head: Head) -> Vec2 {
+  along = F32(joint) / joint_count
+  kink = sin(F32(id) * 2.4 + along * 5 + head.angle * 2) * 0.16
+  angle = head.angle + F32(id) * tau / strand_count + (kink - head.curl) * along
+  head.at + direction(angle) * (1.5 + F32(joint) * link_length(id, head))
+}
+
+// Each joint creeps toward where it would lie at rest, and is dragged along by the one before it.
+pub fn Strand.follow(edit self, head: Head) {
+  @before = @joints
+  @joints[0] = resting_place(@id, 0, head)
+  (link, stiffness) = (link_length(@id, head), 0.09 + random(@id + 100) * 0.07)
+  for k in 1..joint_count {
+    reach = @joints[k].mix(resting_place(@id, k, head), stiffness) - @joints[k - 1]
+    dragged = @joints[k - 1] + reach * (link / max(reach.length(), link))
+    @joints[k] = tiles.keep_inside(dragged, 0.5)
+  }
+}
+
+// Trades with each cell that the strand has just been dragged over.
+pub fn Strand.wipe(self, edit mess: Mess) {
+  for k in 2..joint_count {
+    (from, to) = (@before[k], @joints[k])
+    touches = ((to - from).length() + 1).to_int_clamped(1, 6)
+    for touch in 1..=touches {
+      mess.touch(@id, tiles.cell_at(from.mix(to, F32(touch) / F32(touches))), room_at_joint[k])
+    }
+  }
+}
