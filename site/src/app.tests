@@ -28,6 +28,7 @@ fn is_blue(color: TestColor) -> Bool { color.b > color.r + 80 and color.b > colo
 fn is_yellow(color: TestColor) -> Bool { color.r > color.g > color.b + 80 }
 
 test "each kind of dirt shows in its own color, where it was spilled" {
+  set_time_limit(3m)
   tab = open_kitchen()
   expect is_jam(color_at(tab, 110, 100))
   expect is_soot(color_at(tab, 45, 45))

@@ -1,18 +1,84 @@
 // Draws one frame of the kitchen.
 import browser
-import graphics { Frame }
-import shading { black, vec2 }
+import gpu
+import graphics { Frame, RenderPass, Texture }
+import math { tau }
+import shading { Camera2d, black, transparent, vec2, white }
 import ../world/kitchen { Kitchen }
 import ./camera
 import ./floor { Floor }
 import ./light { Light }
+import ./mop_figure
+import ./shapes { Shape }
+import ./sketch { Sketch }
 
 pub fn draw(canvas: HTMLCanvasElement, kitchen: Kitchen) {
-  frame = Frame.new(canvas)
+  var frame = Frame.new(canvas)
   view = camera.fitting(vec2(F32(frame.width), F32(frame.height)))
+  pixel_size = view.size.y / F32(frame.height)
   (light, floor) = (Light(), Floor(kitchen.mess))
+  sketch = sketch_of(kitchen, light)
+  shadows = draw_shadows(edit frame, view, sketch.shadows)
+  ripple_phase = F32(kitchen.ticks % 120) / 120 * tau
+
   frame.render_to_screen(black, (edit pass) => {
     pass.camera = view
-    pass.fill(pixel => floor.color_at(pixel.position_2d(), light, 0))
+    pass.fill(pixel => floor.color_at(pixel.position_2d(), light, shadows.sample(pixel.uv).r))
+    draw_shapes(edit pass, sketch.shapes, light, pixel_size, ripple_phase)
+    draw_glows(edit pass, sketch.glows, pixel_size)
   })
+}
+
+fn sketch_of(kitchen: Kitchen, light: Light) -> Sketch {
+  var sketch = Sketch()
+  mop_figure.add(edit sketch, kitchen.mop, kitchen.mess, light)
+  sketch
+}
+
+// Shadows are soft, so they can do with fewer pixels. Where two overlap, the darker wins.
+fn draw_shadows(edit frame: Frame, view: Camera2d, shadows: [Shape]) -> Texture {
+  frame.render_to_texture(
+    (frame.width + 1) / 2,
+    (frame.height + 1) / 2,
+    transparent,
+    format: :r8,
+    (edit pass) => {
+      pass.camera = view
+      pass.draw_quads(
+        gpu.Buffer.of(shadows),
+        :max,
+        shadow => shadow.quad(1),
+        (pixel, shadow) => white.opaque() * shadow.coverage(pixel.position_2d(), 1),
+      )
+    },
+  )
+}
+
+fn draw_shapes(
+  edit pass: RenderPass,
+  shapes: [Shape],
+  light: Light,
+  pixel_size: F32,
+  ripple_phase: F32,
+) {
+  pass.draw_quads(
+    gpu.Buffer.of(shapes),
+    :alpha,
+    shape => shape.quad(pixel_size),
+    (pixel, shape) => {
+      point = pixel.position_2d()
+      (shape.color_at(point, ripple_phase) * light.at(point, 0)).with_alpha(
+        shape.coverage(point, pixel_size)
+      )
+    },
+  )
+}
+
+fn draw_glows(edit pass: RenderPass, glows: [Shape], pixel_size: F32) {
+  pass.draw_quads(
+    gpu.Buffer.of(glows),
+    :add,
+    glow => glow.quad(pixel_size),
+    (pixel, glow) => glow.color.with_alpha(glow.coverage(pixel.position_2d(), pixel_size).powi(2)),
+  )
 }

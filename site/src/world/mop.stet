@@ -18,13 +18,15 @@ const scrub_seconds: F32 = 1.5
 pub type Chore = seeking | scrubbing
 
 // The head loops around the walker, `swing` cells from it. `turn` is 1 while it loops clockwise,
-// and -1 while it loops the other way.
+// and -1 while it loops the other way. `lean` is how far the handle's top is from being over its
+// foot.
 pub type Mop {
   pub readonly head: Head,
   pub readonly strands: List<Strand>,
   pub readonly walker: Walker,
   pub readonly chore: Chore = :scrubbing,
   pub readonly chore_seconds: F32 = 0,
+  pub readonly lean: Vec2 = Vec2.zero(),
   swing: F32 = 0,
   swing_angle: F32 = 0,
   turn: F32 = 1,
@@ -65,4 +67,5 @@ fn Mop.swing_head(edit self) {
   @head.angle = modulo(@head.angle + @turn * 1.8 * tick_seconds, tau)
   @head.curl = @turn * 0.5
   @head.at = tiles.keep_inside(@walker.eased + direction(@swing_angle) * @swing, 4)
+  @lean = @lean.mix((@walker.at - @head.at) * 1.5, 0.2)
 }
