@@ -1,0 +1,94 @@
+// The chairs and buckets that stand on the floor. Each one fills a circle that the mop can't enter.
+import shading { Vec2, direction, sqrt }
+import ../rules/mess { BucketId, bucket_count }
+import ../rules/patches
+import ../rules/tiles
+
+pub const radius: F32 = 15
+
+// The mop needs this much room on each side of it. It's more than half of a patch's diagonal, so no
+// part of an open patch is out of reach under a chair.
+const clearance: F32 = 8
+
+pub table Kind | label: Str | supply: Int {
+  chair        | "Chair"    | 8
+  bucket       | "Bucket"   | bucket_count
+}
+
+// A piece that has no `bucket` is a chair.
+pub data Piece { at: Vec2, bucket: BucketId? }
+
+pub fn Piece.kind(self) -> Kind {
+  if @bucket is none { :chair } else { :bucket }
+}
+
+// `is_open` says of each patch whether there's room for the mop on it.
+pub type Furniture { pub readonly pieces: List<Piece>, pub readonly is_open: List<Bool> }
+
+pub fn Furniture.new() -> Furniture {
+  Furniture { pieces: [], is_open: List.filled(patches.count, true) }
+}
+
+pub fn Furniture.spare(self, kind: Kind) -> Int {
+  kind.supply - @pieces.count(piece => piece.kind() == kind)
+}
+
+// Slides a point out of any piece that it's within `margin` of.
+pub fn Furniture.push_out(self, point: Vec2, margin: F32) -> Vec2 {
+  var pushed = point
+  for piece in @pieces {
+    away = pushed - piece.at
+    if away.length_squared() < (radius + margin).powi(2) {
+      pushed = piece.at + away.normalize_or_zero() * (radius + margin)
+    }
+  }
+
+  tiles.keep_inside(pushed, margin)
+}
+
+// ## Rearranging
+
+// Returns the new piece's place in the list, or none if there are no more of its kind.
+pub fn Furniture.add(edit self, kind: Kind, near: Vec2, mop_at: Vec2) -> Size? {
+  if @spare(kind) == 0 { return none }
+  bucket = if kind is :bucket { BucketId.of(bucket_count - @spare(kind)) } else { none }
+  @pieces.push(Piece { at: try free_spot(near, @pieces, mop_at), bucket })
+  @mark_open_patches()
+  @pieces.size - 1
+}
+
+pub fn Furniture.move(edit self, index: Size, near: Vec2, mop_at: Vec2) {
+  others = @pieces[..index] + @pieces[index + 1..]
+  @pieces[index].at = free_spot(near, others, mop_at) else return
+  @mark_open_patches()
+}
+
+// A bucket can't be put away, since its dirt would leave the kitchen with it.
+pub fn Furniture.put_away(edit self, index: Size) {
+  if @pieces[index].kind() is :bucket { return }
+  _ = @pieces.remove(index)
+  @mark_open_patches()
+}
+
+fn Furniture.mark_open_patches(edit self) {
+  @is_open =
+    List.filled_by(patches.count, patch => is_clear(patches.center(patch), @pieces, clearance))
+}
+
+fn is_clear(point: Vec2, pieces: [Piece], margin: F32) -> Bool {
+  pieces.all(piece => (piece.at - point).length_squared() >= (radius + margin).powi(2))
+}
+
+// Turning by this much each time spreads points evenly around a center.
+const golden_angle: F32 = 2.39996
+
+// Searches outward in a spiral for somewhere that a piece would fit.
+fn free_spot(near: Vec2, others: [Piece], mop_at: Vec2) -> Vec2? {
+  start = tiles.keep_inside(near, radius)
+  for k in 0..2000 {
+    spot = tiles.keep_inside(start + direction(F32(k) * golden_angle) * (2 * sqrt(F32(k))), radius)
+    if is_clear(spot, others, radius) and (spot - mop_at).length() >= 2 * radius + 1 { return spot }
+  }
+
+  none
+}

@@ -1,0 +1,48 @@
+import shading { vec2 }
+
+const mop_at: Vec2 = vec2(200, 100)
+
+test "a chair closes the patches around it, until it's moved or put away" {
+  var furniture = Furniture()
+  expect furniture.add(:chair, vec2(55, 55), mop_at) == 0
+  expect not furniture.is_open[patches.at(vec2(75, 55))]
+  expect furniture.is_open[patches.at(vec2(85, 55))]
+
+  furniture.move(0, vec2(105, 55), mop_at)
+  expect furniture.is_open[patches.at(vec2(75, 55))]
+  expect not furniture.is_open[patches.at(vec2(85, 55))]
+
+  furniture.put_away(0)
+  expect not furniture.is_open.has(false)
+}
+
+test "there are three buckets, and they stay once they're out" {
+  var furniture = Furniture()
+  for _ in 0..5 { _ = furniture.add(:bucket, vec2(55, 55), mop_at) }
+  furniture.put_away(1)
+  expect furniture.pieces.filter_map(piece => piece.bucket) == [0, 1, 2]
+}
+
+type Coordinate = Int where -50 <= it <= 450
+type Change = add(Kind) | move(u8) | put_away(u8)
+
+test "pieces stay on the floor, off each other and off the mop's patch" (
+  changes: List<(Change, Coordinate, Coordinate)>,
+) {
+  var furniture = Furniture()
+  _ = furniture.add(:bucket, mop_at, mop_at)
+  for (change, x, y) in changes {
+    (point, count) = (vec2(F32(x), F32(y)), furniture.pieces.size)
+    match change {
+      :add(kind) => _ = furniture.add(kind, point, mop_at)
+      :move(which) => furniture.move(Int(which) % count, point, mop_at)
+      :put_away(which) => furniture.put_away(Int(which) % count)
+    }
+
+    expect furniture.is_open[patches.at(mop_at)]
+    for k, piece in furniture.pieces {
+      expect 15 <= piece.at.x <= 375 and 15 <= piece.at.y <= 195
+      expect furniture.pieces[..k].all(other => (other.at - piece.at).length() > 29.99)
+    }
+  }
+}
