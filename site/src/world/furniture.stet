@@ -1,10 +1,11 @@
 // The chairs and buckets that stand on the floor. Each one fills a circle that the mop can't enter.
 import shading { Vec2, direction, sqrt }
 import ../rules/mess { BucketId, bucket_count }
-import ../rules/patches
+import ../rules/patches { Patch }
 import ../rules/tiles
 
 pub const radius: F32 = 15
+pub const water_height: F32 = 15
 
 // The mop needs this much room on each side of it. It's more than half of a patch's diagonal, so no
 // part of an open patch is out of reach under a chair.
@@ -31,6 +32,18 @@ pub fn Furniture.new() -> Furniture {
 
 pub fn Furniture.spare(self, kind: Kind) -> Int {
   kind.supply - @pieces.count(piece => piece.kind() == kind)
+}
+
+// A bucket that the mop could hop into from this patch.
+pub fn Furniture.bucket_beside(self, patch: Patch) -> BucketId? {
+  reach = radius + clearance + patches.size
+  @pieces.first_where(
+    piece => piece.kind() is :bucket and (piece.at - patches.center(patch)).length() < reach
+  )?.bucket
+}
+
+pub fn Furniture.place_of(self, bucket: BucketId) -> Vec2 {
+  @pieces.first_where(piece => piece.bucket == bucket)?.at else panic("that bucket isn't out")
 }
 
 // Slides a point out of any piece that it's within `margin` of.

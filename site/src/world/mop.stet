@@ -1,71 +1,142 @@
-// The mop's one idea: go to the dirtiest patch, and scrub it.
-import math { tau }
-import shading { Vec2, direction, mix, modulo }
-import ../rules/mess { Mess }
+// The mop's routine: go to the dirtiest patch, scrub it, and every so often rinse.
+import math { pi, tau }
+import shading { Vec2, direction, mix, modulo, saturate, sin, smoothstep }
+import ../rules/mess { BucketId, Mess }
 import ../rules/patches
 import ../rules/routes
 import ./clock { tick_seconds }
+import ./furniture { Furniture }
 import ./strands { Head, Strand }
 import ./survey
 import ./walker { Walker }
-import ../rules/tiles
 
 // The water that a strand holds after a rinse.
 pub const soak = 420_000
 
-const scrub_seconds: F32 = 1.5
+const scrubs_per_rinse = 2
+const scrub_ticks = 96
 
-pub type Chore = seeking | scrubbing
+// A rinse is a hop in, a swish, and a hop out. The water changes hands in the middle of the swish.
+const hop_ticks = 20
+const swish_ticks = 44
+
+pub type Chore = seeking_dirt | scrubbing | seeking_bucket | rinsing(BucketId) | climbing_out
 
 // The head loops around the walker, `swing` cells from it. `turn` is 1 while it loops clockwise,
 // and -1 while it loops the other way. `lean` is how far the handle's top is from being over its
-// foot.
+// foot. `dunk` goes from 0 on the floor to 1 in the bucket that's at `dunk_at`.
 pub type Mop {
   pub readonly head: Head,
   pub readonly strands: List<Strand>,
   pub readonly walker: Walker,
   pub readonly chore: Chore = :scrubbing,
-  pub readonly chore_seconds: F32 = 0,
   pub readonly lean: Vec2 = Vec2.zero(),
+  pub readonly dunk: F32 = 0,
+  pub readonly lacks_bucket: Bool = false,
+  dunk_at: Vec2,
+  chore_ticks: Size = 0,
+  scrubs_since_rinse: Size = 0,
   swing: F32 = 0,
   swing_angle: F32 = 0,
   turn: F32 = 1,
-  scrubs: Size = 0,
 }
 
 pub fn Mop.new(at: Vec2) -> Mop {
   head = Head { at }
-  Mop { head, strands: strands.around(head), walker: Walker(at) }
+  Mop { head, strands: strands.around(head), walker: Walker(at), dunk_at: at }
 }
 
-pub fn Mop.step(edit self, edit mess: Mess) {
-  @chore_seconds += tick_seconds
-  is_open = List.filled(patches.count, true)
-  match @chore {
-    :seeking => if @walker.has_arrived() { @begin(:scrubbing) }
-    :scrubbing => if @chore_seconds > scrub_seconds {
-      @scrubs += 1
-      @walker.set_out(routes.to_best(@walker.patch(), is_open, survey.grime_by_patch(mess)))
-      @begin(:seeking)
-    }
-  }
+// How far the head is off the floor.
+pub fn Mop.height(self) -> F32 { @dunk * furniture.water_height + sin(@dunk * pi) * 18 }
 
-  @walker.step(is_open)
-  @swing_head()
+pub fn Mop.step(edit self, edit mess: Mess, furniture: Furniture) {
+  @work(edit mess, furniture)
+  @walker.step(furniture.is_open)
+  @move_head(furniture)
   for edit strand in @strands {
     strand.follow(@head)
+    if @dunk > 0 { continue }
+    strand.avoid(furniture)
     strand.wipe(edit mess)
   }
 }
 
-fn Mop.begin(edit self, chore: Chore) { (@chore, @chore_seconds) = (chore, 0) }
+// ## Deciding
 
-fn Mop.swing_head(edit self) {
-  @turn = mix(@turn, if @scrubs % 2 == 0 { 1 } else { -1 }, 0.05)
-  @swing = mix(@swing, if @chore is :scrubbing { 4 + @chore_seconds * 8 } else { 7 }, 0.08)
-  @swing_angle = modulo(@swing_angle + @turn * 7 * tick_seconds, tau)
-  @head.angle = modulo(@head.angle + @turn * 1.8 * tick_seconds, tau)
-  @head.curl = @turn * 0.5
-  @head.at = tiles.keep_inside(@walker.eased + direction(@swing_angle) * @swing, 4)
-  @lean = @lean.mix((@walker.at - @head.at) * 1.5, 0.2)
+fn Mop.work(edit self, edit mess: Mess, furniture: Furniture) {
+  @chore_ticks += 1
+  is_blocked = @walker.is_blocked(furniture.is_open)
+  bucket_ahead = furniture.bucket_beside(@walker.goal())
+  match @chore {
+    :seeking_dirt if is_blocked => @seek_dirt(mess, furniture)
+    :seeking_dirt if @walker.has_arrived() => @begin(:scrubbing)
+    :scrubbing if @chore_ticks == scrub_ticks => {
+      @scrubs_since_rinse += 1
+      @choose_chore(mess, furniture)
+    }
+    :seeking_bucket if is_blocked or bucket_ahead is none => @choose_chore(mess, furniture)
+    :seeking_bucket if @walker.has_arrived() and bucket_ahead is some(bucket) => {
+      @dunk_at = furniture.place_of(bucket)
+      @begin(:rinsing(bucket))
+    }
+    :rinsing(bucket) => @swish(edit mess, furniture, bucket)
+    :climbing_out if @dunk == 0 => @choose_chore(mess, furniture)
+    else => {}
+  }
+}
+
+fn Mop.begin(edit self, chore: Chore) { (@chore, @chore_ticks) = (chore, 0) }
+
+// A mop that can't get to a bucket carries on with dirty strands.
+fn Mop.choose_chore(edit self, mess: Mess, furniture: Furniture) {
+  if @scrubs_since_rinse < scrubs_per_rinse { return @seek_dirt(mess, furniture) }
+  @seek_bucket(furniture)
+  @lacks_bucket = furniture.bucket_beside(@walker.goal()) is none
+  if @lacks_bucket { @seek_dirt(mess, furniture) }
+}
+
+fn Mop.seek_dirt(edit self, mess: Mess, furniture: Furniture) {
+  @walker.set_out(routes.to_best(@walker.patch(), furniture.is_open, survey.grime_by_patch(mess)))
+  @begin(:seeking_dirt)
+}
+
+// It takes the nearest bucket, however foul the water is.
+fn Mop.seek_bucket(edit self, furniture: Furniture) {
+  worth = List.filled_by(patches.count, patch => if furniture.bucket_beside(patch) is none {
+    0
+  } else {
+    1
+  })
+
+  @walker.set_out(routes.to_best(@walker.patch(), furniture.is_open, worth))
+  @begin(:seeking_bucket)
+}
+
+fn Mop.swish(edit self, edit mess: Mess, furniture: Furniture, bucket: BucketId) {
+  is_snatched_away = furniture.place_of(bucket) != @dunk_at
+  if is_snatched_away or @chore_ticks == hop_ticks + swish_ticks {
+    @begin(:climbing_out)
+  } else if @chore_ticks == hop_ticks + swish_ticks / 2 {
+    mess.rinse(bucket, soak)
+    @scrubs_since_rinse = 0
+  }
+}
+
+// ## Moving
+
+fn Mop.move_head(edit self, furniture: Furniture) {
+  @turn = mix(@turn, if @scrubs_since_rinse % 2 == 0 { 1 } else { -1 }, 0.05)
+  @swing = mix(@swing, if @chore is :scrubbing { 4 + F32(@chore_ticks) / 8 } else { 9 }, 0.08)
+  @swing_angle = modulo(@swing_angle + @turn * 8 * tick_seconds, tau)
+  @dunk = saturate(@dunk + (if @chore is :rinsing(_) { 1 } else { -1 }) / F32(hop_ticks))
+
+  on_floor = furniture.push_out(@walker.eased + direction(@swing_angle) * @swing, 4)
+  @head = Head {
+    at: on_floor.mix(@dunk_at, smoothstep(0, 1, @dunk)),
+    angle: modulo(@head.angle + @turn * (1.8 + @dunk * 9) * tick_seconds, tau),
+    curl: @turn * 0.5,
+    spread: 1 - @dunk * 0.6,
+  }
+
+  @lean = @lean.mix((@walker.at - on_floor) * (1.5 - @dunk), 0.2)
 }

@@ -3,18 +3,96 @@ import ../rules/tiles
 import ../rules/wash { Wash }
 import ./puddles
 
-test "the mop goes to the bigger of two spills, though it's farther, and takes most of it up" {
-  var mess = Mess(), mop = Mop(vec2(105, 105))
-  (small, big) = (vec2(45, 105), vec2(305, 55))
-  puddles.pour(edit mess, small, 5, Wash { water: 1000, jam: 30_000 })
-  puddles.pour(edit mess, big, 5, Wash { soot: 20_000, blue_paint: 20_000 })
+const start: Vec2 = vec2(105, 105)
+const small_spill: Vec2 = vec2(45, 105)
+const big_spill: Vec2 = vec2(305, 105)
+
+type Trial { mess: Mess, mop: Mop, furniture: Furniture }
+
+fn Trial.new() -> Trial {
+  var mess = Mess()
+  puddles.pour(edit mess, small_spill, 5, Wash { water: 1000, jam: 30_000 })
+  puddles.pour(edit mess, big_spill, 5, Wash { soot: 20_000, blue_paint: 20_000 })
   mess.rinse(0, soak)
+  Trial { mess, mop: Mop(start), furniture: Furniture() }
+}
 
-  while mop.chore is not :seeking { mop.step(edit mess) }
-  while mop.chore is :seeking { mop.step(edit mess) }
-  expect mop.walker.at == big
+fn Trial.add(edit self, kind: furniture.Kind, x: F32, y: F32) {
+  _ = @furniture.add(kind, vec2(x, y), @mop.walker.at)
+}
 
-  while mop.chore is :scrubbing { mop.step(edit mess) }
-  expect mess.floor[tiles.cell_at(big)].grime() < 40_000 / 4
-  expect mess.floor[tiles.cell_at(small)].jam > 25_000
+fn Trial.fence_off_right_half(edit self) {
+  for k in 0..6 { @add(:chair, 200, 18 + F32(k) * 35) }
+}
+
+fn Trial.run_until(edit self, chore: Chore) {
+  for _ in 0..1200 {
+    if @mop.chore == chore { return }
+    @mop.step(edit @mess, @furniture)
+    expect @furniture.is_open[@mop.walker.patch()]
+  }
+
+  panic("the mop never got to that chore")
+}
+
+test "the mop goes to the bigger of two spills, though it's farther, and takes most of it up" {
+  var trial = Trial()
+  trial.run_until(:seeking_dirt)
+  trial.run_until(:scrubbing)
+  expect trial.mop.walker.at == big_spill
+
+  trial.run_until(:seeking_dirt)
+  expect trial.mess.floor[tiles.cell_at(big_spill)].grime() < 40_000 / 4
+  expect trial.mess.floor[tiles.cell_at(small_spill)].jam > 25_000
+}
+
+test "it goes around a chair that's put in its way, and leaves the floor under it dry" {
+  var trial = Trial()
+  trial.run_until(:seeking_dirt)
+  trial.add(:chair, 200, 105)
+  trial.run_until(:scrubbing)
+  expect trial.mop.walker.at == big_spill
+  for y in 93..118 { expect trial.mess.floor[y * tiles.width + 200].water == 0 }
+}
+
+test "a fence of chairs turns it to the dirt that it can still reach" {
+  var trial = Trial()
+  trial.run_until(:seeking_dirt)
+  trial.fence_off_right_half()
+  trial.run_until(:scrubbing)
+  expect trial.mop.walker.at == small_spill
+}
+
+test "after two patches it rinses in the nearest bucket" {
+  var trial = Trial()
+  trial.add(:bucket, 100, 30)
+  trial.add(:bucket, 360, 180)
+  trial.run_until(:rinsing(1))
+  before = trial.mess.strands.sum(strand => strand.soot)
+  trial.run_until(:seeking_dirt)
+  expect trial.mess.buckets[1].soot > before / 2 > 0
+  expect trial.mess.buckets[0].soot == 0
+}
+
+test "with its bucket fenced off it carries on, and rinses once there's a gap" {
+  var trial = Trial()
+  trial.fence_off_right_half()
+  trial.add(:bucket, 235, 105)
+  for chore in [Chore.seeking_dirt, :scrubbing, :seeking_dirt] { trial.run_until(chore) }
+  expect trial.mop.lacks_bucket
+
+  trial.furniture.put_away(2)
+  trial.run_until(:rinsing(0))
+  expect not trial.mop.lacks_bucket
+}
+
+test "a bucket that's snatched away rinses nothing, until the mop has caught up with it" {
+  var trial = Trial()
+  trial.add(:bucket, 360, 180)
+  trial.run_until(:rinsing(0))
+  trial.furniture.move(0, vec2(200, 30), trial.mop.walker.at)
+  trial.run_until(:seeking_bucket)
+  expect trial.mess.buckets[0].soot == 0
+  trial.run_until(:climbing_out)
+  expect trial.mess.buckets[0].soot > 0
 }

@@ -4,6 +4,7 @@ import shading { Vec2, direction, random, sin }
 import ../rules/mess { Mess, StrandId, strand_count }
 import ../rules/tiles
 import ../rules/wash { Room }
+import ./furniture { Furniture }
 
 pub const joint_count = 9
 
@@ -41,9 +42,12 @@ pub fn Strand.follow(edit self, head: Head) {
   (link, stiffness) = (link_length(@id, head), 0.09 + random(@id + 100) * 0.07)
   for k in 1..joint_count {
     reach = @joints[k].mix(resting_place(@id, k, head), stiffness) - @joints[k - 1]
-    dragged = @joints[k - 1] + reach * (link / max(reach.length(), link))
-    @joints[k] = tiles.keep_inside(dragged, 0.5)
+    @joints[k] = @joints[k - 1] + reach * (link / max(reach.length(), link))
   }
+}
+
+pub fn Strand.avoid(edit self, furniture: Furniture) {
+  for edit joint in @joints { joint = furniture.push_out(joint, 0.5) }
 }
 
 // Trades with each cell that the strand has just been dragged over.

@@ -18,6 +18,14 @@ pub fn Walker.patch(self) -> Patch { patches.at(@at) }
 
 pub fn Walker.has_arrived(self) -> Bool { @route.is_empty() }
 
+pub fn Walker.goal(self) -> Patch { @route.last() else @patch() }
+
+// Whether something has been put in the way since it set out.
+pub fn Walker.is_blocked(self, is_open: [Bool]) -> Bool {
+  next = @route.first() else return false
+  @route.any(patch => not is_open[patch]) or not @can_see(next, is_open)
+}
+
 pub fn Walker.set_out(edit self, take route: List<Patch>) { @route = route }
 
 pub fn Walker.step(edit self, is_open: [Bool]) {
@@ -34,11 +42,17 @@ pub fn Walker.step(edit self, is_open: [Bool]) {
   }
 }
 
+// Whether the straight line to a patch stays out of every closed one. Each of those is treated as
+// the circle through its corners, so a line that's clear stays clear as the walker goes along it.
 fn Walker.can_see(self, goal: Patch, is_open: [Bool]) -> Bool {
-  end = patches.center(goal)
-  looks = ((end - @at).length() / 2).to_int_clamped(1, 1000)
-  for look in 1..=looks {
-    if not is_open[patches.at(@at.mix(end, F32(look) / F32(looks)))] { return false }
+  line = patches.center(goal) - @at
+  for patch, open in is_open {
+    if open { continue }
+    offset = patches.center(patch) - @at
+    is_alongside = 0 < offset.dot(line) < line.length_squared()
+    if is_alongside and offset.cross(line).abs() < patches.size * 0.71 * line.length() {
+      return false
+    }
   }
 
   true
