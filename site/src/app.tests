@@ -25,6 +25,9 @@ fn is_bare_tile(color: TestColor) -> Bool { color.r > 170 and color.g > 170 and 
 fn is_jam(color: TestColor) -> Bool { color.r > color.g + 70 and color.b > color.g }
 fn is_soot(color: TestColor) -> Bool { color.r < 80 and color.g < 80 and color.b < 80 }
 fn is_blue(color: TestColor) -> Bool { color.b > color.r + 80 and color.b > color.g }
+fn is_wood(color: TestColor) -> Bool { color.r > color.g + 25 and color.g > color.b + 25 }
+fn is_cushion(color: TestColor) -> Bool { color.g > color.r + 40 and color.g > color.b }
+fn is_clear_water(color: TestColor) -> Bool { color.b > color.r + 25 and color.g > 190 }
 fn is_yellow(color: TestColor) -> Bool { color.r > color.g > color.b + 80 }
 
 test "each kind of dirt shows in its own color, where it was spilled" {
@@ -35,6 +38,14 @@ test "each kind of dirt shows in its own color, where it was spilled" {
   expect is_blue(color_at(tab, 265, 130))
   expect is_yellow(color_at(tab, 303, 108))
   expect is_bare_tile(color_at(tab, 135, 195))
+}
+
+test "the mop, its bucket and the chairs are where they begin" {
+  set_time_limit(3m)
+  tab = open_kitchen()
+  expect any k in 0..10 { is_wood(color_at(tab, 180 + F32(k), 100)) }
+  expect is_clear_water(color_at(tab, 190, 35))
+  expect is_cushion(color_at(tab, 49, 159)) and is_cushion(color_at(tab, 354, 49))
 }
 
 test "a browser with no GPU is told so" {

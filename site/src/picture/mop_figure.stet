@@ -1,5 +1,6 @@
 // How the mop looks. Each strand is colored by what it holds.
-import shading { Rgb, Vec2, sin, srgb, vec2, white }
+import math { pi }
+import shading { Rgb, Vec2, sin, smoothstep, srgb, vec2, white }
 import ../rules/mess { Mess, strand_count }
 import ../world/mop { Mop }
 import ./light { Light }
@@ -16,25 +17,34 @@ pub const magic: Rgb = srgb(0xffd98a)
 const handle_length: F32 = 58
 
 pub fn add(edit sketch: Sketch, mop: Mop, mess: Mess, light: Light) {
-  foot = mop.head.at
-  sketch.add_shadow(
-    rod(foot, foot + mop.lean + vec2(light.slant, 1) * 34, 1.4, white).blurred(1.5).faded(0.6)
-  )
-  add_strands(edit sketch, mop, mess)
+  add_shadow(edit sketch, mop, light)
+  for k in 0..strand_count {
+    // Taking them out of turn tangles them, where taking them in order would lay out a fan.
+    strand = mop.strands[k * 23 % strand_count]
+    color = stains.over(cotton, stains.strengths(mess.strands[strand.id], 0.003))
+    sketch.add_curve(strand.joints.map(joint => lifted(joint, mop)), 1.05, color, finish: :yarn)
+  }
 
+  foot = lifted(mop.head.at, mop)
   top = above(foot + mop.lean, handle_length)
   add_handle(edit sketch, foot, top)
   add_ribbon(edit sketch, foot.mix(top, 0.8), mop)
 }
 
-fn add_strands(edit sketch: Sketch, mop: Mop, mess: Mess) {
-  for k in 0..strand_count {
-    // Taking them out of turn tangles them, where taking them in order would lay out a fan.
-    strand = mop.strands[k * 23 % strand_count]
-    color = stains.over(cotton, stains.strengths(mess.strands[strand.id], 0.003))
-    sketch.add_curve(strand.joints, 1.05, color, finish: :yarn)
-    for joint in 2..strand.joints.size by 2 {
-      (from, to) = (strand.joints[joint - 2], strand.joints[joint])
+// The strands rise toward the handle. In the air they hang down from it, and in a bucket they're
+// squashed to fit its mouth.
+fn lifted(joint: Vec2, mop: Mop) -> Vec2 {
+  outward = joint - mop.head.at
+  rise = smoothstep(10, 0, outward.length()) * 3 - outward.length() * sin(mop.dunk * pi) * 0.8
+  above(mop.head.at + outward * vec2(1, 1 - mop.dunk * 0.35), mop.height() + rise)
+}
+
+fn add_shadow(edit sketch: Sketch, mop: Mop, light: Light) {
+  tip = mop.head.at + mop.lean + vec2(light.slant, 1) * 40
+  sketch.add_shadow(rod(mop.head.at, tip, 1.4, white).blurred(1.5).faded(0.6))
+  for strand in mop.strands {
+    for joint in 4..strand.joints.size by 4 {
+      (from, to) = (strand.joints[joint - 4], strand.joints[joint])
       sketch.add_shadow(rod(above(from, -1.2), above(to, -1.2), 1.6, white).blurred(1.4))
     }
   }

@@ -4,9 +4,11 @@ import gpu
 import graphics { Frame, RenderPass, Texture }
 import math { tau }
 import shading { Camera2d, black, transparent, vec2, white }
+import ../world/furniture { Piece }
 import ../world/kitchen { Kitchen }
 import ./camera
 import ./floor { Floor }
+import ./furniture_figure
 import ./light { Light }
 import ./mop_figure
 import ./shapes { Shape }
@@ -31,8 +33,23 @@ pub fn draw(canvas: HTMLCanvasElement, kitchen: Kitchen) {
 
 fn sketch_of(kitchen: Kitchen, light: Light) -> Sketch {
   var sketch = Sketch()
-  mop_figure.add(edit sketch, kitchen.mop, kitchen.mess, light)
+  for (_, figure) in far_to_near(kitchen) {
+    match figure {
+      :mop => mop_figure.add(edit sketch, kitchen.mop, kitchen.mess, light)
+      :piece(piece) => furniture_figure.add(edit sketch, piece, kitchen.mess)
+    }
+  }
+
   sketch
+}
+
+type Figure = mop | piece(Piece)
+
+fn far_to_near(kitchen: Kitchen) -> List<(F32, Figure)> {
+  // A mop that's hopping into a bucket is drawn over it, even if it comes from behind.
+  var figures: List<(F32, Figure)> = [(kitchen.mop.head.at.y + kitchen.mop.height(), :mop)]
+  for piece in kitchen.furniture.pieces { figures.push((piece.at.y, :piece(piece))) }
+  figures.sorted_by(((depth, _)) => depth)
 }
 
 // Shadows are soft, so they can do with fewer pixels. Where two overlap, the darker wins.
