@@ -2,6 +2,7 @@
 import browser
 import gpu
 import graphics
+import ./picture/grain { Grain }
 import ./picture/scene
 import ./world/clock { ticks_per_second }
 import ./world/kitchen { Kitchen }
@@ -25,7 +26,7 @@ task find_gpu {
 task play {
   run while @has_gpu == true and @screen is some(canvas)
 
-  var kitchen = Kitchen()
+  var kitchen = Kitchen(), grain = Grain()
   var last_frame = await Window.next_frame(), ticks_due = 0.25
   loop {
     now = await Window.next_frame()
@@ -35,11 +36,12 @@ task play {
     last_frame = now
     while ticks_due >= 1.0 {
       kitchen.step()
+      grain.record(kitchen.mop)
       ticks_due -= 1.0
     }
 
     graphics.resize_to_display(canvas)
-    scene.draw(canvas, kitchen)
+    scene.draw(canvas, kitchen, edit grain)
   }
 }
 

@@ -1,21 +1,26 @@
 // The floor, with the water and dirt that are on it.
 import graphics { Sampler, Texture }
-import shading { Rgb, Rgba, Vec2, noise, rgb, saturate, smoothstep, vec2 }
+import math { pi }
+import shading {
+  mix, Rgb, Rgba, Vec2, direction, noise, rgb, saturate, smoothstep, transparent, vec2,
+}
 import ../rules/mess { Mess }
 import ../rules/tiles
 import ./flooring
+import ./grain { Grain, stroke_at }
 import ./light { Light }
 import ./stains
 
-pub const data_sampler = Sampler { repeats: false, srgb: false, mipmaps: false }
+const data_sampler = Sampler { repeats: false, srgb: false, mipmaps: false }
 
 // The floor's cells, as textures. `water` is in its red channel, where 1 is a deep puddle.
-pub type Floor { dirt: Texture, water: Texture }
+pub type Floor { dirt: Texture, water: Texture, grain: Texture }
 
-pub fn Floor.new(mess: Mess) -> Floor {
+pub fn Floor.new(mess: Mess, grain: Grain) -> Floor {
   dirt = mess.floor.map(cell => stains.strengths(cell, 1).to_bytes())
   water = mess.floor.map(cell => u32(min(cell.water / 16, 255)))
   Floor {
+    grain: grain.texture,
     dirt: graphics.create_texture(dirt, tiles.width, sampler: data_sampler),
     water: graphics.create_texture(water, tiles.width, sampler: data_sampler),
   }
@@ -25,15 +30,25 @@ pub fn Floor.color_at(self, point: Vec2, light: Light, shadow: F32) -> Rgb {
   lighting = light.at(point, shadow)
   if flooring.distance_from_tiles(point) > 0 { return flooring.boards_at(point) * lighting }
 
-  // Looking a little to one side hides the square edges of the cells.
-  near = point + (vec2(noise(point * 0.6), noise(point * 0.6 + 40)) - 0.5) * 0.9
-  wetness = smoothstep(0, 0.12, @depth_at(near))
-  stained = stains.over(flooring.tiles_at(point), @dirt_at(near))
-  darkened = stained.mix(stained * rgb(0.8, 0.87, 0.92), wetness)
-  (darkened + rgb(1, 1, 1) * (@gleam_at(near) * wetness)) * lighting
+  (dirt, depth) = (@dirt_at(point), @depth_at(point))
+  (tone, favor) = stroke_at(@grain, point)
+
+  // A puddle closes over the lines that the mop left.
+  ridge = mix(0.45 + tone * 1.1, 1, smoothstep(0.3, 0.5, depth))
+  stained = stains.over(flooring.tiles_at(point), dirt * ridge, favor: favor)
+  darkened = stained.mix(stained * rgb(0.82, 0.9, 0.96), smoothstep(0, 0.12, depth))
+  (darkened + @gleam_at(point)) * lighting
 }
 
-fn Floor.dirt_at(self, point: Vec2) -> Rgba { @dirt.sample(point / tiles.size) }
+// Looking in a small ring hides the square edges of the cells.
+fn Floor.dirt_at(self, point: Vec2) -> Rgba {
+  var sum = transparent
+  for k in 0..4 {
+    sum += @dirt.sample((point + direction(F32(k) * pi / 2 + 0.5) * 0.5) / tiles.size)
+  }
+
+  sum / 4
+}
 
 fn Floor.depth_at(self, point: Vec2) -> F32 { @water.sample(point / tiles.size).r }
 

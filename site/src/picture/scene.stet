@@ -9,16 +9,18 @@ import ../world/kitchen { Kitchen }
 import ./camera
 import ./floor { Floor }
 import ./furniture_figure
+import ./grain { Grain }
 import ./light { Light }
 import ./mop_figure
 import ./shapes { Shape }
 import ./sketch { Sketch }
 
-pub fn draw(canvas: HTMLCanvasElement, kitchen: Kitchen) {
+pub fn draw(canvas: HTMLCanvasElement, kitchen: Kitchen, edit grain: Grain) {
+  grain.comb()
   var frame = Frame.new(canvas)
   view = camera.fitting(vec2(F32(frame.width), F32(frame.height)))
   pixel_size = view.size.y / F32(frame.height)
-  (light, floor) = (Light(), Floor(kitchen.mess))
+  (light, floor) = (Light(), Floor(kitchen.mess, grain))
   sketch = sketch_of(kitchen, light)
   shadows = draw_shadows(edit frame, view, sketch.shadows)
   ripple_phase = F32(kitchen.ticks % 120) / 120 * tau

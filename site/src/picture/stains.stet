@@ -4,10 +4,10 @@ import ../rules/wash { Wash }
 
 // How much red, green and blue each kind takes out of the light. They mix as pigments do, so blue
 // and yellow make green.
-const jam: Rgb = rgb(0.7, 4.6, 3.1)
-const soot: Rgb = rgb(3.7, 3.7, 3.45)
-const blue_paint: Rgb = rgb(4.8, 1.75, 0.4)
-const yellow_paint: Rgb = rgb(0.0, 0.6, 5.2)
+const jam: Rgb = rgb(0.45, 4.4, 2.7)
+const soot: Rgb = rgb(3.6, 3.55, 3.2)
+const blue_paint: Rgb = rgb(4.8, 1.45, 0.25)
+const yellow_paint: Rgb = rgb(0, 0.4, 5.2)
 
 // How strongly each kind shows, from 0 to 1, in the four channels. The scale favors small amounts,
 // so that a faint streak and a thick spill can be seen in the same picture.
@@ -22,9 +22,15 @@ pub fn strengths(wash: Wash, thickness: F32) -> Rgba {
 
 fn strength(amount: F32) -> F32 { sqrt(amount / (amount + 9000)) }
 
-// A little dirt tints a surface, and a lot hides it.
-pub fn over(surface: Rgb, dirt: Rgba) -> Rgb {
-  absorbed = jam * dirt.r + soot * dirt.g + blue_paint * dirt.b + yellow_paint * dirt.a
-  all = dirt.r + dirt.g + dirt.b + dirt.a
-  surface.mix(rgb(0.9, 0.9, 0.9), smoothstep(0.2, 0.9, all)) * (absorbed / -max(all, 1)).map(exp)
+// A little dirt tints a surface, and a lot hides it. The commonest kinds have more than their share
+// of say in the hue, or else every mixture would be brown. `favor` scales each one's say.
+pub fn over(surface: Rgb, dirt: Rgba, favor: Rgba = rgba(1, 1, 1, 1)) -> Rgb {
+  squares = dirt * dirt
+  say = squares * squares * favor
+  absorbed =
+    (jam * say.r + soot * say.g + blue_paint * say.b + yellow_paint * say.a) / max(sum(say), 1e-12)
+  thickness = min(sqrt(sum(squares)), 1.1)
+  surface.mix(rgb(1, 1, 1), smoothstep(0.1, 0.8, thickness)) * (absorbed * -thickness).map(exp)
 }
+
+fn sum(kinds: Rgba) -> F32 { kinds.r + kinds.g + kinds.b + kinds.a }

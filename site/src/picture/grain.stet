@@ -1,0 +1,74 @@
+// The fine lines that the strands comb into whatever is on the floor. They're finer than the cells,
+// and only change how a cell's dirt is shown, so there's nothing to see where there's no dirt.
+import gpu
+import graphics { Sampler, Texture }
+import shading { Camera2d, Quad, Rgba, Vec2, direction, exp, random, rgba, saturate, smoothstep }
+import ../rules/tiles
+import ../world/mop { Mop }
+
+const pixels_per_cell = 5
+
+// A joint of a strand leaves a ridge of dirt if its `tone` is near 1, and a furrow if it's near 0.
+// Its `bias` points toward the kinds of dirt that show most in it, so a mixture is streaked with
+// the colors that went into it.
+data Stroke { from: Vec2, to: Vec2, tone: F32, bias: Vec2, radius: F32 }
+
+pub type Grain { pub readonly texture: Texture, strokes: List<Stroke> = [] }
+
+pub fn Grain.new() -> Grain {
+  texture = graphics.create_texture_by_drawing(
+    tiles.width * pixels_per_cell,
+    tiles.height * pixels_per_cell,
+    rgba(0.5, 0.5, 0.5, 1),
+    (edit _) => {},
+    format: :rgba8,
+    sampler: Sampler { repeats: false, srgb: false, mipmaps: false },
+  )
+  Grain { texture }
+}
+
+// Notes where the strands went in the last tick.
+pub fn Grain.record(edit self, mop: Mop) {
+  if mop.dunk > 0 { return }
+  for strand in mop.strands {
+    for joint in [5, 8] {
+      seed = strand.id * 10 + joint
+      @strokes.push(Stroke {
+        from: strand.before[joint],
+        to: strand.joints[joint],
+        tone: smoothstep(0, 1, random(seed)),
+        bias: direction(F32(strand.id) * 0.34 + random(seed + 2) * 1.5),
+        radius: 0.3 + random(seed + 1) * 0.45,
+      })
+    }
+  }
+}
+
+// Adds the strokes that have been noted to the texture.
+pub fn Grain.comb(edit self) {
+  if @strokes.is_empty() { return }
+  strokes = gpu.Buffer.of(replace(edit @strokes, []))
+  @texture.redraw(none, (edit pass) => {
+    pass.camera = Camera2d { top_left: Vec2.zero(), size: tiles.size }
+    pass.draw_quads(
+      strokes,
+      :alpha,
+      stroke => Quad.stroke(stroke.from, stroke.to, stroke.radius),
+      (pixel, stroke) => stroke.mark_at(pixel.position_2d()),
+    )
+  })
+}
+
+fn Stroke.mark_at(self, point: Vec2) -> Rgba {
+  line = @to - @from
+  nearest = @from + line * saturate((point - @from).dot(line) / max(line.length_squared(), 0.0001))
+  bias = @bias * 0.5 + 0.5
+  rgba(@tone, bias.x, bias.y, smoothstep(@radius, @radius - 0.25, (point - nearest).length()))
+}
+
+// The tone of the last stroke over a point, and how much it favors each kind of dirt.
+pub fn stroke_at(texture: Texture, point: Vec2) -> (F32, Rgba) {
+  mark = texture.sample(point / tiles.size)
+  bias = (mark.gb() - 0.5) * 3.6
+  (mark.r, rgba(exp(bias.x), exp(-bias.y) * 0.5, exp(-bias.x), exp(bias.y)))
+}
