@@ -26,7 +26,7 @@ task find_gpu {
 task play {
   run while @has_gpu == true and @screen is some(canvas)
 
-  var kitchen = Kitchen(), grain = Grain()
+  var kitchen = Kitchen(Random.below(1_000_000)), grain = Grain()
   var last_frame = await Window.next_frame(), ticks_due = 0.25
   loop {
     now = await Window.next_frame()

@@ -23,21 +23,29 @@ fn color_at(tab: BrowserTab, x: F32, y: F32) -> TestColor {
 
 fn is_bare_tile(color: TestColor) -> Bool { color.r > 170 and color.g > 170 and color.b > 160 }
 fn is_jam(color: TestColor) -> Bool { color.r > color.g + 70 and color.b > color.g }
-fn is_soot(color: TestColor) -> Bool { color.r < 80 and color.g < 80 and color.b < 80 }
 fn is_blue(color: TestColor) -> Bool { color.b > color.r + 80 and color.b > color.g }
 fn is_wood(color: TestColor) -> Bool { color.r > color.g + 25 and color.g > color.b + 25 }
 fn is_cushion(color: TestColor) -> Bool { color.g > color.r + 40 and color.g > color.b }
 fn is_clear_water(color: TestColor) -> Bool { color.b > color.r + 25 and color.g > 190 }
 fn is_yellow(color: TestColor) -> Bool { color.r > color.g > color.b + 80 }
 
-test "each kind of dirt shows in its own color, where it was spilled" {
+// Lets time pass without the cost of drawing it.
+fn skip(tab: BrowserTab, time: Duration) {
+  tab.set_gpu_drawing(false)
+  wait(time - 200ms)
+  tab.set_gpu_drawing(true)
+  wait(200ms)
+}
+
+test "dirt shows in its own color, where and when it's spilled" {
   set_time_limit(3m)
   tab = open_kitchen()
-  expect is_jam(color_at(tab, 110, 100))
-  expect is_soot(color_at(tab, 45, 45))
-  expect is_blue(color_at(tab, 265, 130))
-  expect is_yellow(color_at(tab, 303, 108))
-  expect is_bare_tile(color_at(tab, 135, 195))
+  expect is_blue(color_at(tab, 312, 140))
+  expect is_yellow(color_at(tab, 250, 105))
+  expect is_bare_tile(color_at(tab, 110, 86))
+
+  skip(tab, 6s)
+  expect is_jam(color_at(tab, 110, 86))
 }
 
 test "the mop, its bucket and the chairs are where they begin" {
@@ -45,7 +53,7 @@ test "the mop, its bucket and the chairs are where they begin" {
   tab = open_kitchen()
   expect any k in 0..10 { is_wood(color_at(tab, 180 + F32(k), 100)) }
   expect is_clear_water(color_at(tab, 190, 35))
-  expect is_cushion(color_at(tab, 49, 159)) and is_cushion(color_at(tab, 354, 49))
+  expect is_cushion(color_at(tab, 49, 159)) and is_cushion(color_at(tab, 364, 39))
 }
 
 test "a browser with no GPU is told so" {

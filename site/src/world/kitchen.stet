@@ -1,35 +1,65 @@
 // The whole world. It knows nothing of the page or the GPU.
-import shading { vec2 }
-import ../rules/mess { Mess }
-import ../rules/wash { Wash }
+import random { Rng }
+import shading { Vec2, vec2 }
+import ../rules/mess { Mess, bucket_capacity, bucket_count }
+import ../rules/wash { Dirt }
+import ./cat { Cat }
 import ./furniture { Furniture }
+import ./jars { Jar }
 import ./mop { Mop }
 import ./puddles
 
+const mop_start: Vec2 = vec2(185, 135)
+const ticks_per_settling = 10
+
+// `jars` has one for each kind of dirt, in the order of `Dirt.all`.
 pub type Kitchen {
   pub readonly mess: Mess,
   pub readonly mop: Mop,
   pub readonly furniture: Furniture,
+  pub readonly jars: List<Jar>,
+  pub readonly cat: Cat = Cat {},
   pub readonly ticks: Size = 0,
+  rng: Rng,
 }
 
-pub fn Kitchen.new() -> Kitchen {
-  var mess = Mess()
-  puddles.pour(edit mess, vec2(110, 100), 20, Wash { water: 5000, jam: 40_000 })
-  puddles.pour(edit mess, vec2(270, 130), 20, Wash { water: 9000, blue_paint: 40_000 })
-  puddles.pour(edit mess, vec2(300, 110), 16, Wash { water: 9000, yellow_paint: 40_000 })
-  puddles.pour(edit mess, vec2(45, 45), 16, Wash { soot: 40_000 })
-  mess.rinse(0, mop.soak)
-  start = vec2(185, 125)
-  var furniture = Furniture()
-  _ = furniture.add(:bucket, vec2(195, 50), start)
-  _ = furniture.add(:chair, vec2(45, 170), start)
-  _ = furniture.add(:chair, vec2(350, 60), start)
-  Kitchen { mess, mop: Mop(start), furniture }
+// The cat has already been at the paint, so that the mop has work from the start.
+pub fn Kitchen.new(seed: Int) -> Kitchen {
+  var kitchen = Kitchen {
+    mess: Mess(),
+    mop: Mop(mop_start),
+    furniture: Furniture(),
+    jars: Dirt.all.map(kind => Jar(kind)),
+    rng: random.new(seed),
+  }
+
+  _ = kitchen.furniture.add(:bucket, vec2(195, 50), mop_start)
+  _ = kitchen.furniture.add(:chair, vec2(45, 170), mop_start)
+  _ = kitchen.furniture.add(:chair, vec2(360, 50), mop_start)
+  kitchen.mess.rinse(0, mop.soak)
+  kitchen.spill_at_once(:yellow_paint, vec2(250, 105))
+  kitchen.spill_at_once(:blue_paint, vec2(312, 140))
+  kitchen
+}
+
+fn Kitchen.spill_at_once(edit self, kind: Dirt, at: Vec2) {
+  var jar = Jar(kind)
+  jar.knock(at)
+  while jar.stage is not :returning { jar.step(edit @mess, @furniture, edit @rng) }
 }
 
 pub fn Kitchen.step(edit self) {
   @ticks += 1
+  if @cat.step(edit @rng) { @jars[Int(@cat.prey)].knock(@cat.aim) }
+  for edit jar in @jars { jar.step(edit @mess, @furniture, edit @rng) }
   @mop.step(edit @mess, @furniture)
   puddles.step(edit @mess, @ticks)
+  if @ticks % ticks_per_settling == 0 { @rest_buckets() }
+}
+
+fn Kitchen.rest_buckets(edit self) {
+  for bucket in 0..bucket_count {
+    @mess.settle(bucket)
+    @mess.top_up(bucket, bucket_capacity / 350)
+  }
 }

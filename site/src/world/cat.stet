@@ -1,0 +1,61 @@
+// The cat, who lives on the counter and is the cause of all the trouble.
+import random { Rng }
+import shading { Vec2, mix, sign, vec2 }
+import ../rules/tiles
+import ../rules/wash { Dirt }
+import ./clock { tick_seconds }
+import ./jars
+
+const cells_per_second: F32 = 34
+const paw_reach: F32 = 20
+const nap_seconds: F32 = 24
+const teasing_seconds: F32 = 3.5
+
+pub type Mood = napping | prowling | teasing | admiring
+
+// She means to knock the jar of `prey` to `aim`. `facing` is 1 for right and -1 for left, and
+// `rise` goes from 0 when she's curled up to 1 when she's on her feet.
+pub data Cat {
+  x: F32 = 200,
+  facing: F32 = -1,
+  rise: F32 = 1,
+  mood: Mood = :prowling,
+  seconds: F32 = 0,
+  prey: Dirt = :jam,
+  aim: Vec2 = vec2(110, 90),
+}
+
+// Returns true at the moment when she swats her prey.
+pub fn Cat.step(edit self, edit rng: Rng) -> Bool {
+  @seconds += tick_seconds
+  @rise = mix(@rise, if @mood is :napping { 0 } else { 1 }, 0.06)
+  match @mood {
+    :napping if @seconds > nap_seconds => @choose_prey(edit rng)
+    :prowling => @prowl()
+    :teasing if @seconds > teasing_seconds => {
+      @begin(:admiring)
+      return true
+    }
+    :admiring if @seconds > 4 => @begin(:napping)
+    else => {}
+  }
+
+  false
+}
+
+fn Cat.begin(edit self, mood: Mood) { (@mood, @seconds) = (mood, 0) }
+
+// She never goes for the same jar twice running.
+fn Cat.choose_prey(edit self, edit rng: Rng) {
+  @prey = rng.choice(Dirt.all.filter(kind => kind != @prey)) else panic("there are other jars")
+  (across, down) = rng.float32_pair()
+  @aim = tiles.keep_inside(vec2(jars.home(@prey).x + across * 220 - 120, 35 + down * 135), 35)
+  @begin(:prowling)
+}
+
+fn Cat.prowl(edit self) {
+  gap = jars.home(@prey).x - @x
+  @facing = sign(gap)
+  @x += @facing * @rise * cells_per_second * tick_seconds
+  if gap.abs() <= paw_reach { @begin(:teasing) }
+}
