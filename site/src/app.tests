@@ -26,7 +26,7 @@ fn is_jam(color: TestColor) -> Bool { color.r > color.g + 70 and color.b > color
 fn is_blue(color: TestColor) -> Bool { color.b > color.r + 80 and color.b > color.g }
 fn is_wood(color: TestColor) -> Bool { color.r > color.g + 25 and color.g > color.b + 25 }
 fn is_cushion(color: TestColor) -> Bool { color.g > color.r + 40 and color.g > color.b }
-fn is_clear_water(color: TestColor) -> Bool { color.b > color.r + 25 and color.g > 190 }
+fn is_pale_blue(color: TestColor) -> Bool { color.b > color.r + 25 and color.g > 190 }
 fn is_yellow(color: TestColor) -> Bool { color.r > color.g > color.b + 80 }
 
 // Lets time pass without the cost of drawing it.
@@ -52,8 +52,15 @@ test "the mop, its bucket and the chairs are where they begin" {
   set_time_limit(3m)
   tab = open_kitchen()
   expect any k in 0..10 { is_wood(color_at(tab, 180 + F32(k), 100)) }
-  expect is_clear_water(color_at(tab, 190, 35))
+  expect is_pale_blue(color_at(tab, 190, 35))
   expect is_cushion(color_at(tab, 49, 159)) and is_cushion(color_at(tab, 364, 39))
+}
+
+test "the stove is lit, and it's a fine day outside" {
+  set_time_limit(3m)
+  tab = open_kitchen()
+  expect is_yellow(color_at(tab, 44, -12))
+  expect is_pale_blue(color_at(tab, 162, -82))
 }
 
 test "a browser with no GPU is told so" {

@@ -1,29 +1,52 @@
 // The light in the room. Everything is colored by it, which makes the parts look like one place.
-import shading { Rgb, Vec2, abs, fract, rgb, smoothstep, vec2 }
+import math { tau }
+import shading { Rgb, Vec2, abs, cos, exp, fract, rgb, sin, smoothstep, vec2, white }
 import ../rules/tiles
 
 pub const window_x: F32 = tiles.width / 2
+pub const fire_at: Vec2 = vec2(42, -19)
+pub const day_seconds = 240
 
-// `slant` is how far the window's beam moves sideways for each cell that it comes into the room.
-pub data Light { ambient: Rgb, beam: Rgb, slant: F32 }
+const noon: Rgb = rgb(0.9, 0.88, 0.88)
+const lamplight: Rgb = rgb(0.62, 0.5, 0.42)
+const sunbeam: Rgb = rgb(0.26, 0.23, 0.12)
+const sunset: Rgb = rgb(0.5, 0.2, 0.03)
+const moonbeam: Rgb = rgb(0.03, 0.13, 0.34)
+const firelight: Rgb = rgb(1, 0.38, 0.08)
 
-pub fn Light.new() -> Light {
-  Light { ambient: rgb(0.8, 0.78, 0.8), beam: rgb(0.3, 0.25, 0.13), slant: -0.45 }
+// `time` is the seconds since the morning. `slant` is how far the window's beam moves sideways for
+// each cell that it comes into the room. `night`, `dusk` and `fire` run from 0 to 1.
+pub data Light { time: F32, night: F32, dusk: F32, fire: F32, slant: F32 }
+
+pub fn Light.new(time: F32) -> Light {
+  angle = (time / day_seconds - 0.2) * tau
+  night = smoothstep(0, -0.6, cos(angle))
+  flicker = 0.85 + sin(time * 7) * 0.08 + sin(time * 11.3) * 0.07
+  Light {
+    time,
+    night,
+    dusk: 4 * night * (1 - night),
+    fire: flicker * (0.3 + night * 0.7),
+    slant: sin(angle) * 0.5,
+  }
 }
 
 // `shadow` runs from 0 in the open to 1 in full shade.
 pub fn Light.at(self, point: Vec2, shadow: F32) -> Rgb {
-  dimming = 1 - 0.6 * smoothstep(130, 380, (point - vec2(window_x, 70)).length())
-  shade = rgb(1, 1, 1).mix(rgb(0.56, 0.56, 0.66), shadow)
-  @ambient * shade * dimming + @beam * (@beam_at(point) * (1 - shadow))
+  corner = smoothstep(150 - @night * 110, 400 - @night * 110, (point - vec2(window_x, 60)).length())
+  ambient = noon.mix(lamplight, @night) * white.mix(rgb(0.34, 0.36, 0.4 + @night * 0.25), corner)
+  beam = sunbeam.mix(moonbeam, @night).mix(sunset, @dusk) * @beam_at(point)
+  glow = firelight * (@fire * exp((point - fire_at).length() / -42))
+  ambient * white.mix(rgb(0.56, 0.56, 0.66), shadow) + (beam + glow) * (1 - shadow)
 }
 
 // How much of the light from the window's six panes falls on a point of the floor.
-pub fn Light.beam_at(self, point: Vec2) -> F32 {
-  pane =
-    vec2((point.x - window_x - point.y * @slant) / (36 + point.y * 0.1) + 1.5, (point.y - 26) / 66)
-  if not (0 < pane.x < 3 and 0 < pane.y < 2) { return 0 }
-  blur = 0.02 + pane.y * 0.02
-  smoothstep(0.48, 0.48 - blur * 1.5, abs(fract(pane.x) - 0.5))
-    * smoothstep(0.49, 0.49 - blur, abs(fract(pane.y) - 0.5))
+fn Light.beam_at(self, point: Vec2) -> F32 {
+  row = (point.y - 26) / 66
+  if not (0 < row < 2) { return 0 }
+  column = (point.x - window_x - point.y * @slant) / (36 + point.y * 0.1) + 1.5
+  if not (0 < column < 3) { return 0 }
+  blur = 0.03 + row * 0.025
+  smoothstep(0.48, 0.48 - blur * 1.5, abs(fract(column) - 0.5))
+    * smoothstep(0.49, 0.49 - blur, abs(fract(row) - 0.5))
 }

@@ -2,15 +2,16 @@
 import browser
 import gpu
 import graphics { Frame, RenderPass, Texture }
-import math { tau }
 import shading { Camera2d, black, transparent, vec2, white }
+import ../world/clock { tick_seconds, ticks_per_second }
 import ../world/furniture { Piece }
 import ../world/kitchen { Kitchen }
+import ./backdrop
 import ./camera
 import ./floor { Floor }
 import ./furniture_figure
 import ./grain { Grain }
-import ./light { Light }
+import ./light { Light, day_seconds }
 import ./mop_figure
 import ./shapes { Shape }
 import ./sketch { Sketch }
@@ -20,21 +21,27 @@ pub fn draw(canvas: HTMLCanvasElement, kitchen: Kitchen, edit grain: Grain) {
   var frame = Frame.new(canvas)
   view = camera.fitting(vec2(F32(frame.width), F32(frame.height)))
   pixel_size = view.size.y / F32(frame.height)
-  (light, floor) = (Light(), Floor(kitchen.mess, grain))
+  light = Light(F32(kitchen.ticks % (day_seconds * ticks_per_second)) * tick_seconds)
+  floor = Floor(kitchen.mess, grain)
   sketch = sketch_of(kitchen, light)
   shadows = draw_shadows(edit frame, view, sketch.shadows)
-  ripple_phase = F32(kitchen.ticks % 120) / 120 * tau
 
   frame.render_to_screen(black, (edit pass) => {
     pass.camera = view
-    pass.fill(pixel => floor.color_at(pixel.position_2d(), light, shadows.sample(pixel.uv).r))
-    draw_shapes(edit pass, sketch.shapes, light, pixel_size, ripple_phase)
+    pass.fill(pixel => {
+      point = pixel.position_2d()
+      if point.y < backdrop.wall_y { return backdrop.wall_at(point) * light.at(point, 0) }
+      floor.color_at(point, light, shadows.sample(pixel.uv).r)
+    })
+
+    draw_shapes(edit pass, sketch.shapes, light, pixel_size)
     draw_glows(edit pass, sketch.glows, pixel_size)
   })
 }
 
 fn sketch_of(kitchen: Kitchen, light: Light) -> Sketch {
   var sketch = Sketch()
+  backdrop.add(edit sketch, light)
   for (_, figure) in far_to_near(kitchen) {
     match figure {
       :mop => mop_figure.add(edit sketch, kitchen.mop, kitchen.mess, light)
@@ -73,20 +80,14 @@ fn draw_shadows(edit frame: Frame, view: Camera2d, shadows: [Shape]) -> Texture 
   )
 }
 
-fn draw_shapes(
-  edit pass: RenderPass,
-  shapes: [Shape],
-  light: Light,
-  pixel_size: F32,
-  ripple_phase: F32,
-) {
+fn draw_shapes(edit pass: RenderPass, shapes: [Shape], light: Light, pixel_size: F32) {
   pass.draw_quads(
     gpu.Buffer.of(shapes),
     :alpha,
     shape => shape.quad(pixel_size),
     (pixel, shape) => {
       point = pixel.position_2d()
-      (shape.color_at(point, ripple_phase) * light.at(point, 0)).with_alpha(
+      (shape.color_at(point, light.time) * light.at(point, 0)).with_alpha(
         shape.coverage(point, pixel_size)
       )
     },

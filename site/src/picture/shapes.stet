@@ -94,7 +94,7 @@ pub fn Shape.coverage(self, point: Vec2, pixel_size: F32) -> F32 {
   smoothstep(edge, -edge, @distance(@local(point))) * @opacity
 }
 
-pub fn Shape.color_at(self, point: Vec2, ripple_phase: F32) -> Rgb {
+pub fn Shape.color_at(self, point: Vec2, time: F32) -> Rgb {
   local = @local(point)
   across = clamp(local.y / @half_width(local), -1, 1)
   lit_side = across * @axis.perpendicular().dot(vec2(0.6, -0.8))
@@ -105,7 +105,7 @@ pub fn Shape.color_at(self, point: Vec2, ripple_phase: F32) -> Rgb {
     :tube => @color * (1.05 + lit_side * 0.3 - across * across * 0.5)
     :yarn => @color * (1.03 - across * across * 0.5 + sin(local.x * 4 + local.y * 3) * 0.06)
     :wood => @color * (0.88 + noise(local * vec2(0.09, 1.1)) * 0.24 - rim * 0.25)
-    :water => @color * (1 - rim * 0.4) + ripples(local / @half, ripple_phase) * 0.06
+    :water => @color * (1 - rim * 0.4) + ripples(local / @half, time * 3) * 0.06
   }
 }
 
