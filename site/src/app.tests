@@ -23,6 +23,8 @@ fn color_at(tab: BrowserTab, x: F32, y: F32) -> TestColor {
 
 fn is_bare_tile(color: TestColor) -> Bool { color.r > 170 and color.g > 170 and color.b > 160 }
 fn is_jam(color: TestColor) -> Bool { color.r > color.g + 70 and color.b > color.g }
+fn is_soot(color: TestColor) -> Bool { color.r < 80 and color.g < 80 and color.b < 80 }
+fn is_ginger(color: TestColor) -> Bool { color.r > color.g + 60 and color.g > color.b + 40 }
 fn is_blue(color: TestColor) -> Bool { color.b > color.r + 80 and color.b > color.g }
 fn is_wood(color: TestColor) -> Bool { color.r > color.g + 25 and color.g > color.b + 25 }
 fn is_cushion(color: TestColor) -> Bool { color.g > color.r + 40 and color.g > color.b }
@@ -56,11 +58,19 @@ test "the mop, its bucket and the chairs are where they begin" {
   expect is_cushion(color_at(tab, 49, 159)) and is_cushion(color_at(tab, 364, 39))
 }
 
-test "the stove is lit, and it's a fine day outside" {
+test "the far wall has the stove, the window, a jar of each kind and the cat" {
   set_time_limit(3m)
   tab = open_kitchen()
   expect is_yellow(color_at(tab, 44, -12))
   expect is_pale_blue(color_at(tab, 162, -82))
+  expect is_soot(color_at(tab, 82, -49)) and is_jam(color_at(tab, 146, -49))
+  expect is_yellow(color_at(tab, 262, -49)) and is_blue(color_at(tab, 326, -49))
+  expect is_ginger(color_at(tab, 198, -52)) and not is_ginger(color_at(tab, 168, -52))
+
+  // She walks over to the jam, and knocks it off.
+  skip(tab, 5s)
+  expect is_ginger(color_at(tab, 168, -52)) and not is_ginger(color_at(tab, 198, -52))
+  expect not is_jam(color_at(tab, 146, -49))
 }
 
 test "a browser with no GPU is told so" {

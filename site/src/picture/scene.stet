@@ -4,17 +4,14 @@ import gpu
 import graphics { Frame, RenderPass, Texture }
 import shading { Camera2d, black, transparent, vec2, white }
 import ../world/clock { tick_seconds, ticks_per_second }
-import ../world/furniture { Piece }
 import ../world/kitchen { Kitchen }
 import ./backdrop
 import ./camera
+import ./figures
 import ./floor { Floor }
-import ./furniture_figure
 import ./grain { Grain }
 import ./light { Light, day_seconds }
-import ./mop_figure
 import ./shapes { Shape }
-import ./sketch { Sketch }
 
 pub fn draw(canvas: HTMLCanvasElement, kitchen: Kitchen, edit grain: Grain) {
   grain.comb()
@@ -23,7 +20,7 @@ pub fn draw(canvas: HTMLCanvasElement, kitchen: Kitchen, edit grain: Grain) {
   pixel_size = view.size.y / F32(frame.height)
   light = Light(F32(kitchen.ticks % (day_seconds * ticks_per_second)) * tick_seconds)
   floor = Floor(kitchen.mess, grain)
-  sketch = sketch_of(kitchen, light)
+  sketch = figures.sketch_of(kitchen, light)
   shadows = draw_shadows(edit frame, view, sketch.shadows)
 
   frame.render_to_screen(black, (edit pass) => {
@@ -37,28 +34,6 @@ pub fn draw(canvas: HTMLCanvasElement, kitchen: Kitchen, edit grain: Grain) {
     draw_shapes(edit pass, sketch.shapes, light, pixel_size)
     draw_glows(edit pass, sketch.glows, pixel_size)
   })
-}
-
-fn sketch_of(kitchen: Kitchen, light: Light) -> Sketch {
-  var sketch = Sketch()
-  backdrop.add(edit sketch, light)
-  for (_, figure) in far_to_near(kitchen) {
-    match figure {
-      :mop => mop_figure.add(edit sketch, kitchen.mop, kitchen.mess, light)
-      :piece(piece) => furniture_figure.add(edit sketch, piece, kitchen.mess)
-    }
-  }
-
-  sketch
-}
-
-type Figure = mop | piece(Piece)
-
-fn far_to_near(kitchen: Kitchen) -> List<(F32, Figure)> {
-  // A mop that's hopping into a bucket is drawn over it, even if it comes from behind.
-  var figures: List<(F32, Figure)> = [(kitchen.mop.head.at.y + kitchen.mop.height(), :mop)]
-  for piece in kitchen.furniture.pieces { figures.push((piece.at.y, :piece(piece))) }
-  figures.sorted_by(((depth, _)) => depth)
 }
 
 // Shadows are soft, so they can do with fewer pixels. Where two overlap, the darker wins.

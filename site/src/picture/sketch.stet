@@ -1,5 +1,6 @@
 // The shapes that make up one frame.
-import shading { Rgb, Vec2, vec2, white }
+import math { tau }
+import shading { Rgb, Vec2, direction, vec2, white }
 import ./shapes { Finish, Shape, oval, rod }
 
 // Later shapes cover earlier ones. Shadows fall only on the floor, and glows add their own light.
@@ -33,5 +34,28 @@ pub fn Sketch.add_curve(
 ) {
   for k in 1..points.size {
     @add(rod(points[k - 1], points[k], radius, color, finish: finish))
+  }
+}
+
+// The dashes creep around the ring as time passes.
+pub fn Sketch.add_dashed_ring(
+  edit self,
+  center: Vec2,
+  radius: F32,
+  color: Rgb,
+  weight: F32,
+  time: F32,
+) {
+  for k in 0..14 {
+    angle = (F32(k) + time) * tau / 14
+    @add(
+      rod(
+        center + direction(angle) * radius,
+        center + direction(angle + 0.2) * radius,
+        weight,
+        color,
+        finish: :flat,
+      )
+    )
   }
 }

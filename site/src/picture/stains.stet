@@ -1,6 +1,6 @@
 // The colors of dirt. The floor, the strands and the buckets all use these.
-import shading { Rgb, Rgba, exp, rgb, rgba, smoothstep, sqrt }
-import ../rules/wash { Wash }
+import shading { Rgb, Rgba, exp, rgb, rgba, smoothstep, sqrt, white }
+import ../rules/wash { Dirt, Wash }
 
 // How much red, green and blue each kind takes out of the light. They mix as pigments do, so blue
 // and yellow make green.
@@ -30,7 +30,12 @@ pub fn over(surface: Rgb, dirt: Rgba, favor: Rgba = rgba(1, 1, 1, 1)) -> Rgb {
   absorbed =
     (jam * say.r + soot * say.g + blue_paint * say.b + yellow_paint * say.a) / max(sum(say), 1e-12)
   thickness = min(sqrt(sum(squares)), 1.1)
-  surface.mix(rgb(1, 1, 1), smoothstep(0.1, 0.8, thickness)) * (absorbed * -thickness).map(exp)
+  surface.mix(white, smoothstep(0.1, 0.8, thickness)) * (absorbed * -thickness).map(exp)
+}
+
+// What a kind of dirt looks like in the jar.
+pub fn color_of(kind: Dirt) -> Rgb {
+  over(white, strengths(Wash.by_kind(0, other => if other == kind { 50_000 } else { 0 }), 1))
 }
 
 fn sum(kinds: Rgba) -> F32 { kinds.r + kinds.g + kinds.b + kinds.a }

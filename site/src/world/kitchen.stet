@@ -48,6 +48,10 @@ fn Kitchen.spill_at_once(edit self, kind: Dirt, at: Vec2) {
   while jar.stage is not :returning { jar.step(edit @mess, @furniture, edit @rng) }
 }
 
+pub fn Kitchen.is_spill_coming(self) -> Bool {
+  @cat.mood is :prowling | :teasing or @jars[Int(@cat.prey)].stage is :falling
+}
+
 pub fn Kitchen.step(edit self) {
   @ticks += 1
   if @cat.step(edit @rng) { @jars[Int(@cat.prey)].knock(@cat.aim) }

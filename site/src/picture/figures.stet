@@ -1,0 +1,49 @@
+// Puts everything that stands in the kitchen into one sketch.
+import ../world/cat { Cat }
+import ../world/furniture { Piece }
+import ../world/jars { Jar }
+import ../world/kitchen { Kitchen }
+import ./backdrop
+import ./cat_figure
+import ./furniture_figure
+import ./jar_figure
+import ./light { Light }
+import ./mop_figure
+import ./sketch { Sketch }
+
+pub fn sketch_of(kitchen: Kitchen, light: Light) -> Sketch {
+  var sketch = Sketch()
+  backdrop.add(edit sketch, light)
+  cat_figure.add(edit sketch, kitchen.cat, light.time)
+  if kitchen.is_spill_coming() {
+    jar_figure.add_target(edit sketch, kitchen.cat.prey, kitchen.cat.aim, light.time)
+  }
+
+  for (_, figure) in far_to_near(kitchen) {
+    match figure {
+      :mop => mop_figure.add(edit sketch, kitchen.mop, kitchen.mess, light)
+      :jar(jar) => jar_figure.add(edit sketch, jar, tilt_of(jar, kitchen.cat))
+      :piece(piece) => furniture_figure.add(edit sketch, piece, kitchen.mess)
+    }
+  }
+
+  sketch
+}
+
+type Figure = mop | piece(Piece) | jar(Jar)
+
+fn far_to_near(kitchen: Kitchen) -> List<(F32, Figure)> {
+  // A mop that's hopping into a bucket is drawn over it, even if it comes from behind.
+  var figures: List<(F32, Figure)> = [(kitchen.mop.head.at.y + kitchen.mop.height(), :mop)]
+  for piece in kitchen.furniture.pieces { figures.push((piece.at.y, :piece(piece))) }
+  for jar in kitchen.jars { figures.push((jar.at.y, :jar(jar))) }
+  figures.sorted_by(((depth, _)) => depth)
+}
+
+fn tilt_of(jar: Jar, cat: Cat) -> F32 {
+  if cat.mood is :teasing and cat.prey == jar.kind {
+    cat_figure.paw_stretch(cat).powi(3) * cat.facing * 0.25
+  } else {
+    0
+  }
+}
