@@ -1,53 +1,10 @@
-// The page: it steps the kitchen 60 times a second, and draws it on each frame.
-import browser
-import gpu
-import graphics
-import ./picture/grain { Grain }
-import ./picture/scene
-import ./world/clock { ticks_per_second }
-import ./world/kitchen { Kitchen }
-
-var screen: HTMLCanvasElement? = none
-var has_gpu: Bool? = none
-
-// A browser may take its GPU away, as after a long sleep, and then have none for a while.
-task find_gpu {
-  loop {
-    @has_gpu = await gpu.start()
-    if @has_gpu == true {
-      await gpu.lost()
-      @has_gpu = none
-    }
-
-    await sleep(2s)
-  }
-}
-
-task play {
-  run while @has_gpu == true and @screen is some(canvas)
-
-  var kitchen = Kitchen(Random.below(1_000_000)), grain = Grain()
-  var last_frame = await Window.next_frame(), ticks_due = 0.25
-  loop {
-    now = await Window.next_frame()
-
-    // A hidden tab gets no frames, so the gap is limited.
-    ticks_due += min(now - last_frame, 100.0) / 1000.0 * ticks_per_second
-    last_frame = now
-    while ticks_due >= 1.0 {
-      kitchen.step()
-      grain.record(kitchen.mop)
-      ticks_due -= 1.0
-    }
-
-    graphics.resize_to_display(canvas)
-    scene.draw(canvas, kitchen, edit grain)
-  }
-}
+// The page.
+import ./page/game
+import ./page/room { Room }
 
 view Page() {
   <main>
-    <canvas role="img" aria-label="A tiled kitchen floor." on.mount={@screen = element}></canvas>
-    if @has_gpu == false { <p>"This page needs WebGPU."</p> }
+    <Room/>
+    if game.status is :missing { <p>"This page needs WebGPU."</p> }
   </main>
 }

@@ -21,6 +21,18 @@ fn color_at(tab: BrowserTab, x: F32, y: F32) -> TestColor {
   tab.color_at(css("canvas"), left, top)
 }
 
+fn point_at(tab: BrowserTab, point: Vec2) {
+  (left, top) = on_canvas(point)
+  tab.point_at(css("canvas"), left, top)
+}
+
+fn drag(tab: BrowserTab, from: Vec2, to: Vec2) {
+  point_at(tab, from)
+  tab.pointer_down()
+  point_at(tab, to)
+  tab.pointer_up()
+}
+
 fn is_bare_tile(color: TestColor) -> Bool { color.r > 170 and color.g > 170 and color.b > 160 }
 fn is_jam(color: TestColor) -> Bool { color.r > color.g + 70 and color.b > color.g }
 fn is_soot(color: TestColor) -> Bool { color.r < 80 and color.g < 80 and color.b < 80 }
@@ -71,6 +83,37 @@ test "the far wall has the stove, the window, a jar of each kind and the cat" {
   skip(tab, 5s)
   expect is_ginger(color_at(tab, 168, -52)) and not is_ginger(color_at(tab, 198, -52))
   expect not is_jam(color_at(tab, 146, -49))
+}
+
+test "a tap sets a chair down or puts it away, and a drag carries the bucket" {
+  set_time_limit(3m)
+  tab = open_kitchen()
+  drag(tab, vec2(120, 180), vec2(120, 180))
+  drag(tab, vec2(45, 160), vec2(45, 160))
+  drag(tab, vec2(195, 40), vec2(285, 40))
+  wait(200ms)
+  expect is_cushion(color_at(tab, 124, 169)) and is_bare_tile(color_at(tab, 49, 159))
+  expect is_pale_blue(color_at(tab, 280, 35)) and is_bare_tile(color_at(tab, 190, 52))
+}
+
+test "the arrow keys and Enter set a chair down" {
+  set_time_limit(3m)
+  tab = open_kitchen()
+  tab.focus(css("canvas"))
+  for _ in 0..6 { tab.press("left") }
+  for key in ["enter", "down", "down", "enter"] { tab.press(key) }
+  wait(200ms)
+  expect is_cushion(color_at(tab, 139, 114))
+}
+
+test "the kitchen is as it was when a lost GPU comes back" {
+  set_time_limit(3m)
+  tab = open_kitchen()
+  drag(tab, vec2(120, 180), vec2(120, 180))
+  wait(100ms)
+  tab.lose_gpu(missing_for: 1s)
+  wait(2300ms)
+  expect is_cushion(color_at(tab, 124, 169)) and is_blue(color_at(tab, 312, 140))
 }
 
 test "a browser with no GPU is told so" {

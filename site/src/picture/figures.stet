@@ -1,4 +1,5 @@
 // Puts everything that stands in the kitchen into one sketch.
+import shading { Rgb, srgb }
 import ../world/cat { Cat }
 import ../world/furniture { Piece }
 import ../world/jars { Jar }
@@ -11,6 +12,8 @@ import ./light { Light }
 import ./mop_figure
 import ./sketch { Sketch }
 
+const hand_color: Rgb = srgb(0x2a6f64)
+
 pub fn sketch_of(kitchen: Kitchen, light: Light) -> Sketch {
   var sketch = Sketch()
   backdrop.add(edit sketch, light)
@@ -19,6 +22,7 @@ pub fn sketch_of(kitchen: Kitchen, light: Light) -> Sketch {
     jar_figure.add_target(edit sketch, kitchen.cat.prey, kitchen.cat.aim, light.time)
   }
 
+  add_hand(edit sketch, kitchen, light.time)
   for (_, figure) in far_to_near(kitchen) {
     match figure {
       :mop => mop_figure.add(edit sketch, kitchen.mop, kitchen.mess, light)
@@ -28,6 +32,15 @@ pub fn sketch_of(kitchen: Kitchen, light: Light) -> Sketch {
   }
 
   sketch
+}
+
+// Rings the piece that a press would pick up, or else the spot that the hand is over.
+fn add_hand(edit sketch: Sketch, kitchen: Kitchen, time: F32) {
+  if kitchen.hand.piece(kitchen.furniture) is some(index) {
+    sketch.add_dashed_ring(kitchen.furniture.pieces[index].at, 21, hand_color, 0.9, time)
+  } else if kitchen.hand.is_over_tiles() and kitchen.hand.at is some(at) {
+    sketch.add_dashed_ring(at, furniture.radius, hand_color, 0.5, time)
+  }
 }
 
 type Figure = mop | piece(Piece) | jar(Jar)

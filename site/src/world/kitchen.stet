@@ -5,6 +5,7 @@ import ../rules/mess { Mess, bucket_capacity, bucket_count }
 import ../rules/wash { Dirt }
 import ./cat { Cat }
 import ./furniture { Furniture }
+import ./hand { Gesture, Hand }
 import ./jars { Jar }
 import ./mop { Mop }
 import ./puddles
@@ -19,6 +20,7 @@ pub type Kitchen {
   pub readonly furniture: Furniture,
   pub readonly jars: List<Jar>,
   pub readonly cat: Cat = Cat {},
+  pub readonly hand: Hand = Hand(),
   pub readonly ticks: Size = 0,
   rng: Rng,
 }
@@ -52,8 +54,13 @@ pub fn Kitchen.is_spill_coming(self) -> Bool {
   @cat.mood is :prowling | :teasing or @jars[Int(@cat.prey)].stage is :falling
 }
 
+pub fn Kitchen.make(edit self, gesture: Gesture) {
+  @hand.make(gesture, edit @furniture, @mop.walker.at)
+}
+
 pub fn Kitchen.step(edit self) {
   @ticks += 1
+  @hand.carry(edit @furniture, edit @mess, @mop.walker.at)
   if @cat.step(edit @rng) { @jars[Int(@cat.prey)].knock(@cat.aim) }
   for edit jar in @jars { jar.step(edit @mess, @furniture, edit @rng) }
   @mop.step(edit @mess, @furniture)

@@ -1,6 +1,6 @@
 // What water does by itself: it spreads over the tiles, runs along the grout, and dries.
 import shading { Vec2, vec2 }
-import ../rules/mess { Mess }
+import ../rules/mess { BucketId, Mess }
 import ../rules/tiles { Cell, height, tile_size, width }
 import ../rules/wash { Wash }
 
@@ -14,15 +14,31 @@ const evaporation = 14
 
 // Pours a round puddle, which is `depth` deep in the middle and thins toward its edge.
 pub fn pour(edit mess: Mess, center: Vec2, radius: F32, depth: Wash) {
+  for (cell, percent) in dome(center, radius) {
+    mess.spill(
+      cell,
+      Wash.by_kind(depth.water * percent / 100, kind => depth.dirt(kind) * percent / 100),
+    )
+  }
+}
+
+// Slops a little of a bucket's water onto the floor.
+pub fn slosh(edit mess: Mess, bucket: BucketId, center: Vec2) {
+  for (cell, percent) in dome(center, 6) { mess.slosh(bucket, cell, percent * 120) }
+}
+
+// The cells around a center, each with its depth as a percentage of the middle's.
+fn dome(center: Vec2, radius: F32) -> List<(Cell, Int)> {
   (first, last) = (tiles.cell_at(center - radius), tiles.cell_at(center + radius))
+  var cells = List<(Cell, Int)>()
   for y in first / width..=last / width {
     for x in first % width..=last % width {
       outward = (vec2(F32(x), F32(y)) + 0.5 - center).length_squared() / (radius * radius)
-      percent = (100 - 100 * outward).to_int_clamped(0, 100)
-      share = Wash.by_kind(depth.water * percent / 100, kind => depth.dirt(kind) * percent / 100)
-      mess.spill(y * width + x, share)
+      cells.push((y * width + x, (100 - 100 * outward).to_int_clamped(0, 100)))
     }
   }
+
+  cells
 }
 
 pub fn step(edit mess: Mess, tick: Size) {

@@ -1,0 +1,73 @@
+// The game in play. It passes on the player's gestures, steps the kitchen and draws it.
+import browser
+import gpu
+import graphics
+import ../picture/grain { Grain }
+import ../picture/scene
+import ../world/clock { ticks_per_second }
+import ../world/hand { Gesture }
+import ../world/kitchen { Kitchen }
+
+// Each GPU that's found has its own number, since a texture is no use on any but its own.
+pub type Graphics = starting | ready(Int) | missing
+
+pub var status = Graphics.starting
+
+var screen: HTMLCanvasElement? = none
+var gestures: List<Gesture> = []
+
+pub fn show_on(canvas: HTMLCanvasElement) { @screen = canvas }
+
+pub fn make(gesture: Gesture) {
+  if @status is :ready(_) { @gestures.push(gesture) }
+}
+
+// A browser may take its GPU away, as after a long sleep, and then have none for a while.
+task find_gpu {
+  var found = 0
+  loop {
+    if await gpu.start() {
+      found += 1
+      @status = :ready(found)
+      await gpu.lost()
+      @status = :starting
+    } else {
+      @status = :missing
+    }
+
+    await sleep(2s)
+  }
+}
+
+task play {
+  run while @screen is some(canvas)
+
+  var kitchen = Kitchen(Random.below(1_000_000))
+  loop {
+    await until @status is :ready(_)
+    await play_while_gpu_lasts(edit kitchen, canvas)
+  }
+}
+
+fn play_while_gpu_lasts(edit kitchen: Kitchen, canvas: HTMLCanvasElement) {
+  this_gpu = @status
+  var grain = Grain(), ticks_due = 0.25
+  var last_frame = await Window.next_frame()
+  loop {
+    now = await Window.next_frame()
+    if @status != this_gpu { return }
+
+    // A hidden tab gets no frames, so the gap is limited.
+    ticks_due += min(now - last_frame, 100.0) / 1000.0 * ticks_per_second
+    last_frame = now
+    for gesture in replace(edit @gestures, []) { kitchen.make(gesture) }
+    while ticks_due >= 1.0 {
+      kitchen.step()
+      grain.record(kitchen.mop)
+      ticks_due -= 1.0
+    }
+
+    graphics.resize_to_display(canvas)
+    scene.draw(canvas, kitchen, edit grain)
+  }
+}

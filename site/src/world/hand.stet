@@ -1,0 +1,79 @@
+// The player's hand, which can touch only the chairs and the buckets.
+import shading { Vec2, vec2 }
+import ../rules/mess { Mess }
+import ../rules/tiles
+import ./furniture { Furniture, Kind }
+import ./puddles
+
+// A bucket slops over if it's carried more than this many cells in a tick.
+const steady_speed: F32 = 7
+
+// A press counts as a tap unless the hand strays farther than this.
+const tap_slack: F32 = 4
+
+// A press on bare floor brings out a new piece of that kind.
+pub type Gesture = point(Vec2) | press(Kind) | release | leave
+
+// The piece hangs `offset` from `carried`, which trails behind the hand.
+pub data Grip { index: Size, offset: Vec2, carried: Vec2, is_tap: Bool }
+
+pub type Hand { pub readonly at: Vec2? = none, pub readonly grip: Grip? = none }
+
+pub fn Hand.new() -> Hand { Hand {} }
+
+// The piece that it holds, or else the nearest one whose picture it's over.
+pub fn Hand.piece(self, furniture: Furniture) -> Size? {
+  if @grip is some(grip) { return grip.index }
+  at = try @at
+  distances = furniture.pieces.map(piece => ((piece.at - vec2(0, 10) - at) / vec2(17, 26)).length())
+  distances.find_where(distance => distance < 1 and distances.all(other => distance <= other))
+}
+
+pub fn Hand.is_over_tiles(self) -> Bool { @at is some(at) and tiles.keep_inside(at, 0) == at }
+
+pub fn Hand.make(edit self, gesture: Gesture, edit furniture: Furniture, mop_at: Vec2) {
+  match gesture {
+    :point(at) => {
+      @at = at
+      if edit @grip is some(grip) and (at - grip.carried).length() > tap_slack {
+        grip.is_tap = false
+      }
+    }
+    :press(kind) => @grab(kind, edit furniture, mop_at)
+    :release => @let_go(edit furniture, mop_at)
+    :leave => self = Hand()
+  }
+}
+
+fn Hand.grab(edit self, kind: Kind, edit furniture: Furniture, mop_at: Vec2) {
+  at = @at else return
+  if @piece(furniture) is some(index) {
+    @grip = Grip { index, offset: furniture.pieces[index].at - at, carried: at, is_tap: true }
+  } else if @is_over_tiles() {
+    index = furniture.add(kind, at, mop_at) else return
+    @grip = Grip { index, offset: Vec2.zero(), carried: at, is_tap: false }
+  }
+}
+
+fn Hand.let_go(edit self, edit furniture: Furniture, mop_at: Vec2) {
+  grip = @grip.take() else return
+  if grip.is_tap {
+    furniture.put_away(grip.index)
+  } else if @at is some(at) {
+    furniture.move(grip.index, at + grip.offset, mop_at)
+  }
+}
+
+pub fn Hand.carry(edit self, edit furniture: Furniture, edit mess: Mess, mop_at: Vec2) {
+  at = @at else return
+  if edit @grip is some(grip) and not grip.is_tap and (at - grip.carried).length() > 0.1 {
+    stride = (at - grip.carried) * 0.35
+    grip.carried += stride
+    piece = furniture.pieces[grip.index]
+    if piece.bucket is some(bucket) and stride.length() > steady_speed {
+      puddles.slosh(edit mess, bucket, piece.at)
+    }
+
+    furniture.move(grip.index, grip.carried + grip.offset, mop_at)
+  }
+}

@@ -1,0 +1,53 @@
+const mop_at: Vec2 = vec2(300, 180)
+
+type Trial { hand: Hand, furniture: Furniture, mess: Mess }
+
+// Begins with one piece at (50, 50).
+fn Trial.new(kind: Kind) -> Trial {
+  var trial = Trial { hand: Hand(), furniture: Furniture(), mess: Mess() }
+  trial.make([:point(vec2(50, 50)), :press(kind), :release])
+  trial
+}
+
+// Makes one gesture at each tick.
+fn Trial.make(edit self, gestures: [Gesture]) {
+  for gesture in gestures {
+    @hand.make(gesture, edit @furniture, mop_at)
+    @hand.carry(edit @furniture, edit @mess, mop_at)
+  }
+}
+
+fn Trial.places(self) -> List<Vec2> { @furniture.pieces.map(piece => piece.at) }
+
+test "a tap on the floor sets a chair down, and a tap on the chair puts it away" {
+  var trial = Trial(:chair)
+  expect trial.places() == [vec2(50, 50)]
+  trial.make([:point(vec2(55, 30)), :press(:bucket), :point(vec2(56, 31)), :release])
+  expect trial.places() == []
+}
+
+test "a tap on the counter does nothing" {
+  var trial = Trial(:chair)
+  trial.make([:point(vec2(200, -20)), :press(:chair), :release])
+  expect trial.places() == [vec2(50, 50)]
+}
+
+test "a piece moves as far as the hand that drags it" {
+  var trial = Trial(each(Kind.all))
+  trial.make([:point(vec2(55, 40)), :press(:chair), :point(vec2(155, 70)), :release])
+  expect trial.places() == [vec2(150, 80)]
+}
+
+test "a touch that's interrupted leaves the chair where it was" {
+  var trial = Trial(:chair)
+  trial.make([:press(:chair), :leave, :point(vec2(155, 70)), :release])
+  expect trial.places() == [vec2(50, 50)]
+}
+
+test "a bucket slops over only if it's hurried" {
+  (pace, slops) = each((4, false), (12, true))
+  var trial = Trial(:bucket)
+  trial.make([:press(:bucket)])
+  trial.make(List.filled_by(20, k => Gesture.point(vec2(F32(50 + k * pace), 50))))
+  expect trial.mess.floor.any(cell => cell.water > 0) == slops
+}
