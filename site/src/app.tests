@@ -112,7 +112,7 @@ test "the kitchen is as it was when a lost GPU comes back" {
   drag(tab, vec2(120, 180), vec2(120, 180))
   wait(100ms)
   tab.lose_gpu(missing_for: 1s)
-  wait(2300ms)
+  skip(tab, 2500ms)
   expect is_cushion(color_at(tab, 124, 169)) and is_blue(color_at(tab, 312, 140))
 }
 

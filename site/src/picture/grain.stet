@@ -36,7 +36,7 @@ pub fn Grain.record(edit self, mop: Mop) {
       @strokes.push(Stroke {
         from: strand.before[joint],
         to: strand.joints[joint],
-        tone: smoothstep(0, 1, random(seed)),
+        tone: smoothstep(1, 0, strand.looseness(joint)),
         bias: direction(F32(strand.id) * 0.34 + random(seed + 2) * 1.5),
         radius: 0.3 + random(seed + 1) * 0.45,
       })

@@ -6,7 +6,7 @@ import ./wash { Dirt, Room, Wash, total }
 
 pub const strand_count = 56
 pub const bucket_count = 3
-pub const bucket_capacity = 90_000_000
+pub const bucket_capacity = 200_000_000
 
 pub type StrandId = Int where 0 <= it < strand_count
 pub type BucketId = Int where 0 <= it < bucket_count

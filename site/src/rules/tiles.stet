@@ -20,6 +20,12 @@ pub fn cell_at(point: Vec2) -> Cell {
   point.y.to_int_clamped(0, height - 1) * width + point.x.to_int_clamped(0, width - 1)
 }
 
+// Tiles are numbered in rows too.
+pub fn tile_at(point: Vec2) -> Size {
+  cell = cell_at(point)
+  cell / width / tile_size * across + cell % width / tile_size
+}
+
 // The nearest point that's at least `margin` inside the floor's edges.
 pub fn keep_inside(point: Vec2, margin: F32) -> Vec2 {
   point.max(vec2(margin, margin)).min(size - margin)

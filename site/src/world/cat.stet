@@ -8,7 +8,7 @@ import ./jars
 
 const cells_per_second: F32 = 34
 const paw_reach: F32 = 20
-const nap_seconds: F32 = 24
+const nap_seconds: F32 = 20
 const teasing_seconds: F32 = 3.5
 
 pub type Mood = napping | prowling | teasing | admiring

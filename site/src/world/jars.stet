@@ -124,7 +124,7 @@ fn Jar.dribble(self, edit mess: Mess, edit rng: Rng) {
 // Soot is a powder, so it scatters where a liquid would hold together.
 fn Jar.pour(self, edit mess: Mess, center: Vec2, size: F32, edit rng: Rng) {
   (x, y) = if @kind is :soot { rng.normal32_pair() } else { (0, 0) }
-  depth = Wash.by_kind(water_in(@kind), kind => if kind == @kind { 14_000 } else { 0 })
+  depth = Wash.by_kind(water_in(@kind), kind => if kind == @kind { 15_000 } else { 0 })
   puddles.pour(
     edit mess,
     center + vec2(x, y) * 3.5,

@@ -4,14 +4,17 @@ import shading { Vec2, vec2 }
 import ../rules/mess { Mess, bucket_capacity, bucket_count }
 import ../rules/wash { Dirt }
 import ./cat { Cat }
+import ./clock { ticks_per_second }
 import ./furniture { Furniture }
 import ./hand { Gesture, Hand }
 import ./jars { Jar }
 import ./mop { Mop }
 import ./puddles
+import ./score { Score }
+import ./survey
 
 const mop_start: Vec2 = vec2(185, 135)
-const ticks_per_settling = 10
+const ticks_per_settling = 15
 
 // `jars` has one for each kind of dirt, in the order of `Dirt.all`.
 pub type Kitchen {
@@ -21,6 +24,7 @@ pub type Kitchen {
   pub readonly jars: List<Jar>,
   pub readonly cat: Cat = Cat {},
   pub readonly hand: Hand = Hand(),
+  pub readonly score: Score = Score(),
   pub readonly ticks: Size = 0,
   rng: Rng,
 }
@@ -66,6 +70,7 @@ pub fn Kitchen.step(edit self) {
   @mop.step(edit @mess, @furniture)
   puddles.step(edit @mess, @ticks)
   if @ticks % ticks_per_settling == 0 { @rest_buckets() }
+  if @ticks % ticks_per_second == 0 { @score.inspect(survey.grime_by_patch(@mess)) }
 }
 
 fn Kitchen.rest_buckets(edit self) {

@@ -1,5 +1,3 @@
-import ./clock { ticks_per_second }
-
 fn Kitchen.run(edit self, seconds: Int) {
   for _ in 0..seconds * ticks_per_second { @step() }
 }
@@ -13,4 +11,53 @@ test "the cat spills the jam within ten seconds, and something else after her na
 
   kitchen.run(40)
   expect kitchen.mess.spilled.jam == first.jam and kitchen.mess.spilled.grime() > first.grime()
+}
+
+// Plays as an attentive person would, by keeping the clearest bucket beside the mop and leaving
+// the others in the corners to settle.
+fn Kitchen.tend(edit self) {
+  _ = @furniture.add(:bucket, Vec2.zero(), @mop.walker.at)
+  if @mop.chore is not :scrubbing { return }
+  murk = @mess.buckets.map(bucket => bucket.grime())
+  for index, piece in copy @furniture.pieces {
+    bucket = piece.bucket else continue
+    is_clearest = murk.find_where(other => other == murk.min()) == bucket
+    @furniture.move(
+      index,
+      if is_clearest { @mop.walker.at } else { vec2(F32(bucket) * 195, 0) },
+      @mop.walker.at,
+    )
+  }
+}
+
+test "after four minutes the floor is presentable only if someone has tended the buckets" {
+  set_time_limit(3m)
+  is_tended = each(false, true)
+  var kitchen = Kitchen(1)
+  for _ in 0..80 {
+    if is_tended { kitchen.tend() }
+    kitchen.run(3)
+  }
+
+  expect (kitchen.score.run > 0) == is_tended
+}
+
+type Offset = Int where -60 <= it <= 60
+
+test "whatever is dropped in its way, the mop keeps out of the furniture" (
+  drags: [(furniture.Kind, Offset, Offset); 8],
+) {
+  set_time_limit(3m)
+  var kitchen = Kitchen(1)
+  for (kind, x, y) in drags {
+    kitchen.make(:point(kitchen.mop.head.at + vec2(F32(x), F32(y))))
+    kitchen.make(:press(kind))
+    kitchen.make(:point(kitchen.mop.head.at + vec2(F32(y), F32(x))))
+    for _ in 0..40 {
+      kitchen.step()
+      expect kitchen.furniture.is_open[kitchen.mop.walker.patch()]
+    }
+
+    kitchen.make(:release)
+  }
 }

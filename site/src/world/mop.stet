@@ -11,7 +11,7 @@ import ./survey
 import ./walker { Walker }
 
 // The water that a strand holds after a rinse.
-pub const soak = 420_000
+pub const soak = 700_000
 
 const scrubs_per_rinse = 2
 const scrub_ticks = 96

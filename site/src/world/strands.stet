@@ -10,7 +10,7 @@ pub const joint_count = 9
 
 // The mop's weight squeezes a strand near its root, so that part tends to wet the floor, and the
 // loose tip tends to soak it up again.
-const room_at_joint: [Room; joint_count] = [250, 250, 250, 300, 400, 550, 700, 800, 800]
+const room_at_joint: [Room; joint_count] = [350, 350, 350, 450, 650, 900, 1200, 1400, 1400]
 
 // The place that the strands hang from. `curl` is how far their tips lag behind as it turns, and
 // `spread` is the share of their length that they lie out to.
@@ -46,17 +46,22 @@ pub fn Strand.follow(edit self, head: Head) {
   }
 }
 
+// How loosely the yarn is spun at a joint, from 0 to 1.
+pub fn Strand.looseness(self, joint: Int) -> F32 { random(@id * joint_count + joint) }
+
 pub fn Strand.avoid(edit self, furniture: Furniture) {
   for edit joint in @joints { joint = furniture.push_out(joint, 0.5) }
 }
 
-// Trades with each cell that the strand has just been dragged over.
+// Trades with each cell that the strand has just been dragged over. The yarn is uneven, so some
+// joints leave a wetter line than others.
 pub fn Strand.wipe(self, edit mess: Mess) {
   for k in 2..joint_count {
     (from, to) = (@before[k], @joints[k])
+    room = room_at_joint[k] * (45 + @looseness(k) * 130).to_int_clamped(1, 200) / 100
     touches = ((to - from).length() + 1).to_int_clamped(1, 6)
     for touch in 1..=touches {
-      mess.touch(@id, tiles.cell_at(from.mix(to, F32(touch) / F32(touches))), room_at_joint[k])
+      mess.touch(@id, tiles.cell_at(from.mix(to, F32(touch) / F32(touches))), room)
     }
   }
 }

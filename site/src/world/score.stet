@@ -1,0 +1,50 @@
+// How the floor would strike the cook, if she came in now.
+import ../rules/patches
+import ../rules/tiles
+
+// A tile is clean if it has no more dirt than a faint wash all over it would leave.
+const most_on_clean_tile = 300 * tiles.tile_size * tiles.tile_size
+
+pub table Verdict | label: Str    | least_clean: Int {
+  gleaming        | "Gleaming"    | 80
+  presentable     | "Presentable" | 60
+  streaky         | "Streaky"     | 42
+  modern_art      | "Modern art"  | 0
+}
+
+// `run` is for how many seconds the floor has been presentable or better. `just_cleaned` has the
+// tiles that were dirty a second ago.
+pub type Score {
+  is_clean: List<Bool>,
+  pub readonly just_cleaned: List<Size> = [],
+  pub readonly run: Size = 0,
+  pub readonly best_run: Size = 0,
+}
+
+pub fn Score.new() -> Score { Score { is_clean: List.filled(tiles.count, true) } }
+
+pub fn Score.clean_tiles(self) -> Int { @is_clean.count(is_clean => is_clean) }
+
+pub fn Score.verdict(self) -> Verdict {
+  Verdict.all.first_where(verdict => @clean_tiles() >= verdict.least_clean)
+    else panic("the last one always fits")
+}
+
+// This is called once a second.
+pub fn Score.inspect(edit self, grime_by_patch: [Int]) {
+  @just_cleaned.clear()
+  for tile, grime in by_tile(grime_by_patch) {
+    is_clean = grime <= most_on_clean_tile
+    if is_clean and not @is_clean[tile] { @just_cleaned.push(tile) }
+    @is_clean[tile] = is_clean
+  }
+
+  @run = if @verdict() is :gleaming | :presentable { @run + 1 } else { 0 }
+  @best_run = max(@best_run, @run)
+}
+
+fn by_tile(by_patch: [Int]) -> List<Int> {
+  var sums = List.filled(tiles.count, 0)
+  for patch, amount in by_patch { sums[tiles.tile_at(patches.center(patch))] += amount }
+  sums
+}

@@ -1,0 +1,31 @@
+import shading { vec2 }
+
+// Puts a blot in the middle of each of the first few tiles.
+fn blots(count: Int) -> List<Int> {
+  var grime = List.filled(patches.count, 0)
+  for tile in 0..count {
+    grime[patches.at(vec2(F32(tile % 13), F32(tile / 13)) * 30 + 15)] = 1_000_000
+  }
+
+  grime
+}
+
+test "a run lasts while 60 tiles are clean, and the best one is remembered" {
+  var score = Score()
+  for dirty in [0, 31, 31] { score.inspect(blots(dirty)) }
+  expect (score.clean_tiles(), score.verdict(), score.run) == (60, :presentable, 3)
+
+  score.inspect(blots(32))
+  expect (score.verdict(), score.run, score.best_run) == (:streaky, 0, 3)
+
+  score.inspect(blots(30))
+  expect (score.run, score.best_run) == (1, 3) and score.just_cleaned == [30, 31]
+}
+
+test "a tile's nine patches count together" {
+  var score = Score()
+  score.inspect(List.filled(patches.count, most_on_clean_tile / 9))
+  expect (score.clean_tiles(), score.verdict()) == (91, :gleaming)
+  score.inspect(List.filled(patches.count, most_on_clean_tile / 9 + 1))
+  expect (score.clean_tiles(), score.verdict()) == (0, :modern_art)
+}
