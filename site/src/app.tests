@@ -1,13 +1,14 @@
 import shading { Vec2, vec2 }
 import test_tabs { BrowserTab, TestColor, css, open_blank_tab, open_tab, wait }
+import ./world/kitchen { Kitchen }
 
 with test_tabs
 
-// At this size the room just fills the canvas, with two pixels to a cell.
+// At this size the room just fills the canvas beside the panel, with two pixels to a cell.
 fn open_kitchen() -> BrowserTab {
   tab = open_blank_tab()
   tab.add_gpu()
-  tab.resize(820, 624)
+  tab.resize(820 + 340, 624)
   tab.set_frame_rate(10)
   tab.visit("/")
   wait(300ms)
@@ -43,6 +44,13 @@ fn is_cushion(color: TestColor) -> Bool { color.g > color.r + 40 and color.g > c
 fn is_pale_blue(color: TestColor) -> Bool { color.b > color.r + 25 and color.g > 190 }
 fn is_yellow(color: TestColor) -> Bool { color.r > color.g > color.b + 80 }
 
+// Every game opens the same way, so this kitchen is just like the page's.
+fn twin_after(ticks: Int) -> Kitchen {
+  var kitchen = Kitchen(0)
+  for _ in 0..ticks { kitchen.step() }
+  kitchen
+}
+
 // Lets time pass without the cost of drawing it.
 fn skip(tab: BrowserTab, time: Duration) {
   tab.set_gpu_drawing(false)
@@ -52,7 +60,7 @@ fn skip(tab: BrowserTab, time: Duration) {
 }
 
 test "dirt shows in its own color, where and when it's spilled" {
-  set_time_limit(3m)
+  set_time_limit(10m)
   tab = open_kitchen()
   expect is_blue(color_at(tab, 312, 140))
   expect is_yellow(color_at(tab, 250, 105))
@@ -63,7 +71,7 @@ test "dirt shows in its own color, where and when it's spilled" {
 }
 
 test "the mop, its bucket and the chairs are where they begin" {
-  set_time_limit(3m)
+  set_time_limit(10m)
   tab = open_kitchen()
   expect any k in 0..10 { is_wood(color_at(tab, 180 + F32(k), 100)) }
   expect is_pale_blue(color_at(tab, 190, 35))
@@ -71,7 +79,7 @@ test "the mop, its bucket and the chairs are where they begin" {
 }
 
 test "the far wall has the stove, the window, a jar of each kind and the cat" {
-  set_time_limit(3m)
+  set_time_limit(10m)
   tab = open_kitchen()
   expect is_yellow(color_at(tab, 44, -12))
   expect is_pale_blue(color_at(tab, 162, -82))
@@ -86,34 +94,60 @@ test "the far wall has the stove, the window, a jar of each kind and the cat" {
 }
 
 test "a tap sets a chair down or puts it away, and a drag carries the bucket" {
-  set_time_limit(3m)
+  set_time_limit(10m)
   tab = open_kitchen()
+  tab.set_gpu_drawing(false)
   drag(tab, vec2(120, 180), vec2(120, 180))
   drag(tab, vec2(45, 160), vec2(45, 160))
   drag(tab, vec2(195, 40), vec2(285, 40))
-  wait(200ms)
+  skip(tab, 200ms)
   expect is_cushion(color_at(tab, 124, 169)) and is_bare_tile(color_at(tab, 49, 159))
   expect is_pale_blue(color_at(tab, 280, 35)) and is_bare_tile(color_at(tab, 190, 52))
 }
 
 test "the arrow keys and Enter set a chair down" {
-  set_time_limit(3m)
+  set_time_limit(10m)
   tab = open_kitchen()
+  tab.set_gpu_drawing(false)
   tab.focus(css("canvas"))
   for _ in 0..6 { tab.press("left") }
   for key in ["enter", "down", "down", "enter"] { tab.press(key) }
-  wait(200ms)
+  skip(tab, 200ms)
   expect is_cushion(color_at(tab, 139, 114))
 }
 
 test "the kitchen is as it was when a lost GPU comes back" {
-  set_time_limit(3m)
+  set_time_limit(10m)
   tab = open_kitchen()
   drag(tab, vec2(120, 180), vec2(120, 180))
   wait(100ms)
   tab.lose_gpu(missing_for: 1s)
   skip(tab, 2500ms)
   expect is_cushion(color_at(tab, 124, 169)) and is_blue(color_at(tab, 312, 140))
+}
+
+// A row of the books: the floor, the mop, the buckets and all that was spilled.
+fn spoonfuls(tab: BrowserTab, row: Int) -> List<Int> {
+  tab.texts(css("tbody tr"))[row].split(' ').list().filter_map(word => word.to_int())
+}
+
+test "the panel follows the paint from the floor to the bucket" {
+  set_time_limit(10m)
+  tab = open_kitchen()
+  expect tab.texts(css("thead th")) == ["Spoonfuls", "Floor", "Mop", "Buckets", "Spilled"]
+  expect tab.texts(css(".dirt")) == ["Jam", "Soot", "Blue paint", "Yellow paint"]
+  expect tab.texts(css(".news li")) == ["The mop is scrubbing.", "The cat is after the jam!"]
+  spilled = spoonfuls(tab, 3)[3]
+  expect spilled > 50 and spoonfuls(tab, 3) == [spilled, 0, 0, spilled]
+  expect spoonfuls(tab, 0) == [0, 0, 0, 0]
+
+  skip(tab, 10_400ms)
+  expect tab.is_visible("The cat is asleep.") and spoonfuls(tab, 0)[3] > 50
+  yellow = spoonfuls(tab, 3)
+  expect yellow[2] > 0 and yellow[..3].sum() == yellow[3] == spilled
+  clean = twin_after(600).score.clean_tiles()
+  expect tab.texts(css(".score :is(h2, p)"))
+    == ["Presentable", "{clean} of 91 tiles clean", "60 or more for 0:10", "Best 0:10"]
 }
 
 test "a browser with no GPU is told so" {

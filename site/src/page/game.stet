@@ -7,11 +7,15 @@ import ../picture/scene
 import ../world/clock { ticks_per_second }
 import ../world/hand { Gesture }
 import ../world/kitchen { Kitchen }
+import ./report { Report }
+
+const report_ms = 250.0
 
 // Each GPU that's found has its own number, since a texture is no use on any but its own.
 pub type Graphics = starting | ready(Int) | missing
 
 pub var status = Graphics.starting
+pub var report: Report? = none
 
 var screen: HTMLCanvasElement? = none
 var gestures: List<Gesture> = []
@@ -51,7 +55,7 @@ task play {
 
 fn play_while_gpu_lasts(edit kitchen: Kitchen, canvas: HTMLCanvasElement) {
   this_gpu = @status
-  var grain = Grain(), ticks_due = 0.25
+  var grain = Grain(), ticks_due = 0.25, report_due = 0.0
   var last_frame = await Window.next_frame()
   loop {
     now = await Window.next_frame()
@@ -67,6 +71,7 @@ fn play_while_gpu_lasts(edit kitchen: Kitchen, canvas: HTMLCanvasElement) {
       ticks_due -= 1.0
     }
 
+    if now >= report_due { (@report, report_due) = (Report(kitchen), now + report_ms) }
     graphics.resize_to_display(canvas)
     scene.draw(canvas, kitchen, edit grain)
   }

@@ -24,34 +24,36 @@ pub type Kitchen {
   pub readonly jars: List<Jar>,
   pub readonly cat: Cat = Cat {},
   pub readonly hand: Hand = Hand(),
-  pub readonly score: Score = Score(),
+  pub readonly score: Score,
   pub readonly ticks: Size = 0,
-  rng: Rng,
+  splatter: Rng,
+  whims: Rng,
 }
 
-// The cat has already been at the paint, so that the mop has work from the start.
+// Every game opens the same way, with two jars already spilled. The seed decides what the cat does
+// after her first nap.
 pub fn Kitchen.new(seed: Int) -> Kitchen {
-  var kitchen = Kitchen {
-    mess: Mess(),
-    mop: Mop(mop_start),
-    furniture: Furniture(),
-    jars: Dirt.all.map(kind => Jar(kind)),
-    rng: random.new(seed),
+  var mess = Mess(), furniture = Furniture(), splatter = random.new(0)
+  _ = furniture.add(:bucket, vec2(195, 50), mop_start)
+  _ = furniture.add(:chair, vec2(45, 170), mop_start)
+  _ = furniture.add(:chair, vec2(360, 50), mop_start)
+  mess.rinse(0, mop.soak)
+  for (kind, at) in [(Dirt.yellow_paint, vec2(250, 105)), (Dirt.blue_paint, vec2(312, 140))] {
+    var jar = Jar(kind)
+    jar.knock(at)
+    while jar.stage is not :returning { jar.step(edit mess, furniture, edit splatter) }
   }
 
-  _ = kitchen.furniture.add(:bucket, vec2(195, 50), mop_start)
-  _ = kitchen.furniture.add(:chair, vec2(45, 170), mop_start)
-  _ = kitchen.furniture.add(:chair, vec2(360, 50), mop_start)
-  kitchen.mess.rinse(0, mop.soak)
-  kitchen.spill_at_once(:yellow_paint, vec2(250, 105))
-  kitchen.spill_at_once(:blue_paint, vec2(312, 140))
-  kitchen
-}
-
-fn Kitchen.spill_at_once(edit self, kind: Dirt, at: Vec2) {
-  var jar = Jar(kind)
-  jar.knock(at)
-  while jar.stage is not :returning { jar.step(edit @mess, @furniture, edit @rng) }
+  (score, shelf) = (Score(survey.grime_by_patch(mess)), Dirt.all.map(kind => Jar(kind)))
+  Kitchen {
+    mess,
+    mop: Mop(mop_start),
+    furniture,
+    jars: shelf,
+    score,
+    splatter,
+    whims: random.new(seed),
+  }
 }
 
 pub fn Kitchen.is_spill_coming(self) -> Bool {
@@ -65,8 +67,8 @@ pub fn Kitchen.make(edit self, gesture: Gesture) {
 pub fn Kitchen.step(edit self) {
   @ticks += 1
   @hand.carry(edit @furniture, edit @mess, @mop.walker.at)
-  if @cat.step(edit @rng) { @jars[Int(@cat.prey)].knock(@cat.aim) }
-  for edit jar in @jars { jar.step(edit @mess, @furniture, edit @rng) }
+  if @cat.step(edit @whims) { @jars[Int(@cat.prey)].knock(@cat.aim) }
+  for edit jar in @jars { jar.step(edit @mess, @furniture, edit @splatter) }
   @mop.step(edit @mess, @furniture)
   puddles.step(edit @mess, @ticks)
   if @ticks % ticks_per_settling == 0 { @rest_buckets() }

@@ -21,7 +21,9 @@ pub type Score {
   pub readonly best_run: Size = 0,
 }
 
-pub fn Score.new() -> Score { Score { is_clean: List.filled(tiles.count, true) } }
+pub fn Score.new(grime_by_patch: [Int]) -> Score {
+  Score { is_clean: clean_by_tile(grime_by_patch) }
+}
 
 pub fn Score.clean_tiles(self) -> Int { @is_clean.count(is_clean => is_clean) }
 
@@ -33,8 +35,7 @@ pub fn Score.verdict(self) -> Verdict {
 // This is called once a second.
 pub fn Score.inspect(edit self, grime_by_patch: [Int]) {
   @just_cleaned.clear()
-  for tile, grime in by_tile(grime_by_patch) {
-    is_clean = grime <= most_on_clean_tile
+  for tile, is_clean in clean_by_tile(grime_by_patch) {
     if is_clean and not @is_clean[tile] { @just_cleaned.push(tile) }
     @is_clean[tile] = is_clean
   }
@@ -43,8 +44,8 @@ pub fn Score.inspect(edit self, grime_by_patch: [Int]) {
   @best_run = max(@best_run, @run)
 }
 
-fn by_tile(by_patch: [Int]) -> List<Int> {
+fn clean_by_tile(grime_by_patch: [Int]) -> List<Bool> {
   var sums = List.filled(tiles.count, 0)
-  for patch, amount in by_patch { sums[tiles.tile_at(patches.center(patch))] += amount }
-  sums
+  for patch, amount in grime_by_patch { sums[tiles.tile_at(patches.center(patch))] += amount }
+  sums.map(grime => grime <= most_on_clean_tile)
 }

@@ -11,7 +11,7 @@ fn blots(count: Int) -> List<Int> {
 }
 
 test "a run lasts while 60 tiles are clean, and the best one is remembered" {
-  var score = Score()
+  var score = Score(blots(0))
   for dirty in [0, 31, 31] { score.inspect(blots(dirty)) }
   expect (score.clean_tiles(), score.verdict(), score.run) == (60, :presentable, 3)
 
@@ -23,7 +23,7 @@ test "a run lasts while 60 tiles are clean, and the best one is remembered" {
 }
 
 test "a tile's nine patches count together" {
-  var score = Score()
+  var score = Score(blots(0))
   score.inspect(List.filled(patches.count, most_on_clean_tile / 9))
   expect (score.clean_tiles(), score.verdict()) == (91, :gleaming)
   score.inspect(List.filled(patches.count, most_on_clean_tile / 9 + 1))

@@ -1,0 +1,48 @@
+// The score, the news and the books, which are shown beside the kitchen.
+import icons { Icon }
+import extra/data_table { column }
+import ../rules/accounts { Account }
+import ../rules/tiles
+import ../world/score { Score, Verdict }
+import ./report { Report, as_minutes }
+
+pub view Scoreboard(score: Score) {
+  <section class="score" aria-label="Score">
+    <h2>{score.verdict().label}</h2>
+    <p>"{score.clean_tiles()} of {tiles.count} tiles clean"</p>
+    <div class="gauge" class.is-short={score.clean_tiles() < Verdict.presentable.least_clean}>
+      <div class="filled" style.width="{score.clean_tiles() * 100 / tiles.count}%"></div>
+      <div class="goal" style.left="{Verdict.presentable.least_clean * 100 / tiles.count}%"></div>
+    </div>
+    <p>"{Verdict.presentable.least_clean} or more for {as_minutes(score.run)}"</p>
+    <p>"Best {as_minutes(score.best_run)}"</p>
+  </section>
+}
+
+pub view News(report: Report) {
+  <ul class="news">
+    <li><Icon name={icons.sparkles}/>{report.mop_news}</li>
+    <li><Icon name={icons.cat}/>{report.cat_news}</li>
+  </ul>
+}
+
+pub view Books(accounts: List<Account>) {
+  live columns = [
+    column("kind", "Spoonfuls", sortable: false),
+    column("floor", "Floor", sortable: false),
+    column("mop", "Mop", sortable: false),
+    column("buckets", "Buckets", sortable: false),
+    column("spilled", "Spilled", sortable: false),
+  ]
+  live table = data_table.table(accounts, account => account.kind.name, @columns)
+
+  <data_table.Table table={@table} label="Where the dirt is" cards={false} class="books">
+    view cell(account, field) {
+      if field == "kind" {
+        <span class="dirt dirt-{account.kind.name}">{account.kind.label}</span>
+      } else {
+        "{@table.cell_text(account, field)}"
+      }
+    }
+  </data_table.Table>
+}

@@ -1,0 +1,39 @@
+// What the panel says about the kitchen.
+import ../rules/accounts { Account }
+import ../rules/wash { Dirt }
+import ../world/kitchen { Kitchen }
+import ../world/mop { Mop }
+import ../world/score { Score }
+
+pub data Report { score: Score, accounts: List<Account>, mop_news: Text, cat_news: Text }
+
+pub fn Report.new(kitchen: Kitchen) -> Report {
+  Report {
+    score: kitchen.score,
+    accounts: Dirt.all.map(kind => accounts.of(kitchen.mess, kind)),
+    mop_news: mop_news(kitchen.mop),
+    cat_news: cat_news(kitchen),
+  }
+}
+
+fn mop_news(mop: Mop) -> Text {
+  if mop.lacks_bucket { return "The mop can't reach a bucket!" }
+  match mop.chore {
+    :seeking_dirt => "The mop is off to the dirtiest patch."
+    :scrubbing => "The mop is scrubbing."
+    :seeking_bucket => "The mop is off to the nearest bucket."
+    :rinsing(_) | :climbing_out => "The mop is rinsing."
+  }
+}
+
+fn cat_news(kitchen: Kitchen) -> Text {
+  match kitchen.cat.mood {
+    :napping => "The cat is asleep."
+    :prowling | :teasing => "The cat is after the {kitchen.cat.prey.label.lower_ascii()}!"
+    :admiring => "The cat regrets nothing."
+  }
+}
+
+pub fn as_minutes(seconds: Size) -> Text { "{seconds / 60}:{(seconds % 60).zero_pad(2)}" }
+
+expect as_minutes(125) == "2:05"
