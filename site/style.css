@@ -21,6 +21,13 @@ h1 { margin: 0 0 6px; font-size: 29px; color: #f6d68c; }
 .gauge.is-short .filled { background: #e8707f; }
 .gauge .goal { position: absolute; inset-block: -3px; width: 2px; background: white; }
 
+.supplies { display: grid; gap: 6px; }
+.supplies .segmented { display: grid; grid-template-columns: 1fr 1fr; width: 100%; }
+.supplies button { min-height: 38px; }
+button[aria-pressed="true"] { color: #261b16; background: #f6d68c; }
+details ul { margin: 6px 0 0; padding-inline-start: 18px; color: var(--muted-foreground); }
+footer { margin-top: auto; }
+
 .news { display: grid; gap: 4px; margin: 0; padding: 0; }
 .news li { display: flex; gap: 8px; align-items: center; margin: 0; }
 .news svg { color: #f6d68c; }

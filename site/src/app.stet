@@ -1,10 +1,12 @@
 // The page: the kitchen, and a panel beside it.
+import widgets/tooltips
+import ./page/controls { Pace, Supplies }
 import ./page/game
-import ./page/panel { Books, News, Scoreboard }
+import ./page/panel { Advice, Books, News, Scoreboard }
 import ./page/room { Room }
 
 view Page() {
-  <main class="dark">
+  <main class="dark" on.keydown={controls.press_key(event)}>
     <Room/>
     <aside>
       <header>
@@ -16,9 +18,13 @@ view Page() {
       if game.status is :missing { <p class="alert warning">"This page needs WebGPU."</p> }
       if game.report is some(report) {
         <Scoreboard score={report.score}/>
+        <Supplies furniture={report.furniture}/>
         <News report={report}/>
         <Books accounts={report.accounts}/>
+        <Advice/>
+        <Pace/>
       }
     </aside>
+    <tooltips.Tooltips/>
   </main>
 }

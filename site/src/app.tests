@@ -150,6 +150,45 @@ test "the panel follows the paint from the floor to the bucket" {
     == ["Presentable", "{clean} of 91 tiles clean", "60 or more for 0:10", "Best 0:10"]
 }
 
+test "a second bucket comes out of the supply, and goes back when the game starts over" {
+  set_time_limit(10m)
+  tab = open_kitchen()
+  tab.set_gpu_drawing(false)
+  tab.click("Bucket (2 left)")
+  drag(tab, vec2(120, 180), vec2(120, 180))
+  skip(tab, 400ms)
+  expect is_pale_blue(color_at(tab, 115, 165))
+  expect tab.texts(css(".supplies button")) == ["Chair (6 left)", "Bucket (1 left)"]
+
+  tab.set_gpu_drawing(false)
+  tab.click("Start over")
+  skip(tab, 400ms)
+  expect is_bare_tile(color_at(tab, 115, 165)) and tab.is_visible("Bucket (2 left)")
+}
+
+test "P stops the clock, and Hurry triples it" {
+  set_time_limit(10m)
+  tab = open_kitchen()
+  tab.set_gpu_drawing(false)
+  tab.press("p")
+  wait(2s)
+  expect tab.is_visible("Best 0:00")
+
+  tab.click("Hurry")
+  wait(1100ms)
+  tab.click("Pause")
+  wait(400ms)
+  expect tab.is_visible("Best 0:03")
+}
+
+test "the page fits a phone" {
+  set_time_limit(10m)
+  tab = open_kitchen()
+  tab.resize(360, 740)
+  expect not tab.overflows_horizontally(css("html, aside, .books"))
+  expect tab.bounding_box(css("canvas")).width == 360.0
+}
+
 test "a browser with no GPU is told so" {
   expect open_tab("/").is_visible("This page needs WebGPU.")
 }

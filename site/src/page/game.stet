@@ -14,17 +14,29 @@ const report_ms = 250.0
 // Each GPU that's found has its own number, since a texture is no use on any but its own.
 pub type Graphics = starting | ready(Int) | missing
 
+pub table Pace | speed: F64 {
+  paused       | 0.0
+  steady       | 1.0
+  hurried      | 3.0
+}
+
+pub var pace = Pace.steady
 pub var status = Graphics.starting
 pub var report: Report? = none
 
 var screen: HTMLCanvasElement? = none
 var gestures: List<Gesture> = []
+var games_begun = 0
 
 pub fn show_on(canvas: HTMLCanvasElement) { @screen = canvas }
 
 pub fn make(gesture: Gesture) {
   if @status is :ready(_) { @gestures.push(gesture) }
 }
+
+pub fn toggle_pace(pace: Pace) { @pace = if @pace == pace { :steady } else { pace } }
+
+pub fn start_over() { (@games_begun, @pace) = (@games_begun + 1, :steady) }
 
 // A browser may take its GPU away, as after a long sleep, and then have none for a while.
 task find_gpu {
@@ -45,6 +57,7 @@ task find_gpu {
 
 task play {
   run while @screen is some(canvas)
+  restart on @games_begun
 
   var kitchen = Kitchen(Random.below(1_000_000))
   loop {
@@ -62,9 +75,10 @@ fn play_while_gpu_lasts(edit kitchen: Kitchen, canvas: HTMLCanvasElement) {
     if @status != this_gpu { return }
 
     // A hidden tab gets no frames, so the gap is limited.
-    ticks_due += min(now - last_frame, 100.0) / 1000.0 * ticks_per_second
+    ticks_due += min(now - last_frame, 100.0) / 1000.0 * ticks_per_second * @pace.speed
     last_frame = now
     for gesture in replace(edit @gestures, []) { kitchen.make(gesture) }
+    if @pace is :paused { kitchen.carry() }
     while ticks_due >= 1.0 {
       kitchen.step()
       grain.record(kitchen.mop)

@@ -1,15 +1,17 @@
 // What the panel says about the kitchen.
 import ../rules/accounts { Account }
 import ../rules/wash { Dirt }
+import ../world/furniture { Furniture }
 import ../world/kitchen { Kitchen }
 import ../world/mop { Mop }
 import ../world/score { Score }
 
-pub data Report { score: Score, accounts: List<Account>, mop_news: Text, cat_news: Text }
+pub data Report { score: Score, furniture: Furniture, accounts: List<Account>, mop_news: Text, cat_news: Text }
 
 pub fn Report.new(kitchen: Kitchen) -> Report {
   Report {
     score: kitchen.score,
+    furniture: kitchen.furniture,
     accounts: Dirt.all.map(kind => accounts.of(kitchen.mess, kind)),
     mop_news: mop_news(kitchen.mop),
     cat_news: cat_news(kitchen),

@@ -3,6 +3,7 @@ import browser
 import shading { Vec2, vec2 }
 import ../picture/camera
 import ../rules/tiles
+import ./controls
 import ./game
 
 const key_stride: F32 = 10
@@ -33,7 +34,7 @@ pub view Room() {
     if event.button != 0 or @pointer_id is not none { return }
     (@pointer_id, @is_key_holding) = (event.id, false)
     follow(event)
-    game.make(:press(:chair))
+    game.make(:press(controls.chosen))
   }
 
   fn release(event: PointerEvent) {
@@ -55,7 +56,7 @@ pub view Room() {
   fn grab_or_drop() {
     point(@hand_at)
     @is_key_holding = not @is_key_holding
-    game.make(if @is_key_holding { :press(:chair) } else { :release })
+    game.make(if @is_key_holding { :press(controls.chosen) } else { :release })
   }
 
   <canvas

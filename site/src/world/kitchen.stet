@@ -64,9 +64,12 @@ pub fn Kitchen.make(edit self, gesture: Gesture) {
   @hand.make(gesture, edit @furniture, @mop.walker.at)
 }
 
+// This is part of every step, and can also be done while the clock is stopped.
+pub fn Kitchen.carry(edit self) { @hand.carry(edit @furniture, edit @mess, @mop.walker.at) }
+
 pub fn Kitchen.step(edit self) {
   @ticks += 1
-  @hand.carry(edit @furniture, edit @mess, @mop.walker.at)
+  @carry()
   if @cat.step(edit @whims) { @jars[Int(@cat.prey)].knock(@cat.aim) }
   for edit jar in @jars { jar.step(edit @mess, @furniture, edit @splatter) }
   @mop.step(edit @mess, @furniture)

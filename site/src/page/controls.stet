@@ -1,0 +1,55 @@
+// The buttons, and their keys.
+import icons { Icon }
+import widgets/shortcuts { Command }
+import ../world/furniture { Furniture, Kind }
+import ./game
+
+type Order = choose(Kind) | pause | hurry
+
+const commands: List<Command<Order>> = [
+  Command { id: :choose(:bucket), label: "Place buckets", keys: "b" },
+  Command { id: :choose(:chair), label: "Place chairs", keys: "c" },
+  Command { id: :pause, label: "Pause", keys: "p" },
+  Command { id: :hurry, label: "Hurry", keys: "h" },
+]
+
+// What a press on the bare floor brings out.
+pub var chosen = Kind.chair
+
+var listener = shortcuts.Listener()
+
+pub fn press_key(event: KeyEvent) {
+  order = @listener.press(event, commands) else return
+  match order {
+    :choose(kind) => @chosen = kind
+    :pause => game.toggle_pace(:paused)
+    :hurry => game.toggle_pace(:hurried)
+  }
+}
+
+pub view Supplies(furniture: Furniture) {
+  <section class="supplies">
+    <p>"Tap the floor to set down a"</p>
+    <div class="segmented" role="group" aria-label="What to set down">
+      for kind in Kind.all {
+        <button aria-pressed={@chosen == kind} data-tip="Place {kind.name}s" data-tip-keys={kind.label.first_bytes(1)} on.click={@chosen = kind}>
+          <Icon name={if kind is :chair { icons.armchair } else { icons.paint_bucket }}/>
+          "{kind.label} ({furniture.spare(kind)} left)"
+        </button>
+      }
+    </div>
+    <p>"Drag either to move it. Tap a chair to put it away."</p>
+  </section>
+}
+
+pub view Pace() {
+  <footer class="row">
+    <button class="small" aria-pressed={game.pace == :paused} data-tip="Stop the clock" data-tip-keys="P" on.click={game.toggle_pace(:paused)}>
+      <Icon name={icons.pause}/>"Pause"
+    </button>
+    <button class="small" aria-pressed={game.pace == :hurried} data-tip="Three times as fast" data-tip-keys="H" on.click={game.toggle_pace(:hurried)}>
+      <Icon name={icons.fast_forward}/>"Hurry"
+    </button>
+    <button class="small ghost end" on.click={game.start_over()}>"Start over"</button>
+  </footer>
+}
