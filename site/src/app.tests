@@ -1,5 +1,6 @@
 import shading { Vec2, vec2 }
 import test_tabs { BrowserTab, TestColor, css, open_blank_tab, open_tab, wait }
+import ./rules/patches
 import ./world/kitchen { Kitchen }
 
 with test_tabs
@@ -38,6 +39,7 @@ fn is_bare_tile(color: TestColor) -> Bool { color.r > 170 and color.g > 170 and 
 fn is_jam(color: TestColor) -> Bool { color.r > color.g + 70 and color.b > color.g }
 fn is_soot(color: TestColor) -> Bool { color.r < 80 and color.g < 80 and color.b < 80 }
 fn is_ginger(color: TestColor) -> Bool { color.r > color.g + 60 and color.g > color.b + 40 }
+fn is_violet(color: TestColor) -> Bool { color.b > color.r + 40 and color.r > color.g + 30 }
 fn is_blue(color: TestColor) -> Bool { color.b > color.r + 80 and color.b > color.g }
 fn is_wood(color: TestColor) -> Bool { color.r > color.g + 25 and color.g > color.b + 25 }
 fn is_cushion(color: TestColor) -> Bool { color.g > color.r + 40 and color.g > color.b }
@@ -91,6 +93,24 @@ test "the far wall has the stove, the window, a jar of each kind and the cat" {
   skip(tab, 5s)
   expect is_ginger(color_at(tab, 168, -52)) and not is_ginger(color_at(tab, 198, -52))
   expect not is_jam(color_at(tab, 146, -49))
+}
+
+// The colors of a square of pixels, one from each cell.
+fn colors_around(tab: BrowserTab, center: Vec2, side: Size) -> List<TestColor> {
+  corner = center - F32(side) / 2
+  List.filled_by(
+    side * side,
+    k => color_at(tab, corner.x + F32(k % side), corner.y + F32(k / side)),
+  )
+}
+
+test "the patch that the mop has picked is marked" {
+  set_time_limit(10m)
+  tab = open_kitchen()
+  corner = patches.center(twin_after(110).mop.walker.goal()) + vec2(5.5, -5.5)
+  expect not colors_around(tab, corner, 3).any(is_violet)
+  skip(tab, 1800ms)
+  expect colors_around(tab, corner, 3).any(is_violet)
 }
 
 test "a tap sets a chair down or puts it away, and a drag carries the bucket" {

@@ -32,7 +32,12 @@ pub view Supplies(furniture: Furniture) {
     <p>"Tap the floor to set down a"</p>
     <div class="segmented" role="group" aria-label="What to set down">
       for kind in Kind.all {
-        <button aria-pressed={@chosen == kind} data-tip="Place {kind.name}s" data-tip-keys={kind.label.first_bytes(1)} on.click={@chosen = kind}>
+        <button
+          aria-pressed={@chosen == kind}
+          data-tip="Place {kind.name}s"
+          data-tip-keys={kind.label.first_bytes(1)}
+          on.click={@chosen = kind}
+        >
           <Icon name={if kind is :chair { icons.armchair } else { icons.paint_bucket }}/>
           "{kind.label} ({furniture.spare(kind)} left)"
         </button>
@@ -44,10 +49,22 @@ pub view Supplies(furniture: Furniture) {
 
 pub view Pace() {
   <footer class="row">
-    <button class="small" aria-pressed={game.pace == :paused} data-tip="Stop the clock" data-tip-keys="P" on.click={game.toggle_pace(:paused)}>
+    <button
+      class="small"
+      aria-pressed={game.pace == :paused}
+      data-tip="Stop the clock"
+      data-tip-keys="P"
+      on.click={game.toggle_pace(:paused)}
+    >
       <Icon name={icons.pause}/>"Pause"
     </button>
-    <button class="small" aria-pressed={game.pace == :hurried} data-tip="Three times as fast" data-tip-keys="H" on.click={game.toggle_pace(:hurried)}>
+    <button
+      class="small"
+      aria-pressed={game.pace == :hurried}
+      data-tip="Three times as fast"
+      data-tip-keys="H"
+      on.click={game.toggle_pace(:hurried)}
+    >
       <Icon name={icons.fast_forward}/>"Hurry"
     </button>
     <button class="small ghost end" on.click={game.start_over()}>"Start over"</button>

@@ -34,7 +34,9 @@ pub fn make(gesture: Gesture) {
   if @status is :ready(_) { @gestures.push(gesture) }
 }
 
-pub fn toggle_pace(pace: Pace) { @pace = if @pace == pace { :steady } else { pace } }
+pub fn toggle_pace(pace: Pace) {
+  @pace = if @pace == pace { :steady } else { pace }
+}
 
 pub fn start_over() { (@games_begun, @pace) = (@games_begun + 1, :steady) }
 

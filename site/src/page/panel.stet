@@ -51,7 +51,9 @@ pub view Advice() {
   <details>
     <summary>"The cook's advice"</summary>
     <ul>
-      <li>"The mop rinses after every second patch, in the nearest bucket. A short walk leaves a short smear."</li>
+      <li>
+        "The mop rinses after every second patch, in the nearest bucket. A short walk leaves a short smear."
+      </li>
       <li>"It comes out as dirty as the water. Set a murky bucket aside, and it'll settle."</li>
       <li>"Carry buckets gently, or they slop."</li>
       <li>"Chairs can fence off one spill while the mop finishes another."</li>

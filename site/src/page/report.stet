@@ -6,7 +6,13 @@ import ../world/kitchen { Kitchen }
 import ../world/mop { Mop }
 import ../world/score { Score }
 
-pub data Report { score: Score, furniture: Furniture, accounts: List<Account>, mop_news: Text, cat_news: Text }
+pub data Report {
+  score: Score,
+  furniture: Furniture,
+  accounts: List<Account>,
+  mop_news: Text,
+  cat_news: Text,
+}
 
 pub fn Report.new(kitchen: Kitchen) -> Report {
   Report {

@@ -9,6 +9,7 @@ import ./cat_figure
 import ./furniture_figure
 import ./jar_figure
 import ./light { Light }
+import ./magic
 import ./mop_figure
 import ./sketch { Sketch }
 
@@ -22,6 +23,7 @@ pub fn sketch_of(kitchen: Kitchen, light: Light) -> Sketch {
     jar_figure.add_target(edit sketch, kitchen.cat.prey, kitchen.cat.aim, light.time)
   }
 
+  magic.add_goal(edit sketch, kitchen.mop, light.time)
   add_hand(edit sketch, kitchen, light.time)
   for (_, figure) in far_to_near(kitchen) {
     match figure {
@@ -31,6 +33,7 @@ pub fn sketch_of(kitchen: Kitchen, light: Light) -> Sketch {
     }
   }
 
+  magic.add_sparks(edit sketch, kitchen, light.time)
   sketch
 }
 

@@ -8,17 +8,19 @@ pub const fire_at: Vec2 = vec2(42, -19)
 pub const day_seconds = 240
 
 const noon: Rgb = rgb(0.9, 0.88, 0.88)
-const lamplight: Rgb = rgb(0.62, 0.5, 0.42)
+const midnight: Rgb = rgb(0.28, 0.37, 0.55)
+const mop_glow: Rgb = rgb(0.62, 0.46, 0.14)
 const sunbeam: Rgb = rgb(0.26, 0.23, 0.12)
 const sunset: Rgb = rgb(0.5, 0.2, 0.03)
-const moonbeam: Rgb = rgb(0.03, 0.13, 0.34)
-const firelight: Rgb = rgb(1, 0.38, 0.08)
+const moonbeam: Rgb = rgb(0.1, 0.17, 0.26)
+const firelight: Rgb = rgb(1.25, 0.5, 0.03)
 
 // `time` is the seconds since the morning. `slant` is how far the window's beam moves sideways for
-// each cell that it comes into the room. `night`, `dusk` and `fire` run from 0 to 1.
-pub data Light { time: F32, night: F32, dusk: F32, fire: F32, slant: F32 }
+// each cell that it comes into the room. `night`, `dusk` and `fire` run from 0 to 1. At night the
+// mop glows.
+pub data Light { time: F32, night: F32, dusk: F32, fire: F32, slant: F32, mop_at: Vec2 }
 
-pub fn Light.new(time: F32) -> Light {
+pub fn Light.new(time: F32, mop_at: Vec2) -> Light {
   angle = (time / day_seconds - 0.2) * tau
   night = smoothstep(0, -0.6, cos(angle))
   flicker = 0.85 + sin(time * 7) * 0.08 + sin(time * 11.3) * 0.07
@@ -28,16 +30,18 @@ pub fn Light.new(time: F32) -> Light {
     dusk: 4 * night * (1 - night),
     fire: flicker * (0.3 + night * 0.7),
     slant: sin(angle) * 0.5,
+    mop_at,
   }
 }
 
 // `shadow` runs from 0 in the open to 1 in full shade.
 pub fn Light.at(self, point: Vec2, shadow: F32) -> Rgb {
   corner = smoothstep(150 - @night * 110, 400 - @night * 110, (point - vec2(window_x, 60)).length())
-  ambient = noon.mix(lamplight, @night) * white.mix(rgb(0.34, 0.36, 0.4 + @night * 0.25), corner)
+  ambient = noon.mix(midnight, @night) * white.mix(rgb(0.34, 0.36, 0.42), corner)
   beam = sunbeam.mix(moonbeam, @night).mix(sunset, @dusk) * @beam_at(point)
   glow = firelight * (@fire * exp((point - fire_at).length() / -42))
-  ambient * white.mix(rgb(0.56, 0.56, 0.66), shadow) + (beam + glow) * (1 - shadow)
+  halo = mop_glow * (@night * exp((point - @mop_at).length_squared() / -5500))
+  (ambient + halo) * white.mix(rgb(0.56, 0.56, 0.66), shadow) + (beam + glow) * (1 - shadow)
 }
 
 // How much of the light from the window's six panes falls on a point of the floor.

@@ -1,4 +1,10 @@
+fn brightness(time: F32, mop_at: Vec2) -> F32 { Light(time, mop_at).at(vec2(330, 150), 0).g }
+
 test "night is darker than day, but leaves enough light to play by" {
-  (day, night) = (Light(0).at(vec2(330, 150), 0).g, Light(170).at(vec2(330, 150), 0).g)
-  expect 0.25 < night < day / 2
+  expect 0.25 < brightness(170, vec2(50, 50)) < brightness(0, vec2(50, 50)) / 2
+}
+
+test "the mop lights the floor around it, but only at night" {
+  expect brightness(170, vec2(320, 150)) > 2 * brightness(170, vec2(50, 50))
+  expect brightness(0, vec2(320, 150)) == brightness(0, vec2(50, 50))
 }

@@ -4,15 +4,14 @@ import shading { Rgb, Vec2, sin, smoothstep, srgb, vec2, white }
 import ../rules/mess { Mess, strand_count }
 import ../world/mop { Mop }
 import ./light { Light }
+import ./magic { gold, violet }
 import ./shapes { cone, disc, oval, rod }
 import ./sketch { Sketch, above }
 import ./stains
 
 const cotton: Rgb = srgb(0xfff8e6)
-const ash_wood: Rgb = srgb(0xc98d4e)
+const ash_wood: Rgb = srgb(0xa86a34)
 const brass: Rgb = srgb(0xe8b545)
-const ribbon: Rgb = srgb(0x8a4fd8)
-pub const magic: Rgb = srgb(0xffd98a)
 
 const handle_length: F32 = 58
 
@@ -21,7 +20,7 @@ pub fn add(edit sketch: Sketch, mop: Mop, mess: Mess, light: Light) {
   for k in 0..strand_count {
     // Taking them out of turn tangles them, where taking them in order would lay out a fan.
     strand = mop.strands[k * 23 % strand_count]
-    color = stains.over(cotton, stains.strengths(mess.strands[strand.id], 0.003))
+    color = stains.over(cotton, stains.strengths(mess.strands[strand.id], 0.002))
     sketch.add_curve(strand.joints.map(joint => lifted(joint, mop)), 1.05, color, finish: :yarn)
   }
 
@@ -45,7 +44,7 @@ fn add_shadow(edit sketch: Sketch, mop: Mop, light: Light) {
   for strand in mop.strands {
     for joint in 4..strand.joints.size by 4 {
       (from, to) = (strand.joints[joint - 4], strand.joints[joint])
-      sketch.add_shadow(rod(above(from, -1.2), above(to, -1.2), 1.6, white).blurred(1.4))
+      sketch.add_shadow(rod(above(from, -1.2), above(to, -1.2), 2.4, white).blurred(1.8))
     }
   }
 }
@@ -55,7 +54,7 @@ fn add_handle(edit sketch: Sketch, foot: Vec2, top: Vec2) {
   sketch.add(rod(foot.mix(top, 0.1), top, 1.5, ash_wood))
   sketch.add(cone(foot, foot.mix(top, 0.16), 3.6, 1.8, brass))
   sketch.add(disc(top, 2.7, brass, finish: :domed))
-  sketch.add_glow(disc(top, 3, magic).blurred(7).faded(0.7))
+  sketch.add_glow(disc(top, 3, gold).blurred(7).faded(0.7))
 }
 
 // Its two tails stream out behind the mop as it leans.
@@ -67,9 +66,9 @@ fn add_ribbon(edit sketch: Sketch, knot: Vec2, mop: Mop) {
       knot + stream * (F32(k) * 2) + stream.perpendicular() * (flutter - side * F32(k) * 0.2)
     })
 
-    sketch.add_curve(tail, 0.7, ribbon, finish: :flat)
+    sketch.add_curve(tail, 0.7, violet, finish: :flat)
     sketch.add(
-      oval(knot + vec2(side * 3, -1), vec2(3.2, 1.8), ribbon, finish: :domed).turned(side * -0.4)
+      oval(knot + vec2(side * 3, -1), vec2(3.2, 1.8), violet, finish: :domed).turned(side * -0.4)
     )
   }
 }

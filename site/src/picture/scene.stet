@@ -18,7 +18,8 @@ pub fn draw(canvas: HTMLCanvasElement, kitchen: Kitchen, edit grain: Grain) {
   var frame = Frame.new(canvas)
   view = camera.fitting(vec2(F32(frame.width), F32(frame.height)))
   pixel_size = view.size.y / F32(frame.height)
-  light = Light(F32(kitchen.ticks % (day_seconds * ticks_per_second)) * tick_seconds)
+  light =
+    Light(F32(kitchen.ticks % (day_seconds * ticks_per_second)) * tick_seconds, kitchen.mop.head.at)
   floor = Floor(kitchen.mess, grain)
   sketch = figures.sketch_of(kitchen, light)
   shadows = draw_shadows(edit frame, view, sketch.shadows)

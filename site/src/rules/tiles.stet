@@ -26,6 +26,10 @@ pub fn tile_at(point: Vec2) -> Size {
   cell / width / tile_size * across + cell % width / tile_size
 }
 
+pub fn center(tile: Size) -> Vec2 {
+  (vec2(F32(tile % across), F32(tile / across)) + 0.5) * tile_size
+}
+
 // The nearest point that's at least `margin` inside the floor's edges.
 pub fn keep_inside(point: Vec2, margin: F32) -> Vec2 {
   point.max(vec2(margin, margin)).min(size - margin)

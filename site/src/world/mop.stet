@@ -133,9 +133,9 @@ fn Mop.move_head(edit self, furniture: Furniture) {
   on_floor = furniture.push_out(@walker.eased + direction(@swing_angle) * @swing, 4)
   @head = Head {
     at: on_floor.mix(@dunk_at, smoothstep(0, 1, @dunk)),
-    angle: modulo(@head.angle + @turn * (1.8 + @dunk * 9) * tick_seconds, tau),
+    angle: modulo(@head.angle + @turn * (1.8 + @dunk * 3) * tick_seconds, tau),
     curl: @turn * 0.5,
-    spread: 1 - @dunk * 0.6,
+    spread: 1 - @dunk * 0.45,
   }
 
   @lean = @lean.mix((@walker.at - on_floor) * (1.5 - @dunk), 0.2)
