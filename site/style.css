@@ -8,7 +8,7 @@ main { display: grid; grid-template: 100dvh / minmax(0, 1fr) 340px; background: 
 canvas { width: 100%; height: 100%; touch-action: none; cursor: pointer; outline-offset: -2px; }
 canvas:active { cursor: grabbing; }
 
-aside { display: flex; flex-direction: column; gap: 18px; padding: 20px; overflow-y: auto; }
+aside { display: flex; flex-direction: column; gap: 14px; padding: 20px; overflow-y: auto; }
 aside > * { flex: none; }
 aside p { margin: 0; color: var(--muted-foreground); }
 h1 { margin: 0 0 6px; font-size: 29px; color: #f6d68c; }
@@ -25,8 +25,7 @@ h1 { margin: 0 0 6px; font-size: 29px; color: #f6d68c; }
 .supplies .segmented { display: grid; grid-template-columns: 1fr 1fr; width: 100%; }
 .supplies button { min-height: 38px; }
 button[aria-pressed="true"] { color: #261b16; background: #f6d68c; }
-details ul { margin: 6px 0 0; padding-inline-start: 18px; color: var(--muted-foreground); }
-footer { margin-top: auto; }
+details ul { margin: 6px 0 0; padding-inline-start: 18px; font-size: 13px; color: var(--muted-foreground); }
 
 .news { display: grid; gap: 4px; margin: 0; padding: 0; }
 .news li { display: flex; gap: 8px; align-items: center; margin: 0; }

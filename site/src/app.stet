@@ -21,8 +21,8 @@ view Page() {
         <Supplies furniture={report.furniture}/>
         <News report={report}/>
         <Books accounts={report.accounts}/>
-        <Advice/>
         <Pace/>
+        <Advice/>
       }
     </aside>
     <tooltips.Tooltips/>

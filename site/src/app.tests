@@ -113,6 +113,45 @@ test "the patch that the mop has picked is marked" {
   expect colors_around(tab, corner, 3).any(is_violet)
 }
 
+// How many times the color jumps between one pixel and the next, down a line 20 cells long.
+fn edges_below(tab: BrowserTab, top: Vec2) -> Int {
+  blues = List.filled_by(40, k => color_at(tab, top.x, top.y + F32(k) / 2).b)
+  List.filled_by(39, k => (blues[k] - blues[k + 1]).abs()).count(jump => jump > 15)
+}
+
+test "the mop streaks yellow paint to its bucket, hops in with yellow strands, and stains the water" {
+  set_time_limit(10m)
+  var twin = Kitchen(0)
+  while twin.mop.dunk < 1 { twin.step() }
+
+  // Strokes are combed into the floor only while the GPU is drawing.
+  tab = open_kitchen()
+  skip(tab, Duration.from_ms(twin.ticks * 1000 / 60) - 1300ms)
+  wait(1300ms)
+  expect edges_below(tab, vec2(222, 92)) > 8
+  expect colors_around(tab, vec2(201, 34), 3).any(is_yellow)
+    and colors_around(tab, vec2(186, 39), 4).any(is_pale_blue)
+
+  skip(tab, 1500ms)
+  expect is_yellow(color_at(tab, 186, 36))
+}
+
+test "a mop that's fenced in leaves the paint alone, and at night the paint shines" {
+  set_time_limit(10m)
+  tab = open_kitchen()
+  tab.set_gpu_drawing(false)
+  for k in 0..6 {
+    post = vec2(185, 135) + shading.direction(F32(k) * 1.047) * 38
+    drag(tab, vec2(100, 30), post)
+  }
+
+  tab.press("h")
+  skip(tab, 50s)
+  expect tab.is_visible("The mop can't reach a bucket!")
+  expect color_at(tab, 375, 15).r < 100
+  expect color_at(tab, 312, 140).b > 200 or color_at(tab, 250, 105).r > 230
+}
+
 test "a tap sets a chair down or puts it away, and a drag carries the bucket" {
   set_time_limit(10m)
   tab = open_kitchen()

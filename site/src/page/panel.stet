@@ -48,7 +48,7 @@ pub view Books(accounts: List<Account>) {
 }
 
 pub view Advice() {
-  <details>
+  <details open>
     <summary>"The cook's advice"</summary>
     <ul>
       <li>

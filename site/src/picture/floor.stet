@@ -2,7 +2,7 @@
 import graphics { Sampler, Texture }
 import math { pi }
 import shading {
-  mix, Rgb, Rgba, Vec2, direction, noise, rgb, saturate, smoothstep, transparent, vec2,
+  mix, Rgb, Rgba, Vec2, direction, noise, rgb, saturate, smoothstep, transparent, vec2, white,
 }
 import ../rules/mess { Mess }
 import ../rules/tiles
@@ -37,7 +37,11 @@ pub fn Floor.color_at(self, point: Vec2, light: Light, shadow: F32) -> Rgb {
   ridge = mix(0.45 + tone * 1.1, 1, smoothstep(0.3, 0.5, depth))
   stained = stains.over(flooring.tiles_at(point), dirt * ridge, favor: favor)
   darkened = stained.mix(stained * rgb(0.82, 0.9, 0.96), smoothstep(0, 0.12, depth))
-  (darkened + @gleam_at(point)) * lighting
+  lit = (darkened + @gleam_at(point)) * lighting
+
+  // The enchantment rubs off, and at night the dirt shines in its own colors.
+  shine = light.night * smoothstep(0.1, 0.6, stains.thickness(dirt) * ridge * ridge)
+  lit.mix(stains.over(white, dirt * 1.7, favor: favor) * (1 - shadow * 0.6), shine * 0.9)
 }
 
 // Looking in a small ring hides the square edges of the cells.

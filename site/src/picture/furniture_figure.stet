@@ -64,7 +64,7 @@ fn add_water(edit sketch: Sketch, mouth: Vec2, bucket: BucketId, mess: Mess) {
   fullness = F32(mess.buckets[bucket].water) / bucket_capacity
   surface = above(mouth, fullness * 3 - 4.2)
   half = vec2(11.2, 5.6) + vec2(2, 3) * fullness
-  color = stains.over(clear_water, stains.strengths(mess.buckets[bucket], 0.00008 / fullness))
+  color = stains.over(clear_water, stains.strengths(mess.buckets[bucket], 0.00005 / fullness))
   sketch.add(oval(surface, half, color, finish: :water))
 
   silt = stains.over(color, stains.strengths(mess.silt[bucket], 0.00003))

@@ -2,7 +2,10 @@
 // and only change how a cell's dirt is shown, so there's nothing to see where there's no dirt.
 import gpu
 import graphics { Sampler, Texture }
-import shading { Camera2d, Quad, Rgba, Vec2, direction, exp, random, rgba, saturate, smoothstep }
+import shading {
+  Camera2d, Quad, Rgb, Rgba, Vec2, direction, exp, noise, random, rgb, rgba, saturate, smoothstep,
+  transparent, vec2,
+}
 import ../rules/tiles
 import ../world/mop { Mop }
 
@@ -19,12 +22,22 @@ pub fn Grain.new() -> Grain {
   texture = graphics.create_texture_by_drawing(
     tiles.width * pixels_per_cell,
     tiles.height * pixels_per_cell,
-    rgba(0.5, 0.5, 0.5, 1),
-    (edit _) => {},
+    transparent,
+    (edit pass) => pass.fill(pixel => old_wear(pixel.uv * tiles.size)),
     format: :rgba8,
     sampler: Sampler { repeats: false, srgb: false, mipmaps: false },
   )
   Grain { texture }
+}
+
+// The floor begins with faint whorls, worn into the glaze by years of mopping.
+fn old_wear(point: Vec2) -> Rgb {
+  contour = (noise(point / 45) + noise(point.rotate(direction(1)) / 70)) * 42
+  rgb(
+    0.25 + noise(vec2(contour * 1.3, 0)) * 0.5,
+    noise(vec2(contour / 2, 9)),
+    noise(vec2(contour / 2, 19)),
+  )
 }
 
 // Notes where the strands went in the last tick.

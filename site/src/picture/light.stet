@@ -8,11 +8,11 @@ pub const fire_at: Vec2 = vec2(42, -19)
 pub const day_seconds = 240
 
 const noon: Rgb = rgb(0.9, 0.88, 0.88)
-const midnight: Rgb = rgb(0.28, 0.37, 0.55)
-const mop_glow: Rgb = rgb(0.62, 0.46, 0.14)
+const midnight: Rgb = rgb(0.13, 0.18, 0.4)
+const mop_glow: Rgb = rgb(0.75, 0.56, 0.2)
 const sunbeam: Rgb = rgb(0.26, 0.23, 0.12)
 const sunset: Rgb = rgb(0.5, 0.2, 0.03)
-const moonbeam: Rgb = rgb(0.1, 0.17, 0.26)
+const moonbeam: Rgb = rgb(0.05, 0.1, 0.18)
 const firelight: Rgb = rgb(1.25, 0.5, 0.03)
 
 // `time` is the seconds since the morning. `slant` is how far the window's beam moves sideways for
@@ -22,7 +22,7 @@ pub data Light { time: F32, night: F32, dusk: F32, fire: F32, slant: F32, mop_at
 
 pub fn Light.new(time: F32, mop_at: Vec2) -> Light {
   angle = (time / day_seconds - 0.2) * tau
-  night = smoothstep(0, -0.6, cos(angle))
+  night = smoothstep(-0.2, -0.65, cos(angle))
   flicker = 0.85 + sin(time * 7) * 0.08 + sin(time * 11.3) * 0.07
   Light {
     time,
@@ -40,9 +40,12 @@ pub fn Light.at(self, point: Vec2, shadow: F32) -> Rgb {
   ambient = noon.mix(midnight, @night) * white.mix(rgb(0.34, 0.36, 0.42), corner)
   beam = sunbeam.mix(moonbeam, @night).mix(sunset, @dusk) * @beam_at(point)
   glow = firelight * (@fire * exp((point - fire_at).length() / -42))
-  halo = mop_glow * (@night * exp((point - @mop_at).length_squared() / -5500))
+  halo = mop_glow * (@night * exp((point - @mop_at).length_squared() / -3000))
   (ambient + halo) * white.mix(rgb(0.56, 0.56, 0.66), shadow) + (beam + glow) * (1 - shadow)
 }
+
+// Things that stand up catch more of the night's light than the floor does, so they can be found.
+pub fn Light.on_figure(self, point: Vec2) -> Rgb { @at(point, 0) + rgb(0.17, 0.13, 0.12) * @night }
 
 // How much of the light from the window's six panes falls on a point of the floor.
 fn Light.beam_at(self, point: Vec2) -> F32 {

@@ -63,7 +63,7 @@ fn draw_shapes(edit pass: RenderPass, shapes: [Shape], light: Light, pixel_size:
     shape => shape.quad(pixel_size),
     (pixel, shape) => {
       point = pixel.position_2d()
-      (shape.color_at(point, light.time) * light.at(point, 0)).with_alpha(
+      (shape.color_at(point, light.time) * light.on_figure(point)).with_alpha(
         shape.coverage(point, pixel_size)
       )
     },

@@ -7,20 +7,21 @@ import ../rules/wash { Dirt, Wash }
 const jam: Rgb = rgb(0.45, 4.4, 2.7)
 const soot: Rgb = rgb(3.6, 3.55, 3.2)
 const blue_paint: Rgb = rgb(4.8, 1.45, 0.25)
-const yellow_paint: Rgb = rgb(0, 0.4, 5.2)
+const yellow_paint: Rgb = rgb(0, 0.5, 5.2)
 
 // How strongly each kind shows, from 0 to 1, in the four channels. The scale favors small amounts,
-// so that a faint streak and a thick spill can be seen in the same picture.
-pub fn strengths(wash: Wash, thickness: F32) -> Rgba {
+// so that a faint streak and a thick spill can be seen in the same picture. `scale` is 1 for a cell
+// of the floor, and less for something that holds many cells' worth.
+pub fn strengths(wash: Wash, scale: F32) -> Rgba {
   rgba(
-    strength(F32(wash.jam) * thickness),
-    strength(F32(wash.soot) * thickness),
-    strength(F32(wash.blue_paint) * thickness),
-    strength(F32(wash.yellow_paint) * thickness),
+    strength(F32(wash.jam) * scale),
+    strength(F32(wash.soot) * scale),
+    strength(F32(wash.blue_paint) * scale),
+    strength(F32(wash.yellow_paint) * scale),
   )
 }
 
-fn strength(amount: F32) -> F32 { sqrt(amount / (amount + 9000)) }
+fn strength(amount: F32) -> F32 { sqrt(amount / (amount + 5000)) }
 
 // A little dirt tints a surface, and a lot hides it. The commonest kinds have more than their share
 // of say in the hue, or else every mixture would be brown. `favor` scales each one's say.
@@ -29,9 +30,11 @@ pub fn over(surface: Rgb, dirt: Rgba, favor: Rgba = rgba(1, 1, 1, 1)) -> Rgb {
   say = squares * squares * favor
   absorbed =
     (jam * say.r + soot * say.g + blue_paint * say.b + yellow_paint * say.a) / max(sum(say), 1e-12)
-  thickness = min(sqrt(sum(squares)), 1.1)
-  surface.mix(white, smoothstep(0.1, 0.8, thickness)) * (absorbed * -thickness).map(exp)
+  surface.mix(white, smoothstep(0.1, 0.8, thickness(dirt))) * (absorbed * -thickness(dirt)).map(exp)
 }
+
+// The faintest traces are left out, so that a tile that counts as clean looks it.
+pub fn thickness(dirt: Rgba) -> F32 { (sqrt(sum(dirt * dirt)) * 1.1 - 0.1).clamp(0, 1.1) }
 
 // What a kind of dirt looks like in the jar.
 pub fn color_of(kind: Dirt) -> Rgb {

@@ -8,5 +8,5 @@ test "blue and yellow paint make green" {
 }
 
 test "more soot is darker" {
-  expect stain_of(Wash { soot: 5000 }).g < stain_of(Wash { soot: 50 }).g < 0.9
+  expect stain_of(Wash { soot: 5000 }).g < stain_of(Wash { soot: 200 }).g < 0.9
 }
