@@ -13,8 +13,9 @@ const teasing_seconds: F32 = 3.5
 
 pub type Mood = napping | prowling | teasing | admiring
 
-// She means to knock the jar of `prey` to `aim`. `facing` is 1 for right and -1 for left, and
-// `rise` goes from 0 when she's curled up to 1 when she's on her feet.
+// She means to knock the jar of `prey` to `aim`, and the last of those `waiting` is next. `facing`
+// is 1 for right and -1 for left, and `rise` goes from 0 when she's curled up to 1 when she's on
+// her feet.
 pub data Cat {
   x: F32 = 200,
   facing: F32 = -1,
@@ -22,6 +23,7 @@ pub data Cat {
   mood: Mood = :prowling,
   seconds: F32 = 0,
   prey: Dirt = :jam,
+  waiting: List<Dirt> = [:yellow_paint, :blue_paint, :soot],
   aim: Vec2 = vec2(110, 90),
 }
 
@@ -45,9 +47,10 @@ pub fn Cat.step(edit self, edit rng: Rng) -> Bool {
 
 fn Cat.begin(edit self, mood: Mood) { (@mood, @seconds) = (mood, 0) }
 
-// She never goes for the same jar twice running.
+// She takes the jars in shuffled rounds, so that no color is missing for long.
 fn Cat.choose_prey(edit self, edit rng: Rng) {
-  @prey = rng.choice(Dirt.all.filter(kind => kind != @prey)) else panic("there are other jars")
+  if @waiting.is_empty() { @waiting = rng.sample(Dirt.all, Dirt.all.size) }
+  @prey = @waiting.pop() else panic("a jar is always waiting")
   (across, down) = rng.float32_pair()
   @aim = tiles.keep_inside(vec2(jars.home(@prey).x + across * 220 - 120, 35 + down * 135), 35)
   @begin(:prowling)

@@ -128,7 +128,7 @@ fn Jar.pour(self, edit mess: Mess, center: Vec2, size: F32, edit rng: Rng) {
   puddles.pour(
     edit mess,
     center + vec2(x, y) * 3.5,
-    if @kind is :soot { size * 0.75 } else { size },
+    if @kind is :soot { size * 0.85 } else { size },
     depth,
   )
 }

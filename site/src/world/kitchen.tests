@@ -2,7 +2,7 @@ fn Kitchen.run(edit self, seconds: Int) {
   for _ in 0..seconds * ticks_per_second { @step() }
 }
 
-test "the cat spills the jam within ten seconds, and something else after her nap" {
+test "the cat spills the jam within ten seconds, and the soot after her nap" {
   var kitchen = Kitchen(1)
   expect kitchen.mess.spilled.jam == 0
   kitchen.run(10)
@@ -10,7 +10,7 @@ test "the cat spills the jam within ten seconds, and something else after her na
   expect first.jam > 0
 
   kitchen.run(40)
-  expect kitchen.mess.spilled.jam == first.jam and kitchen.mess.spilled.grime() > first.grime()
+  expect kitchen.mess.spilled.jam == first.jam and kitchen.mess.spilled.soot > 0
 }
 
 // Plays as an attentive person would, by keeping the clearest bucket beside the mop and leaving

@@ -6,7 +6,7 @@ import ../rules/tiles
 const most_on_clean_tile = 300 * tiles.tile_size * tiles.tile_size
 
 pub table Verdict | label: Str    | least_clean: Int {
-  gleaming        | "Gleaming"    | 80
+  gleaming        | "Gleaming"    | 85
   presentable     | "Presentable" | 60
   streaky         | "Streaky"     | 42
   modern_art      | "Modern art"  | 0
