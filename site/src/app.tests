@@ -1,65 +1,13 @@
-import shading { Vec2, vec2 }
-import test_tabs { BrowserTab, TestColor, css, open_blank_tab, open_tab, wait }
+import shading { vec2 }
+import test_tabs { css, open_tab, wait }
+import ./looking {
+  color_at, colors_around, drag, edges_below, is_bare_tile, is_blue, is_cushion, is_ginger, is_jam,
+  is_pale_blue, is_soot, is_violet, is_wood, is_yellow, open_kitchen, skip, spoonfuls, twin_after,
+}
 import ./rules/patches
 import ./world/kitchen { Kitchen }
 
 with test_tabs
-
-// At this size the room just fills the canvas beside the panel, with two pixels to a cell.
-fn open_kitchen() -> BrowserTab {
-  tab = open_blank_tab()
-  tab.add_gpu()
-  tab.resize(820 + 340, 624)
-  tab.set_frame_rate(10)
-  tab.visit("/")
-  wait(300ms)
-  tab
-}
-
-fn on_canvas(point: Vec2) -> (F64, F64) { (F64(point.x + 10) * 2.0, F64(point.y + 92) * 2.0) }
-
-fn color_at(tab: BrowserTab, x: F32, y: F32) -> TestColor {
-  (left, top) = on_canvas(vec2(x, y))
-  tab.color_at(css("canvas"), left, top)
-}
-
-fn point_at(tab: BrowserTab, point: Vec2) {
-  (left, top) = on_canvas(point)
-  tab.point_at(css("canvas"), left, top)
-}
-
-fn drag(tab: BrowserTab, from: Vec2, to: Vec2) {
-  point_at(tab, from)
-  tab.pointer_down()
-  point_at(tab, to)
-  tab.pointer_up()
-}
-
-fn is_bare_tile(color: TestColor) -> Bool { color.r > 170 and color.g > 170 and color.b > 160 }
-fn is_jam(color: TestColor) -> Bool { color.r > color.g + 70 and color.b > color.g }
-fn is_soot(color: TestColor) -> Bool { color.r < 80 and color.g < 80 and color.b < 80 }
-fn is_ginger(color: TestColor) -> Bool { color.r > color.g + 60 and color.g > color.b + 40 }
-fn is_violet(color: TestColor) -> Bool { color.b > color.r + 40 and color.r > color.g + 30 }
-fn is_blue(color: TestColor) -> Bool { color.b > color.r + 80 and color.b > color.g }
-fn is_wood(color: TestColor) -> Bool { color.r > color.g + 25 and color.g > color.b + 25 }
-fn is_cushion(color: TestColor) -> Bool { color.g > color.r + 40 and color.g > color.b }
-fn is_pale_blue(color: TestColor) -> Bool { color.b > color.r + 25 and color.g > 190 }
-fn is_yellow(color: TestColor) -> Bool { color.r > color.g > color.b + 80 }
-
-// Every game opens the same way, so this kitchen is just like the page's.
-fn twin_after(ticks: Int) -> Kitchen {
-  var kitchen = Kitchen(0)
-  for _ in 0..ticks { kitchen.step() }
-  kitchen
-}
-
-// Lets time pass without the cost of drawing it.
-fn skip(tab: BrowserTab, time: Duration) {
-  tab.set_gpu_drawing(false)
-  wait(time - 200ms)
-  tab.set_gpu_drawing(true)
-  wait(200ms)
-}
 
 test "dirt shows in its own color, where and when it's spilled" {
   set_time_limit(10m)
@@ -67,15 +15,23 @@ test "dirt shows in its own color, where and when it's spilled" {
   expect is_blue(color_at(tab, 312, 140))
   expect is_yellow(color_at(tab, 250, 105))
   expect is_bare_tile(color_at(tab, 110, 86))
+  expect not is_blue(color_at(tab, 300.2, 183))
+
+  // A ring of dashes shows where the jam will land.
+  expect any k in 0..8 { is_jam(color_at(tab, 106 + F32(k), 71)) }
 
   skip(tab, 6s)
   expect is_jam(color_at(tab, 110, 86))
+
+  // The blue paint has run out along the grout, between clean tiles.
+  expect is_blue(color_at(tab, 300.2, 183)) and is_bare_tile(color_at(tab, 305, 184))
 }
 
-test "the mop, its bucket and the chairs are where they begin" {
+test "the mop, its strands, its bucket and the chairs are where they begin" {
   set_time_limit(10m)
   tab = open_kitchen()
   expect any k in 0..10 { is_wood(color_at(tab, 180 + F32(k), 100)) }
+  expect edges_below(tab, vec2(192, 125)) > 8
   expect is_pale_blue(color_at(tab, 190, 35))
   expect is_cushion(color_at(tab, 49, 159)) and is_cushion(color_at(tab, 364, 39))
 }
@@ -95,15 +51,6 @@ test "the far wall has the stove, the window, a jar of each kind and the cat" {
   expect not is_jam(color_at(tab, 146, -49))
 }
 
-// The colors of a square of pixels, one from each cell.
-fn colors_around(tab: BrowserTab, center: Vec2, side: Size) -> List<TestColor> {
-  corner = center - F32(side) / 2
-  List.filled_by(
-    side * side,
-    k => color_at(tab, corner.x + F32(k % side), corner.y + F32(k / side)),
-  )
-}
-
 test "the patch that the mop has picked is marked" {
   set_time_limit(10m)
   tab = open_kitchen()
@@ -111,12 +58,6 @@ test "the patch that the mop has picked is marked" {
   expect not colors_around(tab, corner, 3).any(is_violet)
   skip(tab, 1800ms)
   expect colors_around(tab, corner, 3).any(is_violet)
-}
-
-// How many times the color jumps between one pixel and the next, down a line 20 cells long.
-fn edges_below(tab: BrowserTab, top: Vec2) -> Int {
-  blues = List.filled_by(40, k => color_at(tab, top.x, top.y + F32(k) / 2).b)
-  List.filled_by(39, k => (blues[k] - blues[k + 1]).abs()).count(jump => jump > 15)
 }
 
 test "the mop streaks yellow paint to its bucket, hops in with yellow strands, and stains the water" {
@@ -183,11 +124,6 @@ test "the kitchen is as it was when a lost GPU comes back" {
   tab.lose_gpu(missing_for: 1s)
   skip(tab, 2500ms)
   expect is_cushion(color_at(tab, 124, 169)) and is_blue(color_at(tab, 312, 140))
-}
-
-// A row of the books: the floor, the mop, the buckets and all that was spilled.
-fn spoonfuls(tab: BrowserTab, row: Int) -> List<Int> {
-  tab.texts(css("tbody tr"))[row].split(' ').list().filter_map(word => word.to_int())
 }
 
 test "the panel follows the paint from the floor to the bucket" {

@@ -1,0 +1,80 @@
+// Helpers for the tests that open the page and look at it. Places are in cells.
+import shading { Vec2, vec2 }
+import test_tabs { BrowserTab, TestColor, css, open_blank_tab, wait }
+import ./world/kitchen { Kitchen }
+
+// At this size the room just fills the canvas beside the panel, with two pixels to a cell.
+pub fn open_kitchen() -> BrowserTab {
+  tab = open_blank_tab()
+  tab.add_gpu()
+  tab.resize(820 + 340, 624)
+  tab.set_frame_rate(10)
+  tab.visit("/")
+  wait(300ms)
+  tab
+}
+
+fn on_canvas(point: Vec2) -> (F64, F64) { (F64(point.x + 10) * 2.0, F64(point.y + 92) * 2.0) }
+
+pub fn color_at(tab: BrowserTab, x: F32, y: F32) -> TestColor {
+  (left, top) = on_canvas(vec2(x, y))
+  tab.color_at(css("canvas"), left, top)
+}
+
+fn point_at(tab: BrowserTab, point: Vec2) {
+  (left, top) = on_canvas(point)
+  tab.point_at(css("canvas"), left, top)
+}
+
+pub fn drag(tab: BrowserTab, from: Vec2, to: Vec2) {
+  point_at(tab, from)
+  tab.pointer_down()
+  point_at(tab, to)
+  tab.pointer_up()
+}
+
+pub fn is_bare_tile(color: TestColor) -> Bool { color.r > 170 and color.g > 170 and color.b > 160 }
+pub fn is_jam(color: TestColor) -> Bool { color.r > color.g + 70 and color.b > color.g }
+pub fn is_soot(color: TestColor) -> Bool { color.r < 80 and color.g < 80 and color.b < 80 }
+pub fn is_ginger(color: TestColor) -> Bool { color.r > color.g + 60 and color.g > color.b + 40 }
+pub fn is_violet(color: TestColor) -> Bool { color.b > color.r + 40 and color.r > color.g + 30 }
+pub fn is_blue(color: TestColor) -> Bool { color.b > color.r + 80 and color.b > color.g }
+pub fn is_wood(color: TestColor) -> Bool { color.r > color.g + 25 and color.g > color.b + 25 }
+pub fn is_cushion(color: TestColor) -> Bool { color.g > color.r + 40 and color.g > color.b }
+pub fn is_pale_blue(color: TestColor) -> Bool { color.b > color.r + 25 and color.g > 190 }
+pub fn is_yellow(color: TestColor) -> Bool { color.r > color.g > color.b + 80 }
+
+// Every game opens the same way, so this kitchen is just like the page's.
+pub fn twin_after(ticks: Int) -> Kitchen {
+  var kitchen = Kitchen(0)
+  for _ in 0..ticks { kitchen.step() }
+  kitchen
+}
+
+// Lets time pass without the cost of drawing it.
+pub fn skip(tab: BrowserTab, time: Duration) {
+  tab.set_gpu_drawing(false)
+  wait(time - 200ms)
+  tab.set_gpu_drawing(true)
+  wait(200ms)
+}
+
+// The colors of a square of pixels, one from each cell.
+pub fn colors_around(tab: BrowserTab, center: Vec2, side: Size) -> List<TestColor> {
+  corner = center - F32(side) / 2
+  List.filled_by(
+    side * side,
+    k => color_at(tab, corner.x + F32(k % side), corner.y + F32(k / side)),
+  )
+}
+
+// How many times the color jumps between one pixel and the next, down a line 20 cells long.
+pub fn edges_below(tab: BrowserTab, top: Vec2) -> Int {
+  blues = List.filled_by(40, k => color_at(tab, top.x, top.y + F32(k) / 2).b)
+  List.filled_by(39, k => (blues[k] - blues[k + 1]).abs()).count(jump => jump > 15)
+}
+
+// A row of the books: the floor, the mop, the buckets and all that was spilled.
+pub fn spoonfuls(tab: BrowserTab, row: Int) -> List<Int> {
+  tab.texts(css("tbody tr"))[row].split(' ').list().filter_map(word => word.to_int())
+}
