@@ -1,9 +1,8 @@
 // The floor, with the water and dirt that are on it.
-import graphics { Sampler, Texture }
+import gpu
+import graphics { Frame, Output, Texture }
 import math { pi }
-import shading {
-  mix, Rgb, Rgba, Vec2, direction, noise, rgb, saturate, smoothstep, transparent, vec2, white,
-}
+import shading { Rgb, Rgba, Vec2, direction, mix, noise, rgb, rgba, saturate, smoothstep, transparent, vec2, white }
 import ../rules/mess { Mess }
 import ../rules/tiles
 import ./flooring
@@ -11,19 +10,39 @@ import ./grain { Grain, stroke_at }
 import ./light { Light }
 import ./stains
 
-const data_sampler = Sampler { repeats: false, srgb: false, mipmaps: false }
+const deep_puddle: F32 = 4000
+const amounts_per_cell = 5
 
 // The floor's cells, as textures. `water` is in its red channel, where 1 is a deep puddle.
 pub type Floor { dirt: Texture, water: Texture, grain: Texture }
 
-pub fn Floor.new(mess: Mess, grain: Grain) -> Floor {
-  dirt = mess.floor.map(cell => stains.strengths(cell, 1).to_bytes())
-  water = mess.floor.map(cell => u32(min(cell.water / 16, 255)))
-  Floor {
-    grain: grain.texture,
-    dirt: graphics.create_texture(dirt, tiles.width, sampler: data_sampler),
-    water: graphics.create_texture(water, tiles.width, sampler: data_sampler),
+// The GPU turns the amounts into strengths, since the CPU would take most of a frame over it.
+pub fn Floor.new(edit frame: Frame, mess: Mess, grain: Grain) -> Floor {
+  amounts = gpu.Buffer.of(amounts_on(mess))
+  layers = frame.render_to_textures(tiles.width, tiles.height, [:rgba16_float, :r16_float], (edit pass) => {
+    pass.fill_with_output(:replace, pixel => {
+      (all, at) = (amounts.items(), (pixel.row() * tiles.width + pixel.column()) * amounts_per_cell)
+      Output {
+        color: stains.strengths_of(rgba(all[at], all[at + 1], all[at + 2], all[at + 3])),
+        second: rgba(min(all[at + 4] / deep_puddle, 1), 0, 0, 1),
+      }
+    })
+  })
+  Floor { dirt: layers[0], water: layers[1], grain: grain.texture }
+}
+
+fn amounts_on(mess: Mess) -> List<F32> {
+  var amounts = List.filled(tiles.cell_count * amounts_per_cell, F32(0))
+  for k, cell in mess.floor {
+    at = k * amounts_per_cell
+    amounts[at] = F32(cell.jam)
+    amounts[at + 1] = F32(cell.soot)
+    amounts[at + 2] = F32(cell.blue_paint)
+    amounts[at + 3] = F32(cell.yellow_paint)
+    amounts[at + 4] = F32(cell.water)
   }
+
+  amounts
 }
 
 pub fn Floor.color_at(self, point: Vec2, light: Light, shadow: F32) -> Rgb {

@@ -20,7 +20,7 @@ pub fn draw(canvas: HTMLCanvasElement, kitchen: Kitchen, edit grain: Grain) {
   pixel_size = view.size.y / F32(frame.height)
   light =
     Light(F32(kitchen.ticks % (day_seconds * ticks_per_second)) * tick_seconds, kitchen.mop.head.at)
-  floor = Floor(kitchen.mess, grain)
+  floor = Floor(edit frame, kitchen.mess, grain)
   sketch = figures.sketch_of(kitchen, light)
   shadows = draw_shadows(edit frame, view, sketch.shadows)
 

@@ -9,16 +9,15 @@ const soot: Rgb = rgb(3.6, 3.55, 3.2)
 const blue_paint: Rgb = rgb(4.8, 1.45, 0.25)
 const yellow_paint: Rgb = rgb(0, 0.5, 5.2)
 
-// How strongly each kind shows, from 0 to 1, in the four channels. The scale favors small amounts,
-// so that a faint streak and a thick spill can be seen in the same picture. `scale` is 1 for a cell
-// of the floor, and less for something that holds many cells' worth.
+// How strongly each kind shows, from 0 to 1, in the four channels. The curve favors small amounts,
+// so that a faint streak and a thick spill can be seen in the same picture.
+pub fn strengths_of(amounts: Rgba) -> Rgba {
+  rgba(strength(amounts.r), strength(amounts.g), strength(amounts.b), strength(amounts.a))
+}
+
+// `scale` is 1 for a cell of the floor, and less for something that holds many cells' worth.
 pub fn strengths(wash: Wash, scale: F32) -> Rgba {
-  rgba(
-    strength(F32(wash.jam) * scale),
-    strength(F32(wash.soot) * scale),
-    strength(F32(wash.blue_paint) * scale),
-    strength(F32(wash.yellow_paint) * scale),
-  )
+  strengths_of(rgba(F32(wash.jam), F32(wash.soot), F32(wash.blue_paint), F32(wash.yellow_paint)) * scale)
 }
 
 fn strength(amount: F32) -> F32 { sqrt(amount / (amount + 5000)) }
