@@ -39,7 +39,7 @@ pub fn Hand.make(edit self, gesture: Gesture, edit furniture: Furniture, mop_at:
         grip.is_tap = false
       }
     }
-    :press(kind) => @grab(kind, edit furniture, mop_at)
+    :press(kind) => if @grip is none { @grab(kind, edit furniture, mop_at) }
     :release => @let_go(edit furniture, mop_at)
     :leave => self = Hand()
   }

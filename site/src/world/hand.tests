@@ -51,3 +51,9 @@ test "a bucket slops over only if it's hurried" {
   trial.make(List.filled_by(20, k => Gesture.point(vec2(F32(50 + k * pace), 50))))
   expect trial.mess.floor.any(cell => cell.water > 0) == slops
 }
+
+test "a click sets down a chair that was picked up by the keyboard, and doesn't put it away" {
+  var trial = Trial(:chair)
+  trial.make([:press(:chair), :point(vec2(90, 50)), :press(:chair), :release])
+  expect trial.places() == [vec2(90, 50)]
+}
