@@ -2,7 +2,9 @@
 import gpu
 import graphics { Frame, Output, Texture }
 import math { pi }
-import shading { Rgb, Rgba, Vec2, direction, mix, noise, rgb, rgba, saturate, smoothstep, transparent, vec2, white }
+import shading {
+  Rgb, Rgba, Vec2, direction, mix, noise, rgb, rgba, saturate, smoothstep, transparent, vec2, white,
+}
 import ../rules/mess { Mess }
 import ../rules/tiles
 import ./flooring
@@ -19,15 +21,21 @@ pub type Floor { dirt: Texture, water: Texture, grain: Texture }
 // The GPU turns the amounts into strengths, since the CPU would take most of a frame over it.
 pub fn Floor.new(edit frame: Frame, mess: Mess, grain: Grain) -> Floor {
   amounts = gpu.Buffer.of(amounts_on(mess))
-  layers = frame.render_to_textures(tiles.width, tiles.height, [:rgba16_float, :r16_float], (edit pass) => {
-    pass.fill_with_output(:replace, pixel => {
-      (all, at) = (amounts.items(), (pixel.row() * tiles.width + pixel.column()) * amounts_per_cell)
-      Output {
-        color: stains.strengths_of(rgba(all[at], all[at + 1], all[at + 2], all[at + 3])),
-        second: rgba(min(all[at + 4] / deep_puddle, 1), 0, 0, 1),
-      }
-    })
-  })
+  layers = frame.render_to_textures(
+    tiles.width,
+    tiles.height,
+    [:rgba16_float, :r16_float],
+    (edit pass) => {
+      pass.fill_with_output(:replace, pixel => {
+        (all, at) =
+          (amounts.items(), (pixel.row() * tiles.width + pixel.column()) * amounts_per_cell)
+        Output {
+          color: stains.strengths_of(rgba(all[at], all[at + 1], all[at + 2], all[at + 3])),
+          second: rgba(min(all[at + 4] / deep_puddle, 1), 0, 0, 1),
+        }
+      })
+    },
+  )
   Floor { dirt: layers[0], water: layers[1], grain: grain.texture }
 }
 

@@ -17,7 +17,9 @@ pub fn strengths_of(amounts: Rgba) -> Rgba {
 
 // `scale` is 1 for a cell of the floor, and less for something that holds many cells' worth.
 pub fn strengths(wash: Wash, scale: F32) -> Rgba {
-  strengths_of(rgba(F32(wash.jam), F32(wash.soot), F32(wash.blue_paint), F32(wash.yellow_paint)) * scale)
+  strengths_of(
+    rgba(F32(wash.jam), F32(wash.soot), F32(wash.blue_paint), F32(wash.yellow_paint)) * scale
+  )
 }
 
 fn strength(amount: F32) -> F32 { sqrt(amount / (amount + 5000)) }

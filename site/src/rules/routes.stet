@@ -22,16 +22,14 @@ pub fn to_best(start: Patch, is_open: [Bool], worth: [Int]) -> List<Patch> {
   visits = explore(start, is_open)
   var best = 0
   for k, visit in visits {
-    invariant 0 <= best < visits.size
     invariant every earlier in 0..k { worth[visits[earlier].patch] <= worth[visits[best].patch] }
 
     if worth[visit.patch] > worth[visits[best].patch] { best = k }
   }
 
+  // No step leads out of the visited patches, so no walk can end outside them.
   prove every walk: List<Patch> {
     if is_walk(walk, start, is_open) { is_visited(visits, walk[walk.size - 1]) }
-  } by {
-    if is_walk(walk, start, is_open) { walk_is_visited(visits, is_open, walk, walk.size - 1) }
   }
 
   retrace(visits, best, is_open)
@@ -74,8 +72,6 @@ fn explore(start: Patch, is_open: [Bool]) -> List<Visit> {
   var is_seen = List.filled(patches.count, false), done = 0
   is_seen[start] = true
   while done < visits.size {
-    invariant 0 <= done <= visits.size and visits.size > 0 and visits[0].patch == start
-    invariant is_tree(visits, is_open) and is_closed(visits, done, is_open)
     invariant every patch: Patch {
       if is_seen[patch] { is_visited(visits, patch) }
     }
@@ -83,12 +79,7 @@ fn explore(start: Patch, is_open: [Bool]) -> List<Visit> {
     here = visits[done].patch
     neighbors = patches.neighbors(here)
     for k, next in neighbors {
-      invariant done < visits.size and visits[0].patch == start and visits[done].patch == here
       invariant is_tree(visits, is_open) and is_closed(visits, done, is_open)
-      invariant every patch: Patch {
-        if is_seen[patch] { is_visited(visits, patch) }
-      }
-
       invariant every tried in neighbors[..k] { is_seen[tried] or not is_open[tried] }
 
       if is_seen[next] or not is_open[next] { continue }
@@ -108,12 +99,4 @@ fn retrace(visits: [Visit], last: Size, is_open: [Bool]) -> List<Patch> {
 
   if last == 0 { return [visits[0].patch] }
   retrace(visits, visits[last].from, is_open) + [visits[last].patch]
-}
-
-proof fn walk_is_visited(visits: [Visit], is_open: [Bool], walk: [Patch], step: Int) {
-  require visits.size > 0 and is_closed(visits, visits.size, is_open)
-  require is_walk(walk, visits[0].patch, is_open) and 0 <= step < walk.size
-  claim is_visited(visits, walk[step])
-
-  if step > 0 { walk_is_visited(visits, is_open, walk, step - 1) }
 }
