@@ -27,6 +27,18 @@ test "dirt shows in its own color, where and when it's spilled" {
   expect is_blue(color_at(tab, 300.2, 183)) and is_bare_tile(color_at(tab, 305, 184))
 }
 
+test "the soot shows on the floor, wherever the cat has thrown it" {
+  set_time_limit(10m)
+  tab = open_kitchen()
+  in_range = List.filled_by(13 * 12, k => vec2(F32(k % 13), F32(k / 13)) * 12 + 35)
+  before = in_range.count(point => is_soot(color_at(tab, point.x, point.y)))
+
+  tab.set_gpu_drawing(false)
+  tab.press("h")
+  skip(tab, 12s)
+  expect in_range.count(point => is_soot(color_at(tab, point.x, point.y))) > before
+}
+
 test "the mop, its strands, its bucket and the chairs are where they begin" {
   set_time_limit(10m)
   tab = open_kitchen()
@@ -34,6 +46,9 @@ test "the mop, its strands, its bucket and the chairs are where they begin" {
   expect edges_below(tab, vec2(192, 125)) > 8
   expect is_pale_blue(color_at(tab, 190, 35))
   expect is_cushion(color_at(tab, 49, 159)) and is_cushion(color_at(tab, 364, 39))
+
+  // The floor is in shadow between a chair's legs.
+  expect color_at(tab, 45, 177).g < color_at(tab, 105, 177).g - 25
 }
 
 test "the far wall has the stove, the window, a jar of each kind and the cat" {
