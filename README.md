@@ -16,7 +16,7 @@ It's written in Stet, and needs a browser that has WebGPU.
 
 ## Its rules
 
-**Each kind of dirt is always accounted for.** It's proved that all that has been spilled is on the floor, in the strands or in a bucket, whether in the water or as silt, and that only a spill changes that total. It's also proved that the spoonfuls worked out for the panel add up, and that each is within one of the true amount. Water isn't conserved, since the floor dries and the buckets refill.
+**Each kind of dirt is always accounted for.** It's proved that all that has been spilled is on the floor, in the strands or in a bucket, whether in the water or as silt, and that only a spill changes that total. It's also proved that the spoonfuls worked out for the panel add up, and that each place's is within one of the true amount. Water isn't conserved, since the floor dries and the buckets refill.
 
 **A strand soaks up from a wetter floor, and gives to a drier one.** It's proved of each touch that neither water nor dirt goes the other way, that the drier never ends up the wetter, and that some water moves unless they're nearly even. A strand counts as wetter near its root, where it's squeezed. How much dirt the water carries, and which cells are touched, are only tested.
 
