@@ -27,6 +27,14 @@ pub type Mess {
     @spilled.dirt(kind)
       == total(@floor, kind) + total(@strands, kind) + total(@buckets, kind) + total(@silt, kind)
   }
+  // Only a spill changes that total, whatever methods are added later.
+  claim every method except [spill] { @spilled == old @spilled }
+
+// The books would still balance if dirt went to the wrong place. So each method also says which
+// lists it changes, and uses this to say where.
+pub spec fn changed_only_at(before: [Wash], now: [Wash], places: [Int]) -> Bool {
+  now.size == before.size and every k in 0..now.size { places.has(k) or now[k] == before[k] }
+}
 
 pub fn Mess.new() -> Mess {
   Mess {
@@ -46,20 +54,33 @@ pub fn Mess.spill(edit self, cell: Cell, spill: Wash) {
     @spilled.dirt(kind) == old @spilled.dirt(kind) + spill.dirt(kind)
   }
 
+  claim identical(self, Mess { ..old self, floor: @floor, spilled: @spilled })
+  claim changed_only_at(old @floor, @floor, [cell])
+  claim @floor[cell].water == old @floor[cell].water + spill.water
+
   @floor[cell].add(spill)
   @spilled.add(spill)
 }
 
 pub fn Mess.flow(edit self, from: Cell, to: Cell, water: Size) {
   require water <= @floor[from].water
-  claim @spilled == old @spilled
+  claim identical(self, Mess { ..old self, floor: @floor })
+  claim changed_only_at(old @floor, @floor, [from, to])
+  claim if from != to {
+    @floor[from].water == old @floor[from].water - water
+      and @floor[to].water == old @floor[to].water + water
+  }
+
+  claim every kind: Dirt { @floor[to].dirt(kind) >= old @floor[to].dirt(kind) }
 
   runoff = @floor[from].drain(water)
   @floor[to].add(runoff)
 }
 
 pub fn Mess.evaporate(edit self, cell: Cell, most: Size) {
-  claim @spilled == old @spilled
+  claim identical(self, Mess { ..old self, floor: @floor })
+  claim changed_only_at(old @floor, @floor, [cell])
+  claim @floor[cell].water == max(old @floor[cell].water - most, 0)
 
   @floor[cell].water -= min(most, @floor[cell].water)
 }
@@ -67,13 +88,16 @@ pub fn Mess.evaporate(edit self, cell: Cell, most: Size) {
 // ## The strands
 
 pub fn Mess.touch(edit self, strand: StrandId, cell: Cell, room: Room) {
-  claim @spilled == old @spilled
+  claim identical(self, Mess { ..old self, floor: @floor, strands: @strands })
+  claim changed_only_at(old @floor, @floor, [cell])
+  claim changed_only_at(old @strands, @strands, [strand])
 
   wash.trade(edit @strands[strand], edit @floor[cell], room)
 }
 
 pub fn Mess.rinse(edit self, bucket: BucketId, soak: Size) {
-  claim @spilled == old @spilled
+  claim identical(self, Mess { ..old self, strands: @strands, buckets: @buckets })
+  claim changed_only_at(old @buckets, @buckets, [bucket])
   claim every strand in @strands {
     every kind: Dirt { rinsing.is_as_dirty(strand, @buckets[bucket], kind) }
   }
@@ -85,7 +109,13 @@ pub fn Mess.rinse(edit self, bucket: BucketId, soak: Size) {
 
 // A hundredth of the dirt in a bucket's water sinks to the bottom.
 pub fn Mess.settle(edit self, bucket: BucketId) {
-  claim @spilled == old @spilled
+  claim identical(self, Mess { ..old self, buckets: @buckets, silt: @silt })
+  claim changed_only_at(old @buckets, @buckets, [bucket])
+  claim changed_only_at(old @silt, @silt, [bucket])
+  claim @buckets[bucket].water == old @buckets[bucket].water
+  claim every kind: Dirt {
+    @silt[bucket].dirt(kind) == old @silt[bucket].dirt(kind) + old @buckets[bucket].dirt(kind) / 100
+  }
 
   sunk = Wash.by_kind(0, kind => @buckets[bucket].dirt(kind) / 100)
   @buckets[bucket].remove(sunk)
@@ -94,13 +124,22 @@ pub fn Mess.settle(edit self, bucket: BucketId) {
 
 // The buckets are enchanted too, and make good the water that the floor loses to the air.
 pub fn Mess.top_up(edit self, bucket: BucketId, most: Size) {
-  claim @spilled == old @spilled
+  spec level = old @buckets[bucket].water
+  claim identical(self, Mess { ..old self, buckets: @buckets })
+  claim changed_only_at(old @buckets, @buckets, [bucket])
+  claim @buckets[bucket].water == max(level, min(level + most, bucket_capacity))
 
   @buckets[bucket].water += (bucket_capacity - @buckets[bucket].water).clamp(0, most)
 }
 
 pub fn Mess.slosh(edit self, bucket: BucketId, cell: Cell, most: Size) {
-  claim @spilled == old @spilled
+  claim identical(self, Mess { ..old self, floor: @floor, buckets: @buckets })
+  claim changed_only_at(old @floor, @floor, [cell])
+  claim changed_only_at(old @buckets, @buckets, [bucket])
+  claim @floor[cell].water + @buckets[bucket].water
+    == old @floor[cell].water + old @buckets[bucket].water
+  claim 0 <= @floor[cell].water - old @floor[cell].water <= most
+  claim every kind: Dirt { @floor[cell].dirt(kind) >= old @floor[cell].dirt(kind) }
 
   splash = @buckets[bucket].drain(min(most, @buckets[bucket].water / 2))
   @floor[cell].add(splash)
