@@ -91,6 +91,13 @@ pub fn Mess.touch(edit self, strand: StrandId, cell: Cell, room: Room) {
   claim identical(self, Mess { ..old self, floor: @floor, strands: @strands })
   claim changed_only_at(old @floor, @floor, [cell])
   claim changed_only_at(old @strands, @strands, [strand])
+  claim wash.is_fair(wash.Touch {
+    strand: old @strands[strand],
+    cell: old @floor[cell],
+    strand_after: @strands[strand],
+    cell_after: @floor[cell],
+    room,
+  })
 
   wash.trade(edit @strands[strand], edit @floor[cell], room)
 }

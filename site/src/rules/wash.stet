@@ -42,6 +42,10 @@ pub fn Wash.grime(self) -> Int { @jam + @soot + @blue_paint + @yellow_paint }
 
 pub spec fn total(washes: [Wash], kind: Dirt) -> Int { washes.sum(one => one.dirt(kind)) }
 
+pub spec fn is_part_of(part: Wash, whole: Wash) -> Bool {
+  part.water <= whole.water and every kind: Dirt { part.dirt(kind) <= whole.dirt(kind) }
+}
+
 pub fn Wash.add(edit self, more: Wash) {
   claim @water == old @water + more.water
   claim every kind: Dirt { @dirt(kind) == old @dirt(kind) + more.dirt(kind) }
@@ -54,7 +58,7 @@ pub fn Wash.add(edit self, more: Wash) {
 }
 
 pub fn Wash.remove(edit self, part: Wash) {
-  proved require part.water <= @water and every kind: Dirt { part.dirt(kind) <= @dirt(kind) }
+  proved require is_part_of(part, self)
   claim @water == old @water - part.water
   claim every kind: Dirt { @dirt(kind) == old @dirt(kind) - part.dirt(kind) }
 
@@ -80,34 +84,42 @@ pub fn Wash.drain(edit self, water: Size) -> Wash {
 // strand leaves it less room, which makes it wetter.
 pub type Room = Int where 1 <= it <= 10_000
 
+// A strand and a cell, before and after they touch.
+pub spec data Touch { strand: Wash, cell: Wash, strand_after: Wash, cell_after: Wash, room: Room }
+
+pub spec fn is_fair(touch: Touch) -> Bool {
+  touch.balances() and touch.goes_to_the_drier() and touch.moves_water_unless_nearly_even()
+}
+
+// Whatever one of them loses, the other gains.
+spec fn Touch.balances(self) -> Bool {
+  @strand_after.water + @cell_after.water == @strand.water + @cell.water and every kind: Dirt {
+    @strand_after.dirt(kind) + @cell_after.dirt(kind) == @strand.dirt(kind) + @cell.dirt(kind)
+  }
+}
+
+// Neither water nor dirt goes from the drier to the wetter, and the drier never ends up the wetter.
+spec fn Touch.goes_to_the_drier(self) -> Bool {
+  if @cell.water * @room > @strand.water {
+    is_part_of(@cell_after, @cell) and @cell_after.water * @room >= @strand_after.water
+  } else {
+    is_part_of(@cell, @cell_after) and @cell_after.water * @room <= @strand_after.water
+  }
+}
+
+spec fn Touch.moves_water_unless_nearly_even(self) -> Bool {
+  (@cell.water * @room - @strand.water).abs() < 4 * @room or @cell_after.water != @cell.water
+}
+
 // A strand touches a cell, and the wetter of the two gives half of what would make them even.
 pub fn trade(edit strand: Wash, edit cell: Wash, room: Room) {
-  spec floor_is_wetter = old cell.water * room > old strand.water
-  claim strand.water + cell.water == old strand.water + old cell.water
-  claim every kind: Dirt {
-    strand.dirt(kind) + cell.dirt(kind) == old strand.dirt(kind) + old cell.dirt(kind)
-  }
-
-  // Neither water nor dirt goes from the drier to the wetter.
-  claim if floor_is_wetter { cell.water <= old cell.water } else { cell.water >= old cell.water }
-  claim every kind: Dirt {
-    if floor_is_wetter {
-      cell.dirt(kind) <= old cell.dirt(kind)
-    } else {
-      cell.dirt(kind) >= old cell.dirt(kind)
-    }
-  }
-
-  // The drier never ends up the wetter, and some water moves unless they're nearly even.
-  claim if floor_is_wetter {
-    cell.water * room >= strand.water
-  } else {
-    cell.water * room <= strand.water
-  }
-
-  claim if (old cell.water * room - old strand.water).abs() >= 4 * room {
-    cell.water != old cell.water
-  }
+  claim is_fair(Touch {
+    strand: old strand,
+    cell: old cell,
+    strand_after: strand,
+    cell_after: cell,
+    room,
+  })
 
   surplus = cell.water * room - strand.water
   if surplus > 0 {
