@@ -42,6 +42,10 @@ pub fn Furniture.bucket_beside(self, patch: Patch) -> BucketId? {
   )?.bucket
 }
 
+pub spec fn Furniture.has_bucket_at(self, bucket: BucketId, place: Vec2) -> Bool {
+  any piece in @pieces { piece.bucket == bucket and piece.at == place }
+}
+
 pub fn Furniture.place_of(self, bucket: BucketId) -> Vec2 {
   @pieces.first_where(piece => piece.bucket == bucket)?.at else panic("that bucket isn't out")
 }

@@ -1,9 +1,11 @@
 // The mop's routine: go to the dirtiest patch, scrub it, and every so often rinse.
 import math { pi, tau }
 import shading { Vec2, direction, mix, modulo, saturate, sin, smoothstep }
-import ../rules/mess { BucketId, Mess }
+import ../rules/mess { BucketId, Mess, changed_only_at, strand_count }
 import ../rules/patches
+import ../rules/rinsing
 import ../rules/routes
+import ../rules/wash { Dirt }
 import ./clock { tick_seconds }
 import ./furniture { Furniture }
 import ./strands { Head, Strand }
@@ -40,6 +42,9 @@ pub type Mop {
   swing_angle: F32 = 0,
   turn: F32 = 1,
 }
+  // Each strand has its own place in the books.
+  claim @strands.size == strand_count and every k, strand in @strands { strand.id == k }
+  claim 0 <= @dunk <= 1
 
 pub fn Mop.new(at: Vec2) -> Mop {
   head = Head { at }
@@ -50,15 +55,26 @@ pub fn Mop.new(at: Vec2) -> Mop {
 pub fn Mop.height(self) -> F32 { @dunk * furniture.water_height + sin(@dunk * pi) * 18 }
 
 pub fn Mop.step(edit self, edit mess: Mess, furniture: Furniture) {
+  claim mess.spilled == old mess.spilled and mess.silt == old mess.silt
+
+  // From the start of its hop into a bucket until it lands again, it leaves the floor alone.
+  claim if @chore is :rinsing(_) or @dunk > 0 { mess.floor == old mess.floor }
+
+  // It changes no bucket but the one that it's rinsing in, and only if that's still where it
+  // jumped. It then ends the tick no cleaner than that bucket's water.
+  claim if mess.buckets != old mess.buckets {
+    @chore is :rinsing(bucket)
+      and furniture.has_bucket_at(bucket, @dunk_at)
+      and changed_only_at(old mess.buckets, mess.buckets, [bucket])
+      and every strand in mess.strands {
+        every kind: Dirt { rinsing.is_as_dirty(strand, mess.buckets[bucket], kind) }
+      }
+  }
+
   @work(edit mess, furniture)
   @walker.step(furniture.is_open)
   @move_head(furniture)
-  for edit strand in @strands {
-    strand.follow(@head)
-    if @dunk > 0 { continue }
-    strand.avoid(furniture)
-    strand.wipe(edit mess)
-  }
+  @drag_strands(edit mess, furniture)
 }
 
 // ## Deciding
@@ -125,6 +141,8 @@ fn Mop.swish(edit self, edit mess: Mess, furniture: Furniture, bucket: BucketId)
 // ## Moving
 
 fn Mop.move_head(edit self, furniture: Furniture) {
+  claim if @chore is :rinsing(_) { @dunk > 0 }
+
   @turn = mix(@turn, if @scrubs_since_rinse % 2 == 0 { 1 } else { -1 }, 0.05)
   @swing = mix(@swing, if @chore is :scrubbing { 4 + F32(@chore_ticks) / 8 } else { 9 }, 0.08)
   @swing_angle = modulo(@swing_angle + @turn * 8 * tick_seconds, tau)
@@ -139,4 +157,17 @@ fn Mop.move_head(edit self, furniture: Furniture) {
   }
 
   @lean = @lean.mix((@walker.at - on_floor) * (1.5 - @dunk), 0.2)
+}
+
+fn Mop.drag_strands(edit self, edit mess: Mess, furniture: Furniture) {
+  claim identical(self, Mop { ..old self, strands: @strands })
+  claim mess.buckets == old mess.buckets
+  claim if @dunk > 0 { identical(mess, old mess) }
+
+  for edit strand in @strands {
+    strand.follow(@head)
+    if @dunk > 0 { continue }
+    strand.avoid(furniture)
+    strand.wipe(edit mess)
+  }
 }

@@ -96,3 +96,17 @@ test "a bucket that's snatched away rinses nothing, until the mop has caught up 
   trial.run_until(:climbing_out)
   expect trial.mess.buckets[0].soot > 0
 }
+
+test "from its hop into a bucket until it lands again, it leaves the floor alone" {
+  var trial = Trial()
+  trial.add(:bucket, 360, 180)
+  trial.run_until(:rinsing(0))
+  before = trial.mess.floor
+  trial.run_until(:climbing_out)
+  for _ in 0..15 { trial.mop.step(edit trial.mess, trial.furniture) }
+  expect trial.mop.height() > 5 and trial.mess.floor == before
+  expect trial.mess.strands.all(strand => strand.water == soak)
+
+  trial.run_until(:seeking_dirt)
+  expect trial.mop.height() == 0 and trial.mess.floor != before
+}

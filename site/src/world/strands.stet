@@ -1,7 +1,7 @@
 // How the mop's strands move, and where they touch the floor. What they hold is in the Mess.
 import math { tau }
 import shading { Vec2, direction, random, sin }
-import ../rules/mess { Mess, StrandId, strand_count }
+import ../rules/mess { Mess, StrandId, changed_only_at, strand_count }
 import ../rules/tiles
 import ../rules/wash { Room }
 import ./furniture { Furniture }
@@ -19,6 +19,8 @@ pub data Head { at: Vec2, angle: F32 = 0, curl: F32 = 0, spread: F32 = 1 }
 pub data Strand { id: StrandId, joints: [Vec2; joint_count], before: [Vec2; joint_count] }
 
 pub fn around(head: Head) -> List<Strand> {
+  claim result.size == strand_count and every k, strand in result { strand.id == k }
+
   List.filled_by(strand_count, id => {
     var joints = [head.at; joint_count]
     for k in 0..joint_count { joints[k] = resting_place(id, k, head) }
@@ -56,6 +58,11 @@ pub fn Strand.avoid(edit self, furniture: Furniture) {
 // Trades with each cell that the strand has just been dragged over. The yarn is uneven, so some
 // joints leave a wetter line than others.
 pub fn Strand.wipe(self, edit mess: Mess) {
+  // What it wipes up is booked to this strand, and to nothing else.
+  claim changed_only_at(old mess.strands, mess.strands, [@id])
+  claim mess.buckets == old mess.buckets and mess.silt == old mess.silt
+  claim mess.spilled == old mess.spilled
+
   for k in 2..joint_count {
     (from, to) = (@before[k], @joints[k])
     room = room_at_joint[k] * (45 + @looseness(k) * 130).to_int_clamped(1, 200) / 100
