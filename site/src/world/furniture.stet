@@ -25,6 +25,9 @@ pub fn Piece.kind(self) -> Kind {
 
 // `is_open` says of each patch whether there's room for the mop on it.
 pub type Furniture { pub readonly pieces: List<Piece>, pub readonly is_open: List<Bool> }
+  // No two pieces share one bucket's water. The buckets are numbered as they come out.
+  claim @pieces.filter_map(piece => piece.bucket)
+    == range_list(0, @pieces.count(piece => piece.kind() == :bucket))
 
 pub fn Furniture.new() -> Furniture {
   Furniture { pieces: [], is_open: List.filled(patches.count, true) }

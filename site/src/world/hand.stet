@@ -1,6 +1,6 @@
 // The player's hand, which can touch only the chairs and the buckets.
 import shading { Vec2, vec2 }
-import ../rules/mess { Mess }
+import ../rules/mess { Mess, changed_only_at }
 import ../rules/tiles
 import ./furniture { Furniture, Kind }
 import ./puddles
@@ -65,6 +65,17 @@ fn Hand.let_go(edit self, edit furniture: Furniture, mop_at: Vec2) {
 }
 
 pub fn Hand.carry(edit self, edit furniture: Furniture, edit mess: Mess, mop_at: Vec2) {
+  claim mess.strands == old mess.strands and mess.silt == old mess.silt
+  claim mess.spilled == old mess.spilled
+
+  // Nothing slops but the bucket that's in the hand.
+  claim if old @grip is some(grip)
+      and (old furniture).pieces.get(grip.index)?.bucket is some(bucket) {
+    changed_only_at(old mess.buckets, mess.buckets, [bucket])
+  } else {
+    identical(mess, old mess)
+  }
+
   at = @at else return
   if edit @grip is some(grip) and not grip.is_tap and (at - grip.carried).length() > 0.1 {
     stride = (at - grip.carried) * 0.35

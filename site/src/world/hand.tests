@@ -1,3 +1,5 @@
+import ../rules/mess { bucket_capacity }
+
 const mop_at: Vec2 = vec2(300, 180)
 
 type Trial { hand: Hand, furniture: Furniture, mess: Mess }
@@ -50,6 +52,24 @@ test "a bucket slops over only if it's hurried" {
   trial.make([:press(:bucket)])
   trial.make(List.filled_by(20, k => Gesture.point(vec2(F32(50 + k * pace), 50))))
   expect trial.mess.floor.any(cell => cell.water > 0) == slops
+}
+
+test "the bucket that's hurried is the one that slops, and it slops along its own path" {
+  hurried = each(0..3)
+  var trial = Trial(:chair)
+  for k in 0..3 {
+    trial.make([:point(vec2(100, F32(30 + k * 50))), :press(:bucket), :release])
+  }
+
+  row = 30 + hurried * 50
+  trial.make([:point(vec2(100, F32(row))), :press(:chair)])
+  trial.make(List.filled_by(12, k => Gesture.point(vec2(F32(100 + k * 12), F32(row)))))
+  on_path = trial.mess.floor[(row - 6) * tiles.width..(row + 6) * tiles.width]
+  slopped = on_path.sum(cell => cell.water)
+  expect slopped > 0
+  for k, bucket in trial.mess.buckets {
+    expect bucket_capacity - bucket.water == if k == hurried { slopped } else { 0 }
+  }
 }
 
 test "a click sets down a chair that was picked up by the keyboard, and doesn't put it away" {

@@ -1,6 +1,6 @@
 // What water does by itself: it spreads over the tiles, runs along the grout, and dries.
 import shading { Vec2, vec2 }
-import ../rules/mess { BucketId, Mess }
+import ../rules/mess { BucketId, Mess, changed_only_at }
 import ../rules/tiles { Cell, height, tile_size, width }
 import ../rules/wash { Wash }
 
@@ -24,6 +24,8 @@ pub fn pour(edit mess: Mess, center: Vec2, radius: F32, depth: Wash) {
 
 // Slops a little of a bucket's water onto the floor.
 pub fn slosh(edit mess: Mess, bucket: BucketId, center: Vec2) {
+  claim changed_only_at(old mess.buckets, mess.buckets, [bucket])
+
   for (cell, percent) in dome(center, 6) { mess.slosh(bucket, cell, percent * 120) }
 }
 
