@@ -36,6 +36,10 @@ pub spec fn changed_only_at(before: [Wash], now: [Wash], places: [Int]) -> Bool 
   now.size == before.size and every k in 0..now.size { places.has(k) or now[k] == before[k] }
 }
 
+pub spec fn Mess.differs_only_on_floor(self, before: Mess) -> Bool {
+  @strands == before.strands and @buckets == before.buckets and @silt == before.silt
+}
+
 pub fn Mess.new() -> Mess {
   Mess {
     floor: List.filled(tiles.cell_count, Wash {}),

@@ -59,6 +59,13 @@ pub fn Jar.knock(edit self, toward: Vec2) {
 fn Jar.begin(edit self, stage: Stage) { (@stage, @ticks) = (stage, 0) }
 
 pub fn Jar.step(edit self, edit mess: Mess, furniture: Furniture, edit rng: Rng) {
+  // It adds only its own kind of dirt, and only to the floor.
+  claim mess.differs_only_on_floor(old mess)
+  claim every kind: Dirt {
+    added = mess.spilled.dirt(kind) - old mess.spilled.dirt(kind)
+    if kind == old @kind { added >= 0 } else { added == 0 }
+  }
+
   @ticks = min(@ticks + 1, @stage.ticks)
   match @stage {
     :shelved => {}

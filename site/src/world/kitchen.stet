@@ -1,7 +1,7 @@
 // The whole world. It knows nothing of the page or the GPU.
 import random { Rng }
 import shading { Vec2, vec2 }
-import ../rules/mess { Mess, bucket_capacity, bucket_count }
+import ../rules/mess { BucketId, Mess, bucket_capacity, bucket_count }
 import ../rules/wash { Dirt }
 import ./cat { Cat }
 import ./clock { ticks_per_second }
@@ -15,6 +15,7 @@ import ./survey
 
 const mop_start: Vec2 = vec2(185, 135)
 const ticks_per_settling = 15
+const refill = bucket_capacity / 350
 
 // `jars` has one for each kind of dirt, in the order of `Dirt.all`.
 pub type Kitchen {
@@ -29,6 +30,10 @@ pub type Kitchen {
   splatter: Rng,
   whims: Rng,
 }
+  // Nothing that happens in a game takes dirt off the books, as swapping in a fresh Mess would.
+  claim every method {
+    every kind: Dirt { @mess.spilled.dirt(kind) >= old @mess.spilled.dirt(kind) }
+  }
 
 // Every game opens the same way, with two jars already spilled. The seed decides what the cat does
 // after her first nap.
@@ -61,6 +66,9 @@ pub fn Kitchen.is_spill_coming(self) -> Bool {
 }
 
 pub fn Kitchen.make(edit self, gesture: Gesture) {
+  // The player can't touch the dirt or the mop.
+  claim identical(self, Kitchen { ..old self, hand: @hand, furniture: @furniture })
+
   @hand.make(gesture, edit @furniture, @mop.walker.at)
 }
 
@@ -68,6 +76,8 @@ pub fn Kitchen.make(edit self, gesture: Gesture) {
 pub fn Kitchen.carry(edit self) { @hand.carry(edit @furniture, edit @mess, @mop.walker.at) }
 
 pub fn Kitchen.step(edit self) {
+  claim Kitchen.rest_buckets.calls.size == if @ticks % ticks_per_settling == 0 { 1 } else { 0 }
+
   @ticks += 1
   @carry()
   if @cat.step(edit @whims) { @jars[Int(@cat.prey)].knock(@cat.aim) }
@@ -79,8 +89,26 @@ pub fn Kitchen.step(edit self) {
 }
 
 fn Kitchen.rest_buckets(edit self) {
+  claim @mess.floor == old @mess.floor and @mess.strands == old @mess.strands
+  claim every bucket in 0..bucket_count { has_rested(old @mess, @mess, bucket) }
+
   for bucket in 0..bucket_count {
+    invariant every done in 0..bucket { has_rested(old @mess, @mess, done) }
+    invariant every k in bucket..bucket_count {
+      @mess.buckets[k] == (old @mess).buckets[k] and @mess.silt[k] == (old @mess).silt[k]
+    }
+
     @mess.settle(bucket)
-    @mess.top_up(bucket, bucket_capacity / 350)
+    @mess.top_up(bucket, refill)
+  }
+}
+
+// A hundredth of the dirt in its water has become its own silt, and it has filled toward the brim.
+spec fn has_rested(before: Mess, now: Mess, bucket: BucketId) -> Bool {
+  (was, rested) = (before.buckets[bucket], now.buckets[bucket])
+  rested.water == max(was.water, min(was.water + refill, bucket_capacity)) and every kind: Dirt {
+    sunk = was.dirt(kind) / 100
+    rested.dirt(kind) == was.dirt(kind) - sunk
+      and now.silt[bucket].dirt(kind) == before.silt[bucket].dirt(kind) + sunk
   }
 }

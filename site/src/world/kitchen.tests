@@ -1,3 +1,5 @@
+import ../rules/wash { Wash }
+
 fn Kitchen.run(edit self, seconds: Int) {
   for _ in 0..seconds * ticks_per_second { @step() }
 }
@@ -11,6 +13,32 @@ test "the cat spills the jam within ten seconds, and the soot after her nap" {
 
   kitchen.run(40)
   expect kitchen.mess.spilled.jam == first.jam and kitchen.mess.spilled.soot > 0
+}
+
+test "every bucket settles by about half in 17 seconds" {
+  bucket = each(0..3)
+  var kitchen = Kitchen(1)
+  kitchen.furniture = Furniture()  // This keeps the mop out of the buckets.
+  kitchen.mess.spill(0, Wash { water: 1_000_000, soot: 9_000_000 })
+  kitchen.mess.touch(0, 0, 100)
+  kitchen.mess.rinse(bucket, mop.soak)
+  soot = kitchen.mess.buckets[bucket].soot
+
+  kitchen.run(17)
+  expect kitchen.mess.silt[bucket].soot * 100 / soot == 49
+  expect kitchen.mess.silt[bucket].soot + kitchen.mess.buckets[bucket].soot == soot
+}
+
+test "every bucket makes good a dry mop's rinse in 18 seconds" {
+  bucket = each(0..3)
+  var kitchen = Kitchen(1)
+  (kitchen.furniture, kitchen.mess) = (Furniture(), Mess())
+  kitchen.mess.rinse(bucket, mop.soak)
+
+  kitchen.run(17)
+  expect kitchen.mess.buckets[bucket].water < bucket_capacity
+  kitchen.run(1)
+  expect kitchen.mess.buckets[bucket].water == bucket_capacity
 }
 
 // Plays as an attentive person would, by keeping the clearest bucket beside the mop and leaving

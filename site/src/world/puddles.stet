@@ -2,7 +2,7 @@
 import shading { Vec2, vec2 }
 import ../rules/mess { BucketId, Mess, changed_only_at }
 import ../rules/tiles { Cell, height, tile_size, width }
-import ../rules/wash { Wash }
+import ../rules/wash { Dirt, Wash }
 
 // A film this thin stays where it's put, which is why the mop's streaks keep their shape.
 const film = 1900
@@ -14,6 +14,12 @@ const evaporation = 14
 
 // Pours a round puddle, which is `depth` deep in the middle and thins toward its edge.
 pub fn pour(edit mess: Mess, center: Vec2, radius: F32, depth: Wash) {
+  claim mess.differs_only_on_floor(old mess)
+  claim every kind: Dirt {
+    added = mess.spilled.dirt(kind) - old mess.spilled.dirt(kind)
+    if depth.dirt(kind) > 0 { added >= 0 } else { added == 0 }
+  }
+
   for (cell, percent) in dome(center, radius) {
     mess.spill(
       cell,
@@ -44,6 +50,8 @@ fn dome(center: Vec2, radius: F32) -> List<(Cell, Int)> {
 }
 
 pub fn step(edit mess: Mess, tick: Size) {
+  claim mess.differs_only_on_floor(old mess) and mess.spilled == old mess.spilled
+
   for y in tick % row_stride..height by row_stride {
     for x in 0..width {
       cell = y * width + x
