@@ -19,6 +19,10 @@ pub fn center(patch: Patch) -> Vec2 {
   (vec2(F32(patch % across), F32(patch / across)) + 0.5) * size
 }
 
+pub spec fn has_cell(patch: Patch, cell: Int) -> Bool {
+  cell % tiles.width / size == patch % across and cell / tiles.width / size == patch / across
+}
+
 pub spec fn share_a_side(a: Patch, b: Patch) -> Bool {
   (a % across - b % across).abs() + (a / across - b / across).abs() == 1
 }

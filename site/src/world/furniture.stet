@@ -25,9 +25,19 @@ pub fn Piece.kind(self) -> Kind {
 
 // `is_open` says of each patch whether there's room for the mop on it.
 pub type Furniture { pub readonly pieces: List<Piece>, pub readonly is_open: List<Bool> }
+  // It's never out of date, however the pieces are rearranged.
+  claim @is_open.size == patches.count
+    and every patch: Patch { @is_open[patch] == has_room(@pieces, patch) }
   // No two pieces share one bucket's water. The buckets are numbered as they come out.
   claim @pieces.filter_map(piece => piece.bucket)
     == range_list(0, @pieces.count(piece => piece.kind() == :bucket))
+
+// No piece's center is within 23 cells of the patch's: 15 for the piece, and 8 for the mop.
+spec fn has_room(pieces: [Piece], patch: Patch) -> Bool {
+  every piece in pieces {
+    (piece.at - patches.center(patch)).length_squared() >= F32(23).powi(2)
+  }
+}
 
 pub fn Furniture.new() -> Furniture {
   Furniture { pieces: [], is_open: List.filled(patches.count, true) }
@@ -73,26 +83,25 @@ pub fn Furniture.add(edit self, kind: Kind, near: Vec2, mop_at: Vec2) -> Size? {
   if @spare(kind) == 0 { return none }
   bucket = if kind is :bucket { BucketId.of(bucket_count - @spare(kind)) } else { none }
   @pieces.push(Piece { at: try free_spot(near, @pieces, mop_at), bucket })
-  @mark_open_patches()
+  @is_open = open_patches(@pieces)
   @pieces.size - 1
 }
 
 pub fn Furniture.move(edit self, index: Size, near: Vec2, mop_at: Vec2) {
   others = @pieces[..index] + @pieces[index + 1..]
   @pieces[index].at = free_spot(near, others, mop_at) else return
-  @mark_open_patches()
+  @is_open = open_patches(@pieces)
 }
 
 // A bucket can't be put away, since its dirt would leave the kitchen with it.
 pub fn Furniture.put_away(edit self, index: Size) {
   if @pieces[index].kind() is :bucket { return }
   _ = @pieces.remove(index)
-  @mark_open_patches()
+  @is_open = open_patches(@pieces)
 }
 
-fn Furniture.mark_open_patches(edit self) {
-  @is_open =
-    List.filled_by(patches.count, patch => is_clear(patches.center(patch), @pieces, clearance))
+fn open_patches(pieces: [Piece]) -> List<Bool> {
+  List.filled_by(patches.count, patch => is_clear(patches.center(patch), pieces, clearance))
 }
 
 fn is_clear(point: Vec2, pieces: [Piece], margin: F32) -> Bool {
