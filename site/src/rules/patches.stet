@@ -19,6 +19,28 @@ pub fn center(patch: Patch) -> Vec2 {
   (vec2(F32(patch % across), F32(patch / across)) + 0.5) * size
 }
 
+// The build tries every patch, which is easier than reasoning about how floats round.
+const misplaced: Patch? = first_misplaced(count)
+
+fn first_misplaced(end: Size) -> Patch? {
+  require end <= count
+  claim if result is none {
+    every patch in 0..end { at(center(patch)) == patch }
+  }
+
+  for patch in 0..end {
+    if at(center(patch)) != patch { return patch }
+  }
+
+  none
+}
+
+pub proof fn center_is_inside(patch: Patch) {
+  claim at(center(patch)) == patch
+
+  prove misplaced is none
+}
+
 pub spec fn has_cell(patch: Patch, cell: Int) -> Bool {
   cell % tiles.width / size == patch % across and cell / tiles.width / size == patch / across
 }

@@ -8,6 +8,12 @@ pub spec fn is_walk(walk: [Patch], start: Patch, is_open: [Bool]) -> Bool {
   }
 }
 
+pub spec fn can_reach(goal: Patch, start: Patch, is_open: [Bool]) -> Bool {
+  any walk: List<Patch> {
+    is_walk(walk, start, is_open) and walk[walk.size - 1] == goal
+  }
+}
+
 // A walk to the patch that's worth the most, of all those that any walk could reach. If several are
 // worth the same, it goes to the nearest.
 pub fn to_best(start: Patch, is_open: [Bool], worth: [Int]) -> List<Patch> {

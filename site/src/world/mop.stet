@@ -2,7 +2,7 @@
 import math { pi, tau }
 import shading { Vec2, direction, mix, modulo, saturate, sin, smoothstep }
 import ../rules/mess { BucketId, Mess, changed_only_at, strand_count }
-import ../rules/patches
+import ../rules/patches { Patch }
 import ../rules/rinsing
 import ../rules/routes
 import ../rules/wash { Dirt }
@@ -45,6 +45,7 @@ pub type Mop {
   // Each strand has its own place in the books.
   claim @strands.size == strand_count and every k, strand in @strands { strand.id == k }
   claim 0 <= @dunk <= 1
+  claim if @chore is :scrubbing { @walker.has_arrived() }
 
 pub fn Mop.new(at: Vec2) -> Mop {
   head = Head { at }
@@ -71,6 +72,19 @@ pub fn Mop.step(edit self, edit mess: Mess, furniture: Furniture) {
       }
   }
 
+  // Whenever it sets out for dirt, or finds its way there blocked, it picks the dirtiest patch.
+  spec was = old self
+  spec had_clear_way = was.chore is :seeking_dirt and not was.walker.is_blocked(furniture.is_open)
+  claim if @chore is :seeking_dirt and not had_clear_way {
+    is_dirtiest_in_reach(@walker.goal(), was.walker.patch(), old mess, furniture)
+  }
+
+  // It keeps to that choice, and scrubs only once it's there.
+  claim if @chore is :seeking_dirt and had_clear_way { @walker.goal() == was.walker.goal() }
+  claim if @chore is :scrubbing {
+    was.chore is :seeking_dirt | :scrubbing and @walker.patch() == was.walker.goal()
+  }
+
   @work(edit mess, furniture)
   @walker.step(furniture.is_open)
   @move_head(furniture)
@@ -78,6 +92,15 @@ pub fn Mop.step(edit self, edit mess: Mess, furniture: Furniture) {
 }
 
 // ## Deciding
+
+// This goes by the dirt that's on the floor's cells, and by where the furniture stands.
+spec fn is_dirtiest_in_reach(goal: Patch, start: Patch, mess: Mess, furniture: Furniture) -> Bool {
+  routes.can_reach(goal, start, furniture.is_open) and every other: Patch {
+    if routes.can_reach(other, start, furniture.is_open) {
+      survey.grime_on(mess, other) <= survey.grime_on(mess, goal)
+    }
+  }
+}
 
 fn Mop.work(edit self, edit mess: Mess, furniture: Furniture) {
   @chore_ticks += 1
@@ -101,7 +124,11 @@ fn Mop.work(edit self, edit mess: Mess, furniture: Furniture) {
   }
 }
 
-fn Mop.begin(edit self, chore: Chore) { (@chore, @chore_ticks) = (chore, 0) }
+fn Mop.begin(edit self, chore: Chore) {
+  proved require if chore is :scrubbing { @walker.has_arrived() }
+
+  (@chore, @chore_ticks) = (chore, 0)
+}
 
 // A mop that can't get to a bucket carries on with dirty strands.
 fn Mop.choose_chore(edit self, mess: Mess, furniture: Furniture) {
@@ -112,8 +139,10 @@ fn Mop.choose_chore(edit self, mess: Mess, furniture: Furniture) {
 }
 
 fn Mop.seek_dirt(edit self, mess: Mess, furniture: Furniture) {
-  @walker.set_out(routes.to_best(@walker.patch(), furniture.is_open, survey.grime_by_patch(mess)))
+  claim is_dirtiest_in_reach(@walker.goal(), old @walker.patch(), mess, furniture)
+
   @begin(:seeking_dirt)
+  @walker.set_out(routes.to_best(@walker.patch(), furniture.is_open, survey.grime_by_patch(mess)))
 }
 
 // It takes the nearest bucket, however foul the water is.
@@ -124,8 +153,8 @@ fn Mop.seek_bucket(edit self, furniture: Furniture) {
     1
   })
 
-  @walker.set_out(routes.to_best(@walker.patch(), furniture.is_open, worth))
   @begin(:seeking_bucket)
+  @walker.set_out(routes.to_best(@walker.patch(), furniture.is_open, worth))
 }
 
 fn Mop.swish(edit self, edit mess: Mess, furniture: Furniture, bucket: BucketId) {

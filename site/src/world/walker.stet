@@ -22,6 +22,8 @@ pub fn Walker.goal(self) -> Patch { @route.last() else @patch() }
 
 // Whether something has been put in the way since it set out.
 pub fn Walker.is_blocked(self, is_open: [Bool]) -> Bool {
+  claim result or every patch in @route { is_open.get(patch) == true }
+
   next = @route.first() else return false
   @route.any(patch => not is_open[patch]) or not @can_see(next, is_open)
 }
@@ -29,6 +31,11 @@ pub fn Walker.is_blocked(self, is_open: [Bool]) -> Bool {
 pub fn Walker.set_out(edit self, take route: List<Patch>) { @route = route }
 
 pub fn Walker.step(edit self, is_open: [Bool]) {
+  // However it cuts corners, it ends up on the patch that it set out for.
+  claim @goal() == old @goal()
+  claim if old @has_arrived() { @has_arrived() }
+
+  proof patches.center_is_inside(@goal())
   @eased = @eased.mix(@at, 0.15)
   while @route.size > 1 and @can_see(@route[1], is_open) { _ = @route.remove(0) }
 
