@@ -78,6 +78,12 @@ pub fn Kitchen.carry(edit self) { @hand.carry(edit @furniture, edit @mess, @mop.
 pub fn Kitchen.step(edit self) {
   claim Kitchen.rest_buckets.calls.size == if @ticks % ticks_per_settling == 0 { 1 } else { 0 }
 
+  // The mop takes one step, among the furniture as the hand has just left it.
+  claim Mop.step.calls.size == 1
+  claim every Mop.step(stepped, _, seen) returned _ {
+    identical(stepped, @mop) and identical(seen, @furniture)
+  }
+
   @ticks += 1
   @carry()
   if @cat.step(edit @whims) { @jars[Int(@cat.prey)].knock(@cat.aim) }

@@ -89,3 +89,49 @@ test "whatever is dropped in its way, the mop keeps out of the furniture" (
     kitchen.make(:release)
   }
 }
+
+// This plain model shares no code with the mop. It floods the 39 by 21 patches from where the mop
+// stands, and adds up the cells of each one that it reaches.
+fn Kitchen.grime_in_reach(self, from: Vec2) -> Map<Int, Int> {
+  var found = Map<Int, Int>()
+  var edge: List<(Int, Int)> = [
+    ((from.x / 10).to_int_clamped(0, 38), (from.y / 10).to_int_clamped(0, 20)),
+  ]
+  while edge.pop() is some((x, y)) {
+    if not (0 <= x < 39 and 0 <= y < 21) or found.has(y * 39 + x) { continue }
+    middle = vec2(F32(x * 10 + 5), F32(y * 10 + 5))
+    if @furniture.pieces.any(piece => (piece.at - middle).length_squared() < 23 * 23) { continue }
+
+    cells = List.filled_by(100, k => @mess.floor[(y * 10 + k / 10) * 390 + x * 10 + k % 10])
+    found[y * 39 + x] =
+      cells.sum(cell => cell.jam + cell.soot + cell.blue_paint + cell.yellow_paint)
+    edge.extend([(x - 1, y), (x + 1, y), (x, y - 1), (x, y + 1)])
+  }
+
+  found
+}
+
+test "in a game with a fence of chairs, each patch that's picked is the plain model's dirtiest" {
+  set_time_limit(3m)
+  (fence_x, chairs) = each((285, 0), (285, 5), (285, 6), (225, 6), (145, 6))
+  var kitchen = Kitchen(1), picks = 0
+  for k in 0..chairs {
+    _ = kitchen.furniture.add(:chair, vec2(F32(fence_x), F32(18 + k * 35)), mop_start)
+  }
+
+  for _ in 0..20 * ticks_per_second {
+    // The puddles run on after the mop has picked, so the model is shown the floor as it was.
+    is_free = kitchen.mop.chore is not :seeking_dirt
+    before = if is_free { some(kitchen) } else { none }
+    kitchen.step()
+    if before is some(was)
+        and kitchen.mop.chore is :seeking_dirt
+        and was.mess.spilled == kitchen.mess.spilled {
+      in_reach = was.grime_in_reach(was.mop.walker.at)
+      expect in_reach.get(kitchen.mop.walker.goal()) == in_reach.values().max()
+      picks += 1
+    }
+  }
+
+  expect picks >= 3
+}
