@@ -59,3 +59,9 @@ pub fn neighbors(patch: Patch) -> List<Patch> {
   if patch < count - across { found.push(patch + across) }
   found
 }
+
+// Whether a patch is in the rectangle that has `a` and `b` at opposite corners.
+pub fn is_between(patch: Patch, a: Patch, b: Patch) -> Bool {
+  min(a % across, b % across) <= patch % across <= max(a % across, b % across)
+    and min(a / across, b / across) <= patch / across <= max(a / across, b / across)
+}

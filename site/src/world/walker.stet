@@ -52,14 +52,11 @@ pub fn Walker.step(edit self, is_open: [Bool]) {
 // Whether the straight line to a patch stays out of every closed one. Each of those is treated as
 // the circle through its corners, so a line that's clear stays clear as the walker goes along it.
 fn Walker.can_see(self, goal: Patch, is_open: [Bool]) -> Bool {
-  line = patches.center(goal) - @at
+  (here, line) = (@patch(), patches.center(goal) - @at)
   for patch, open in is_open {
-    if open { continue }
+    if open or patch == here or not patches.is_between(patch, here, goal) { continue }
     offset = patches.center(patch) - @at
-    is_alongside = 0 < offset.dot(line) < line.length_squared()
-    if is_alongside and offset.cross(line).abs() < patches.size * 0.71 * line.length() {
-      return false
-    }
+    if offset.cross(line).abs() < patches.size * 0.71 * line.length() { return false }
   }
 
   true
