@@ -5,6 +5,11 @@ import ./clock { tick_seconds }
 
 const cells_per_second: F32 = 68
 
+// A line misses a patch if it passes this far from its center, which is just outside its corners.
+// A shortcut has to have a little more room, so that rounding can't block it on the way.
+const least_berth: F32 = patches.size * 0.708
+const shortcut_berth: F32 = patches.size * 0.71
+
 // `eased` trails just behind `at`, and so starts, turns and stops gently.
 pub type Walker {
   pub readonly at: Vec2,
@@ -25,7 +30,7 @@ pub fn Walker.is_blocked(self, is_open: [Bool]) -> Bool {
   claim result or every patch in @route { is_open.get(patch) == true }
 
   next = @route.first() else return false
-  @route.any(patch => not is_open[patch]) or not @can_see(next, is_open)
+  @route.any(patch => not is_open[patch]) or not @can_see(next, is_open, least_berth)
 }
 
 pub fn Walker.set_out(edit self, take route: List<Patch>) { @route = route }
@@ -37,7 +42,7 @@ pub fn Walker.step(edit self, is_open: [Bool]) {
 
   proof patches.center_is_inside(@goal())
   @eased = @eased.mix(@at, 0.15)
-  while @route.size > 1 and @can_see(@route[1], is_open) { _ = @route.remove(0) }
+  while @route.size > 1 and @can_see(@route[1], is_open, shortcut_berth) { _ = @route.remove(0) }
 
   next = patches.center(@route.first() else return)
   stride = cells_per_second * tick_seconds
@@ -49,14 +54,13 @@ pub fn Walker.step(edit self, is_open: [Bool]) {
   }
 }
 
-// Whether the straight line to a patch stays out of every closed one. Each of those is treated as
-// the circle through its corners, so a line that's clear stays clear as the walker goes along it.
-fn Walker.can_see(self, goal: Patch, is_open: [Bool]) -> Bool {
+// Whether the straight line to a patch stays out of every closed one.
+fn Walker.can_see(self, goal: Patch, is_open: [Bool], berth: F32) -> Bool {
   (here, line) = (@patch(), patches.center(goal) - @at)
   for patch, open in is_open {
     if open or patch == here or not patches.is_between(patch, here, goal) { continue }
     offset = patches.center(patch) - @at
-    if offset.cross(line).abs() < patches.size * 0.71 * line.length() { return false }
+    if offset.cross(line).abs() < berth * line.length() { return false }
   }
 
   true

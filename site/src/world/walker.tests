@@ -11,6 +11,7 @@ fn Walker.expect_to_follow(edit self, route: [Patch], is_open: [Bool]) {
 
   // It takes nine ticks to cross a patch.
   for _ in 0..9 * route.size {
+    expect not @is_blocked(is_open)
     from = @at
     @step(is_open)
     expect is_open[@patch()] and (@at - from).length() < 1.14
@@ -23,6 +24,24 @@ test "it doesn't clip a closed patch whose center is already behind it" {
   var walker = Walker(vec2(9.9, 8))
   route = [vec2(5, 5), vec2(5, 15), vec2(5, 25), vec2(15, 25)].map(patches.at)
   walker.expect_to_follow(route, open_except(patches.at(vec2(15, 5))))
+}
+
+test "a shortcut that's only just clear isn't blocked by rounding, a step later" {
+  is_open = open_except(680)
+  var walker = Walker(vec2(222.28754, 188.95625))
+  walker.set_out([walker.patch(), 675])
+  walker.step(is_open)
+  expect walker.route == [675] and not walker.is_blocked(is_open)
+}
+
+test "it's blocked by a patch that closes across its shortcut, and not by one that's beside it" {
+  var walker = Walker(vec2(5, 5))
+  walker.set_out([patches.at(vec2(55, 55))])
+  for point in [vec2(25, 25), vec2(35, 25), vec2(55, 55)] {
+    expect walker.is_blocked(open_except(patches.at(point)))
+  }
+
+  expect not walker.is_blocked(open_except(patches.at(vec2(45, 25))))
 }
 
 test "in any maze it keeps to open patches, and gets there in good time" (seed: u16) {
