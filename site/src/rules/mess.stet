@@ -113,6 +113,15 @@ pub fn Mess.rinse(edit self, bucket: BucketId, soak: Size) {
     every kind: Dirt { rinsing.is_as_dirty(strand, @buckets[bucket], kind) }
   }
 
+  // No strand comes out free of a kind of dirt that's still in the water, so long as there was a
+  // drop for each.
+  claim if soak > 0 and old @buckets[bucket].water > strand_count {
+    every strand in @strands {
+      strand.water > 0
+        and every kind: Dirt { strand.dirt(kind) > 0 or @buckets[bucket].dirt(kind) == 0 }
+    }
+  }
+
   rinsing.rinse(edit @strands, edit @buckets[bucket], soak)
 }
 

@@ -8,7 +8,8 @@ pub spec fn is_as_dirty(one: Wash, other: Wash, kind: Dirt) -> Bool {
 
 spec fn water_in(strands: [Wash]) -> Int { strands.sum(strand => strand.water) }
 
-// Each strand comes out with `soak` units of water, if the bucket has that much to spare.
+// Each strand comes out with `soak` units of water. If there isn't enough for that, the strands and
+// the bucket share what there is equally.
 pub fn rinse(edit strands: List<Wash>, edit bucket: Wash, soak: Size) {
   proved require bucket.water > 0
   claim bucket.water > 0 and strands.size == old strands.size
@@ -20,6 +21,11 @@ pub fn rinse(edit strands: List<Wash>, edit bucket: Wash, soak: Size) {
 
   claim every strand in strands {
     every kind: Dirt { is_as_dirty(strand, bucket, kind) }
+  }
+
+  // That's true of any strand that's dry, however clean it is, so none may be left dry.
+  claim if soak > 0 and old bucket.water + water_in(old strands) > strands.size {
+    every strand in strands { strand.water > 0 }
   }
 
   spec before = bucket
@@ -47,8 +53,15 @@ fn share_out(edit bucket: Wash, count: Size, soak: Size) -> List<Wash> {
     every kind: Dirt { is_as_dirty(share, bucket, kind) }
   }
 
+  claim every share in result { share.water == min(soak, old bucket.water / (count + 1)) }
+
+  ration = min(soak, bucket.water / (count + 1))
   var shares = List<Wash>()
-  for _ in 0..count { shares.push(scoop(edit bucket, min(soak, bucket.water / 2))) }
+  for given in 0..count {
+    invariant bucket.water > (count - given) * ration
+
+    shares.push(scoop(edit bucket, ration))
+  }
 
   shares
 }

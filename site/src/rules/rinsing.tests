@@ -19,8 +19,8 @@ test "the last speck in a bucket goes with the mop" {
   expect bucket == Wash { water: 800 }
 }
 
-test "a thirsty mop can't drink a bucket dry" {
+test "a thirsty mop can't drink a bucket dry, and its strands share alike" {
   var strands = List.filled(3, Wash {}), bucket = Wash { water: 4 }
   rinse(edit strands, edit bucket, 100)
-  expect strands.map(strand => strand.water) == [2, 1, 0]
+  expect strands.map(strand => strand.water) == [1, 1, 1] and bucket.water == 1
 }

@@ -41,6 +41,32 @@ test "every bucket makes good a dry mop's rinse in 18 seconds" {
   expect kitchen.mess.buckets[bucket].water == bucket_capacity
 }
 
+test "no strand of a parched mop comes out spotless from a bucket that's been shaken nearly dry" {
+  set_time_limit(3m)
+  var kitchen = Kitchen(1)
+  for k in 0..6 {
+    _ = kitchen.furniture.add(:chair, mop_start + shading.direction(F32(k) * 1.047) * 38, mop_start)
+  }
+
+  kitchen.run(120)
+  kitchen.make(:point(vec2(195, 50)))
+  kitchen.make(:press(:bucket))
+  for tick in 0..8 * ticks_per_second {
+    kitchen.make(:point(vec2(if tick / 6 % 2 == 0 { 15 } else { 130 }, 15)))
+    kitchen.step()
+  }
+
+  kitchen.furniture.put_away(3)
+  kitchen.make(:point(mop_start + vec2(38, 0)))
+  kitchen.make(:release)
+  for _ in 0..10 * ticks_per_second {
+    if kitchen.mop.chore is not :climbing_out { kitchen.step() }
+  }
+
+  expect kitchen.mop.chore is :climbing_out and kitchen.mess.strands[55].water < mop.soak
+  expect kitchen.mess.strands.count(strand => strand.water == 0 or strand.grime() == 0) == 0
+}
+
 // Plays as an attentive person would, by keeping the clearest bucket beside the mop and leaving
 // the others in the corners to settle.
 fn Kitchen.tend(edit self) {

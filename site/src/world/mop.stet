@@ -72,6 +72,12 @@ pub fn Mop.step(edit self, edit mess: Mess, furniture: Furniture) {
       }
   }
 
+  // Any dry strand would meet that, so they also come out wet, if there was a drop for each.
+  claim if mess.buckets != old mess.buckets and @chore is :rinsing(bucket) {
+    (old mess).buckets[bucket].water <= strand_count
+      or every strand in mess.strands { strand.water > 0 }
+  }
+
   // Whenever it sets out for dirt, or finds its way there blocked, it picks the dirtiest patch.
   spec was = old self
   spec had_clear_way = was.chore is :seeking_dirt and not was.walker.is_blocked(furniture.is_open)
