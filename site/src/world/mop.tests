@@ -110,3 +110,28 @@ test "from its hop into a bucket until it lands again, it leaves the floor alone
   trial.run_until(:seeking_dirt)
   expect trial.mop.height() == 0 and trial.mess.floor != before
 }
+
+test "it scrubs two patches for each rinse, and each hop is a short one that ends in the bucket" {
+  var trial = Trial(), done = ""
+  buckets = [vec2(100, 30), vec2(360, 180)]
+  for place in buckets { trial.add(:bucket, place.x, place.y) }
+  for _ in 0..40 * clock.ticks_per_second {
+    (chore, head) = (trial.mop.chore, trial.mop.head)
+    trial.mop.step(edit trial.mess, trial.furniture)
+    if trial.mop.chore == chore { continue }
+    if chore is :scrubbing { done.add("s") }
+    if chore is :rinsing(bucket) {
+      done.add("R")
+      expect (head.at - buckets[bucket]).length() < 0.01
+      expect (trial.mop.walker.at - buckets[bucket]).length() < 33
+    }
+  }
+
+  expect done.starts_with("ssRssRssR")
+}
+
+test "every strand trades with the floor" {
+  var trial = Trial()
+  trial.mop.step(edit trial.mess, trial.furniture)
+  expect trial.mess.strands.all(strand => strand.water < soak)
+}
