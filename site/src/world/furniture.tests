@@ -23,6 +23,14 @@ test "there are three buckets, and they stay once they're out" {
   expect furniture.pieces.filter_map(piece => piece.bucket) == [0, 1, 2]
 }
 
+test "there are eight chairs, and one that's put away can come out again" {
+  var furniture = Furniture()
+  for _ in 0..10 { _ = furniture.add(:chair, vec2(55, 55), mop_at) }
+  expect furniture.pieces.size == 8
+  furniture.put_away(2)
+  expect furniture.add(:chair, vec2(55, 55), mop_at) == 7
+}
+
 type Coordinate = Int where -50 <= it <= 450
 type Change = add(Kind) | move(u8) | put_away(u8)
 

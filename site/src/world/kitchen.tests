@@ -15,6 +15,19 @@ test "the cat spills the jam within ten seconds, and the soot after her nap" {
   expect kitchen.mess.spilled.jam == first.jam and kitchen.mess.spilled.soot > 0
 }
 
+test "a jar that the cat aims at a chair lands beside it" {
+  var kitchen = Kitchen(1)
+  _ = kitchen.furniture.add(:chair, vec2(110, 95), mop_start)
+  while kitchen.mess.spilled.jam == 0 { kitchen.step() }
+  expect kitchen.cat.aim == vec2(110, 90) and kitchen.jars[Int(Dirt.jam)].mark == vec2(110, 75)
+}
+
+test "the score counts seconds" {
+  var kitchen = Kitchen(1)
+  kitchen.run(5)
+  expect kitchen.score.run == 5
+}
+
 test "every bucket settles by about half in 17 seconds" {
   bucket = each(0..3)
   var kitchen = Kitchen(1)
@@ -160,4 +173,34 @@ test "in a game with a fence of chairs, each patch that's picked is the plain mo
   }
 
   expect picks >= 3
+}
+
+test "after half a minute of wild gestures, even off the floor, the mop goes back to work" {
+  set_time_limit(3m)
+  seed = each(0..8)
+  var kitchen = Kitchen(seed), rng = random.new(seed)
+  for _ in 0..30 * ticks_per_second {
+    (x, y) = rng.float32_pair()
+    match rng.below(30) {
+      0..=3 => kitchen.make(:point(vec2(x * 600, y * 400) - 100))
+      4..=5 => kitchen.make(:point(kitchen.mop.head.at))
+      6..=7 => kitchen.make(:press(:chair))
+      8..=9 => kitchen.make(:press(:bucket))
+      10..=11 => kitchen.make(:release)
+      12 => kitchen.make(:leave)
+      else => {}
+    }
+
+    kitchen.step()
+    expect kitchen.furniture.is_open[kitchen.mop.walker.patch()]
+  }
+
+  kitchen.make(:leave)
+  for chore in [mop.Chore.seeking_dirt, :scrubbing, :seeking_dirt] {
+    for _ in 0..20 * ticks_per_second {
+      if kitchen.mop.chore != chore { kitchen.step() }
+    }
+
+    expect kitchen.mop.chore == chore
+  }
 }
