@@ -23,16 +23,10 @@ pub fn grime_by_patch(mess: Mess) -> List<Int> {
 
   var sums = List.filled(patches.count, 0)
   for y in 0..tiles.height {
-    invariant every patch: Patch { sums[patch] == grime_before(mess, patch, y * tiles.width) }
-
     first_in_row = y / patches.size * patches.across
     for x in 0..tiles.width {
       invariant every patch: Patch {
         sums[patch] == grime_before(mess, patch, y * tiles.width + x)
-      }
-
-      prove every patch: Patch {
-        patches.has_cell(patch, y * tiles.width + x) == (patch == first_in_row + x / patches.size)
       }
 
       sums[first_in_row + x / patches.size] += mess.floor[y * tiles.width + x].grime()
