@@ -11,6 +11,7 @@ import ./jars { Jar }
 import ./mop { Mop }
 import ./puddles
 import ./score { Score }
+import ./strands { Strand }
 import ./survey
 
 const mop_start: Vec2 = vec2(185, 135)
@@ -83,6 +84,14 @@ pub fn Kitchen.step(edit self) {
   claim every Mop.step(stepped, _, seen) returned _ {
     identical(stepped, @mop) and identical(seen, @furniture)
   }
+
+  // Each of these changes is made only by the one function whose claims say where it lands.
+  claim never uses Mess.spill except [Jar.step]
+  claim never uses Mess.touch except [Strand.wipe]
+  claim never uses Strand.wipe except [Mop.step]
+  claim never uses Mess.rinse except [Mop.step]
+  claim never uses Mess.slosh except [Hand.carry]
+  claim never uses Mess.settle except [Kitchen.rest_buckets]
 
   @ticks += 1
   @carry()
