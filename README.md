@@ -16,15 +16,25 @@ It's written in Stet, and needs a browser that has WebGPU.
 
 ## Its rules
 
-**Each kind of dirt is always accounted for.** It's proved that all that has been spilled is on the floor, in the strands or in a bucket, whether in the water or as silt, and that only a spill changes that total. It's also proved that the spoonfuls worked out for the panel add up, and that each place's is within one of the true amount. Water isn't conserved, since the floor dries and the buckets refill.
+**Each kind of dirt is always accounted for.** It's proved that all that has been spilled is on the floor, in the strands or in a bucket, whether in the water or as silt, that only a spill changes that total, and that it never falls during a game. It's also proved that the spoonfuls worked out for the panel add up, and that each place's is within one of the true amount. Water isn't conserved, since the floor dries and the buckets refill.
 
-**A strand soaks up from a wetter floor, and gives to a drier one.** It's proved of each touch that neither water nor dirt goes the other way, that the drier never ends up the wetter, and that some water moves unless they're nearly even. A strand counts as wetter near its root, where it's squeezed. How much dirt the water carries, and which cells are touched, are only tested.
+**Dirt goes only where it should.** It's proved that each spill, flow, touch, rinse and slop, and all drying, settling and refilling, leaves alone every cell, strand and bucket but its own. These are proved too:
 
-**The mop picks the dirtiest patch that it can reach.** Given the dirt on each patch, and which patches are open, it's proved that the route goes from neighbor to neighbor over open ones, and that no such route leads anywhere dirtier. Measuring the dirt, marking the open patches and following the route are only tested. The mop picks as it sets out, and again if its way is blocked, so a new spill waits for its next trip.
+- A jar adds only its own kind of dirt. Jars and puddles change nothing but the floor.
+- What a strand wipes is booked to no other strand, and no two buckets share their water.
+- The mop leaves the floor alone from the start of its hop into a bucket until it lands again.
+- Nothing slops but the bucket that's in your hand.
+- Once in every 15 ticks, which is four times a second, a hundredth of the dirt in each bucket's water becomes its silt, rounded down, and it refills by a 350th, or up to the brim.
 
-**Rinsing never makes the mop cleaner than the bucket's water.** It's proved that after a rinse, every strand has at least as much of each kind of dirt, for its water, as the water that's left in the bucket. That the strands come out wet, that a clean bucket helps, and when and where the mop rinses, are only tested.
+Which cells a jar, a puddle, a strand or a slop reaches is only tested. So is that every strand does wipe, and that a hurried bucket does slop.
 
-The proofs are about calls that return, and don't rule out a panic. Puddles, jars, the cat, the furniture and the score are only tested. So is the page: its tests read the panel, and look in the picture for the mop, the furniture, the cat, the jars, each kind of dirt, the streaks and the night. The sparks, the ring under your hand and most of the scenery have only been looked at. It has been run only on Chromium's software GPU.
+**A strand soaks up from a wetter floor, and gives to a drier one.** It's proved of each touch that the mop makes that neither water nor dirt goes the other way, that the drier never ends up the wetter, and that some water moves unless they're nearly even. A strand counts as wetter near its root, where it's squeezed. How much it's squeezed, and how much dirt the water carries, are only tested.
+
+**The mop picks the dirtiest patch that it can reach.** It picks as it sets out, and again if its way is blocked, so a new spill waits for its next trip. It's proved that it can reach the patch that it picks, and that no other within reach has more dirt on its cells at that moment. A patch is within reach if a walk from neighbor to neighbor leads there over open ones, and it's proved that a patch is open just when its center is at least 23 cells from that of every chair and bucket, as they stand now. It's also proved that the mop keeps to its choice until it's blocked, and scrubs only once it's on that patch. That it gets there at all, that its shortcuts keep off closed patches, and just when it counts as blocked, are only tested.
+
+**Rinsing never makes the mop cleaner than the bucket's water.** It's proved that after a rinse, every strand has at least as much of each kind of dirt, for its water, as the water that's left in the bucket. Every strand also comes out wet, and so with some of each kind that's still in the water, unless the bucket was down to its last 56 units of 200 million. If the water is short, the strands share it equally. It's proved that the mop changes no bucket but the one that it jumped into, and only if that's still there. That a clean bucket helps, and when the mop rinses and which bucket it goes to, are only tested.
+
+The proofs are about calls that return, and don't rule out a panic. How the puddles, the jars and the cat move, where the furniture may stand, and the score are only tested. So is the page: its tests read the panel, and look in the picture for the mop, the furniture, the cat, the jars, each kind of dirt, the streaks and the night. The sparks, the ring under your hand and most of the scenery have only been looked at. It has been run only on Chromium's software GPU.
 
 The finest lines in the streaks are part of the picture, and not of the books. They follow the strands' paths, over faint whorls that the floor begins with. If the browser loses its GPU those lines are forgotten, and the kitchen is kept.
 
@@ -32,8 +42,8 @@ The finest lines in the streaks are part of the picture, and not of the books. T
 
 It's in site/src.
 
-- **rules/** has the water, the dirt and the routes, in whole numbers, and all of the claims. Start with mess.stet.
-- **world/** moves the mop, the puddles, the cat and the rest. Start with kitchen.stet.
+- **rules/** has the water, the dirt and the routes, in whole numbers. Start with mess.stet.
+- **world/** moves the mop, the puddles, the cat and the rest, and its claims tie those rules to the game. Start with kitchen.stet.
 - **picture/** draws them. Start with scene.stet. There are no images.
 - **page/** has the loop, the input and the panel.
 
