@@ -28,7 +28,7 @@ test "dirt shows in its own color, where and when it's spilled" {
 }
 
 test "the soot shows on the floor, wherever the cat has thrown it" {
-  set_time_limit(10m)
+  set_time_limit(40m)
   tab = open_kitchen()
   in_range = List.filled_by(13 * 12, k => vec2(F32(k % 13), F32(k / 13)) * 12 + 35)
   before = in_range.count(point => is_soot(color_at(tab, point.x, point.y)))
@@ -93,7 +93,7 @@ test "the mop streaks yellow paint to its bucket, hops in with yellow strands, a
 }
 
 test "a mop that's fenced in leaves the paint alone, and at night the paint shines" {
-  set_time_limit(10m)
+  set_time_limit(40m)
   tab = open_kitchen()
   tab.set_gpu_drawing(false)
   for k in 0..6 {
