@@ -74,6 +74,16 @@ test "after two patches it rinses in the nearest bucket" {
   expect trial.mess.buckets[0].soot == 0
 }
 
+test "a bucket 120 cells off on the slant is nearer than one 150 cells straight along" {
+  var trial = Trial()
+  trial.run_until(:seeking_dirt)
+  trial.run_until(:scrubbing)
+  trial.add(:bucket, big_spill.x - 150, big_spill.y)
+  trial.add(:bucket, big_spill.x - 85, big_spill.y + 85)
+  trial.run_until(:climbing_out)
+  expect trial.mess.buckets.find_where(water => water.soot > 0) == 1
+}
+
 test "with its bucket fenced off it carries on, and rinses once there's a gap" {
   var trial = Trial()
   trial.fence_off_right_half()
