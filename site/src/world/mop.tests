@@ -1,3 +1,4 @@
+import random
 import shading { vec2 }
 import ../rules/tiles
 import ../rules/wash { Wash }
@@ -80,6 +81,38 @@ test "a bucket 120 cells off on the slant is nearer than one 150 cells straight 
   trial.run_until(:scrubbing)
   trial.add(:bucket, big_spill.x - 150, big_spill.y)
   trial.add(:bucket, big_spill.x - 85, big_spill.y + 85)
+  trial.run_until(:climbing_out)
+  expect trial.mess.buckets.find_where(water => water.soot > 0) == 1
+}
+
+test "wherever three buckets stand, the one that it takes is within a patch of the nearest" (
+  seed: u16,
+) {
+  set_time_limit(3m)
+  var scrubbed = Trial(), rng = random.new(seed)
+  for chore in [Chore.seeking_dirt, :scrubbing] { scrubbed.run_until(chore) }
+  for _ in 1..scrub_ticks { scrubbed.mop.step(edit scrubbed.mess, scrubbed.furniture) }
+
+  for _ in 0..5 {
+    var trial = copy scrubbed
+    for _ in 0..3 {
+      (x, y) = rng.float32_pair()
+      trial.add(:bucket, x * 390, y * 210)
+    }
+
+    trial.run_until(:climbing_out)
+    distances = trial.furniture.pieces.map(piece => (piece.at - big_spill).length())
+    taken = trial.mess.buckets.find_where(water => water.soot > 0) else panic("it has rinsed")
+    expect distances.all(distance => distances[taken] < distance + 10)
+  }
+}
+
+test "a bucket that's just behind a fence is as far as the walk around it" {
+  var trial = Trial()
+  for chore in [Chore.seeking_dirt, :scrubbing] { trial.run_until(chore) }
+  for k in 0..5 { trial.add(:chair, 340, 18 + F32(k) * 35) }
+  trial.add(:bucket, 375, 60)
+  trial.add(:bucket, 185, 105)
   trial.run_until(:climbing_out)
   expect trial.mess.buckets.find_where(water => water.soot > 0) == 1
 }
