@@ -47,12 +47,11 @@ pub fn Furniture.spare(self, kind: Kind) -> Int {
   kind.supply - @pieces.count(piece => piece.kind() == kind)
 }
 
-// A bucket that the mop could hop into from this patch.
+// The nearest bucket that the mop could hop into from this patch.
 pub fn Furniture.bucket_beside(self, patch: Patch) -> BucketId? {
-  reach = radius + clearance + patches.size
-  @pieces.first_where(
-    piece => piece.kind() is :bucket and (piece.at - patches.center(patch)).length() < reach
-  )?.bucket
+  (center, reach) = (patches.center(patch), radius + clearance + patches.size)
+  beside = @pieces.filter(piece => piece.kind() is :bucket and (piece.at - center).length() < reach)
+  beside.min_by(piece => (piece.at - center).length())?.bucket
 }
 
 pub spec fn Furniture.has_bucket_at(self, bucket: BucketId, place: Vec2) -> Bool {

@@ -139,9 +139,11 @@ fn Mop.begin(edit self, chore: Chore) {
 // A mop that can't get to a bucket carries on with dirty strands.
 fn Mop.choose_chore(edit self, mess: Mess, furniture: Furniture) {
   if @scrubs_since_rinse < scrubs_per_rinse { return @seek_dirt(mess, furniture) }
-  @seek_bucket(furniture)
-  @lacks_bucket = furniture.bucket_beside(@walker.goal()) is none
-  if @lacks_bucket { @seek_dirt(mess, furniture) }
+  found = @route_to_bucket(furniture)
+  @lacks_bucket = found is none
+  route = found else return @seek_dirt(mess, furniture)
+  @begin(:seeking_bucket)
+  @walker.set_out(route)
 }
 
 fn Mop.seek_dirt(edit self, mess: Mess, furniture: Furniture) {
@@ -151,16 +153,20 @@ fn Mop.seek_dirt(edit self, mess: Mess, furniture: Furniture) {
   @walker.set_out(routes.to_best(@walker.patch(), furniture.is_open, survey.grime_by_patch(mess)))
 }
 
-// It takes the nearest bucket, however foul the water is.
-fn Mop.seek_bucket(edit self, furniture: Furniture) {
-  worth = List.filled_by(patches.count, patch => if furniture.bucket_beside(patch) is none {
-    0
-  } else {
-    1
+// It takes the nearest bucket, however foul the water is. That goes by the straight line and any
+// detour, and not by a route's count of patches, since the walker cuts corners.
+fn Mop.route_to_bucket(self, furniture: Furniture) -> List<Patch>? {
+  beside = List.filled_by(patches.count, patch => furniture.bucket_beside(patch))
+  trips = furniture.pieces.filter_map(piece => {
+    bucket = try piece.bucket
+    worth = beside.map(found => if found == bucket { 1 } else { 0 })
+    route = routes.to_best(@walker.patch(), furniture.is_open, worth)
+    if beside[route[route.size - 1]] != bucket { return none }
+    some(((piece.at - @walker.at).length() + @walker.detour(route, furniture.is_open), route))
   })
 
-  @begin(:seeking_bucket)
-  @walker.set_out(routes.to_best(@walker.patch(), furniture.is_open, worth))
+  (_, shortest) = try trips.min_by(((length, _)) => length)
+  shortest
 }
 
 fn Mop.swish(edit self, edit mess: Mess, furniture: Furniture, bucket: BucketId) {

@@ -75,12 +75,12 @@ test "after two patches it rinses in the nearest bucket" {
   expect trial.mess.buckets[0].soot == 0
 }
 
-test "a bucket 120 cells off on the slant is nearer than one 150 cells straight along" {
+test "a nearer bucket is taken though it's on the slant" {
+  (farther, nearer) = each((vec2(-150, 0), vec2(-85, 85)), (vec2(-46, 77), vec2(67, 31)))
   var trial = Trial()
   trial.run_until(:seeking_dirt)
   trial.run_until(:scrubbing)
-  trial.add(:bucket, big_spill.x - 150, big_spill.y)
-  trial.add(:bucket, big_spill.x - 85, big_spill.y + 85)
+  for place in [big_spill + farther, big_spill + nearer] { trial.add(:bucket, place.x, place.y) }
   trial.run_until(:climbing_out)
   expect trial.mess.buckets.find_where(water => water.soot > 0) == 1
 }

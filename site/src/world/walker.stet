@@ -54,6 +54,18 @@ pub fn Walker.step(edit self, is_open: [Bool]) {
   }
 }
 
+// How much farther it would walk by this route than by a straight line to the same place.
+pub fn Walker.detour(self, route: [Patch], is_open: [Bool]) -> F32 {
+  var scout = Walker { ..self, route }, length: F32 = 0
+  while not scout.has_arrived() {
+    from = scout.at
+    scout.step(is_open)
+    length += (scout.at - from).length()
+  }
+
+  length - (scout.at - @at).length()
+}
+
 // Whether the straight line to a patch stays out of every closed one.
 fn Walker.can_see(self, goal: Patch, is_open: [Bool], berth: F32) -> Bool {
   (here, line) = (@patch(), patches.center(goal) - @at)
