@@ -28,6 +28,12 @@ test "a tap on the floor sets a chair down, and a tap on the chair puts it away"
   expect trial.places() == []
 }
 
+test "a tap on the top of a chair's back puts it away" {
+  var trial = Trial(:chair)
+  trial.make([:point(vec2(50, 10)), :press(:chair), :release])
+  expect trial.places() == []
+}
+
 test "a tap on the counter does nothing" {
   var trial = Trial(:chair)
   trial.make([:point(vec2(200, -20)), :press(:chair), :release])
