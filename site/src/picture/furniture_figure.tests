@@ -20,7 +20,8 @@ test "a piece can be taken by any part that's drawn, and not from floor that's w
       point = middle + vec2(F32(x), F32(y))
       if sketch.shapes.any(shape => shape.coverage(point, 1) > 0.5) {
         expect piece_under(point, edit furniture) == 0
-      } else if sketch.shapes.all(shape => shape.blurred(8).coverage(point, 0) == 0) {
+      } else if sketch.shapes.all(shape => shape.blurred(8).coverage(point, 0) == 0)
+          and sketch.shadows.all(shadow => shadow.coverage(point, 0) == 0) {
         expect piece_under(point, edit furniture) is none
       }
     }

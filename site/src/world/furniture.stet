@@ -11,9 +11,9 @@ pub const water_height: F32 = 15
 // part of an open patch is out of reach under a chair.
 const clearance: F32 = 8
 
-pub table Kind | label: Str | supply: Int {
-  chair        | "Chair"    | 8
-  bucket       | "Bucket"   | bucket_count
+pub table Kind | label: Str | supply: Int  | height: F32 {
+  chair        | "Chair"    | 8            | 26
+  bucket       | "Bucket"   | bucket_count | water_height
 }
 
 // A piece that has no `bucket` is a chair.

@@ -2,7 +2,7 @@
 import shading { Vec2, vec2 }
 import ../rules/mess { Mess, changed_only_at }
 import ../rules/tiles
-import ./furniture { Furniture, Kind }
+import ./furniture { Furniture, Kind, Piece }
 import ./puddles
 
 // A bucket slops over if it's carried more than this many cells in a tick.
@@ -10,6 +10,9 @@ const steady_speed: F32 = 7
 
 // A press counts as a tap unless the hand strays farther than this.
 const tap_slack: F32 = 4
+
+// A piece's picture lies within this many cells of the upright line through its middle.
+const reach: F32 = 18
 
 // A press on bare floor brings out a new piece of that kind.
 pub type Gesture = point(Vec2) | press(Kind) | release | leave
@@ -25,8 +28,13 @@ pub fn Hand.new() -> Hand { Hand {} }
 pub fn Hand.piece(self, furniture: Furniture) -> Size? {
   if @grip is some(grip) { return grip.index }
   at = try @at
-  distances = furniture.pieces.map(piece => ((piece.at - vec2(0, 10) - at) / vec2(17, 26)).length())
-  distances.find_where(distance => distance < 1 and distances.all(other => distance <= other))
+  under = furniture.pieces.filter(piece => is_over(at, piece))
+  furniture.pieces.find(try under.min_by(piece => (piece.at - vec2(0, 10) - at).length()))
+}
+
+fn is_over(at: Vec2, piece: Piece) -> Bool {
+  height = (piece.at.y - at.y).clamp(0, piece.kind().height)
+  (piece.at - vec2(0, height) - at).length() < reach
 }
 
 pub fn Hand.is_over_tiles(self) -> Bool { @at is some(at) and tiles.keep_inside(at, 0) == at }
