@@ -60,6 +60,16 @@ test "a bucket slops over only if it's hurried" {
   expect trial.mess.floor.any(cell => cell.water > 0) == slops
 }
 
+test "a bucket that stands still against the counter doesn't slop as the hand hurries on" {
+  var trial = Trial(:bucket)
+  trial.make([:press(:bucket)])
+  trial.make(List.filled_by(20, k => Gesture.point(vec2(50, F32(50 - k * 3)))))
+  expect trial.places() == [vec2(50, 15)]
+
+  trial.make([:point(vec2(50, -80))])
+  expect trial.places() == [vec2(50, 15)] and trial.mess.buckets[0].water == bucket_capacity
+}
+
 test "the bucket that's hurried is the one that slops, and it slops along its own path" {
   hurried = each(0..3)
   var trial = Trial(:chair)
