@@ -84,6 +84,12 @@ pub fn Hand.carry(edit self, edit furniture: Furniture, edit mess: Mess, mop_at:
     identical(mess, old mess)
   }
 
+  // It slops only in a tick in which the bucket itself moves fast.
+  claim if old @grip is some(grip) and not identical(mess, old mess) {
+    (furniture.pieces[grip.index].at - (old furniture).pieces[grip.index].at).length()
+      > steady_speed
+  }
+
   at = @at else return
   if edit @grip is some(grip) and not grip.is_tap and (at - grip.carried).length() > 0.1 {
     stride = (at - grip.carried) * 0.35
