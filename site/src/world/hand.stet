@@ -95,10 +95,12 @@ pub fn Hand.carry(edit self, edit furniture: Furniture, edit mess: Mess, mop_at:
     stride = (at - grip.carried) * 0.35
     grip.carried += stride
     piece = furniture.pieces[grip.index]
-    if piece.bucket is some(bucket) and stride.length() > steady_speed {
+    furniture.move(grip.index, grip.carried + grip.offset, mop_at)
+
+    // The hand has to be fast too, since a piece that's carried gently still jumps past others.
+    moved = (furniture.pieces[grip.index].at - piece.at).length()
+    if piece.bucket is some(bucket) and moved > steady_speed and stride.length() > steady_speed {
       puddles.slosh(edit mess, bucket, piece.at)
     }
-
-    furniture.move(grip.index, grip.carried + grip.offset, mop_at)
   }
 }
