@@ -22,6 +22,16 @@ test "a jar that the cat aims at a chair lands beside it" {
   expect kitchen.cat.aim == vec2(110, 90) and kitchen.jars[Int(Dirt.jam)].mark == vec2(110, 75)
 }
 
+test "a jar lands beside a chair that's set at the very center of the cat's ring" {
+  var kitchen = Kitchen(1)
+  for gesture in [Gesture.point(kitchen.cat.aim), :press(:chair), :release] {
+    kitchen.make(gesture)
+  }
+
+  while kitchen.mess.spilled.jam == 0 { kitchen.step() }
+  expect (kitchen.jars[Int(Dirt.jam)].mark - kitchen.cat.aim).length() == 20
+}
+
 test "the score counts seconds" {
   var kitchen = Kitchen(1)
   kitchen.run(5)
