@@ -31,6 +31,20 @@ test "there are eight chairs, and one that's put away can come out again" {
   expect furniture.add(:chair, vec2(55, 55), mop_at) == 7
 }
 
+test "every point under a piece slides to its rim by the shortest way, and no other point moves" {
+  (center, margin) = (vec2(55, 55), each(F32(0.5), F32(5)))
+  var furniture = Furniture()
+  _ = furniture.add(each(Kind.all), center, mop_at)
+  for y in -25..=25 {
+    for x in -25..=25 {
+      point = center + vec2(F32(x), F32(y))
+      (pushed, depth) = (furniture.push_out(point, margin), 15 + margin - (point - center).length())
+      expect (pushed - center).length() > 14.99 + margin
+      expect (pushed - point).length() < max(depth, 0) + 0.01
+    }
+  }
+}
+
 type Coordinate = Int where -50 <= it <= 450
 type Change = add(Kind) | move(u8) | put_away(u8)
 
