@@ -1,5 +1,5 @@
 // The chairs and buckets that stand on the floor. Each one fills a circle that the mop can't enter.
-import shading { Vec2, direction, sqrt }
+import shading { Vec2, direction, sqrt, vec2 }
 import ../rules/mess { BucketId, bucket_count }
 import ../rules/patches { Patch }
 import ../rules/tiles
@@ -68,7 +68,7 @@ pub fn Furniture.push_out(self, point: Vec2, margin: F32) -> Vec2 {
   for piece in @pieces {
     away = pushed - piece.at
     if away.length_squared() < (radius + margin).powi(2) {
-      pushed = piece.at + away.normalize_or_zero() * (radius + margin)
+      pushed = piece.at + (away.normalize() else vec2(0, -1)) * (radius + margin)
     }
   }
 

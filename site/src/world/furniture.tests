@@ -1,5 +1,3 @@
-import shading { vec2 }
-
 const mop_at: Vec2 = vec2(200, 100)
 
 test "a chair closes the patches around it, until it's moved or put away" {
