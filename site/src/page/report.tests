@@ -1,0 +1,34 @@
+import shading { Vec2, direction, vec2 }
+import ../world/furniture { Kind }
+import ../world/hand { Gesture }
+
+fn tap(edit kitchen: Kitchen, at: Vec2, kind: Kind = :chair) {
+  for gesture in [Gesture.point(at), :press(kind), :release] { kitchen.make(gesture) }
+}
+
+fn post(k: Int) -> Vec2 { vec2(185, 135) + direction(F32(k) * 1.047) * 38 }
+
+fn set_post(edit kitchen: Kitchen, k: Int) {
+  for gesture in [Gesture.point(vec2(100, 30)), :press(:chair), :point(post(k)), :release] {
+    kitchen.make(gesture)
+  }
+}
+
+fn warns(kitchen: Kitchen) -> Bool { Report(kitchen).mop_news == "The mop can't reach a bucket!" }
+
+// The mop has scrubbed two patches inside a ring of chairs, and is due for a rinse.
+fn fenced_in() -> Kitchen {
+  var kitchen = Kitchen(1)
+  for k in 0..6 { set_post(edit kitchen, k) }
+  expect not warns(kitchen)
+  for _ in 0..240 { kitchen.step() }
+  expect warns(kitchen)
+  kitchen
+}
+
+test "the warning that the mop can't reach a bucket goes when its fence does" {
+  var kitchen = fenced_in()
+  for k in 0..6 { tap(edit kitchen, post(k) - vec2(0, 12)) }
+  kitchen.step()
+  expect kitchen.furniture.spare(:chair) == 6 and not warns(kitchen)
+}
