@@ -32,3 +32,17 @@ test "the warning that the mop can't reach a bucket goes when its fence does" {
   kitchen.step()
   expect kitchen.furniture.spare(:chair) == 6 and not warns(kitchen)
 }
+
+test "the warning follows each change to the fence, even while the clock is stopped" {
+  var kitchen = fenced_in()
+  for _ in 0..each(0, 50, 100) { kitchen.step() }
+  k = each(0..6)
+  tap(edit kitchen, post(k) - vec2(0, 12))
+  expect not warns(kitchen)
+  set_post(edit kitchen, k)
+  expect warns(kitchen)
+
+  // Another bucket outside the fence is no help.
+  tap(edit kitchen, vec2(300, 100), kind: :bucket)
+  expect kitchen.furniture.spare(:bucket) == 1 and warns(kitchen)
+}
