@@ -3,7 +3,6 @@ import ../rules/accounts { Account }
 import ../rules/wash { Dirt }
 import ../world/furniture { Furniture }
 import ../world/kitchen { Kitchen }
-import ../world/mop { Mop }
 import ../world/score { Score }
 
 pub data Report {
@@ -19,14 +18,14 @@ pub fn Report.new(kitchen: Kitchen) -> Report {
     score: kitchen.score,
     furniture: kitchen.furniture,
     accounts: Dirt.all.map(kind => accounts.of(kitchen.mess, kind)),
-    mop_news: mop_news(kitchen.mop),
+    mop_news: mop_news(kitchen),
     cat_news: cat_news(kitchen),
   }
 }
 
-fn mop_news(mop: Mop) -> Text {
-  if mop.lacks_bucket { return "The mop can't reach a bucket!" }
-  match mop.chore {
+fn mop_news(kitchen: Kitchen) -> Text {
+  if kitchen.mop.lacks_bucket(kitchen.furniture) { return "The mop can't reach a bucket!" }
+  match kitchen.mop.chore {
     :seeking_dirt => "The mop is off to the dirtiest patch."
     :scrubbing => "The mop is scrubbing."
     :seeking_bucket => "The mop is off to the nearest bucket."

@@ -34,7 +34,6 @@ pub type Mop {
   pub readonly chore: Chore = :scrubbing,
   pub readonly lean: Vec2 = Vec2.zero(),
   pub readonly dunk: F32 = 0,
-  pub readonly lacks_bucket: Bool = false,
   dunk_at: Vec2,
   chore_ticks: Size = 0,
   scrubs_since_rinse: Size = 0,
@@ -54,6 +53,11 @@ pub fn Mop.new(at: Vec2) -> Mop {
 
 // How far the head is off the floor.
 pub fn Mop.height(self) -> F32 { @dunk * furniture.water_height + sin(@dunk * pi) * 18 }
+
+// Whether it's due for a rinse, and has no way to any bucket.
+pub fn Mop.lacks_bucket(self, furniture: Furniture) -> Bool {
+  @scrubs_since_rinse >= scrubs_per_rinse and @route_to_bucket(furniture) is none
+}
 
 pub fn Mop.step(edit self, edit mess: Mess, furniture: Furniture) {
   claim mess.spilled == old mess.spilled and mess.silt == old mess.silt
@@ -139,9 +143,7 @@ fn Mop.begin(edit self, chore: Chore) {
 // A mop that can't get to a bucket carries on with dirty strands.
 fn Mop.choose_chore(edit self, mess: Mess, furniture: Furniture) {
   if @scrubs_since_rinse < scrubs_per_rinse { return @seek_dirt(mess, furniture) }
-  found = @route_to_bucket(furniture)
-  @lacks_bucket = found is none
-  route = found else return @seek_dirt(mess, furniture)
+  route = @route_to_bucket(furniture) else return @seek_dirt(mess, furniture)
   @begin(:seeking_bucket)
   @walker.set_out(route)
 }

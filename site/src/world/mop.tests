@@ -122,11 +122,11 @@ test "with its bucket fenced off it carries on, and rinses once there's a gap" {
   trial.fence_off_right_half()
   trial.add(:bucket, 235, 105)
   for chore in [Chore.seeking_dirt, :scrubbing, :seeking_dirt] { trial.run_until(chore) }
-  expect trial.mop.lacks_bucket
+  expect trial.mop.lacks_bucket(trial.furniture)
 
   trial.furniture.put_away(2)
   trial.run_until(:rinsing(0))
-  expect not trial.mop.lacks_bucket
+  expect not trial.mop.lacks_bucket(trial.furniture)
 }
 
 test "a bucket that's snatched away rinses nothing, until the mop has caught up with it" {
