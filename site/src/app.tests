@@ -131,6 +131,19 @@ test "the arrow keys and Enter set a chair down" {
   expect is_cushion(color_at(tab, 139, 114))
 }
 
+test "Enter picks up a chair after it has found no bucket left to set down" {
+  set_time_limit(10m)
+  tab = open_kitchen()
+  tab.set_gpu_drawing(false)
+  tab.press("b")
+  for place in [vec2(300, 20), vec2(85, 160)] { drag(tab, place, place) }
+  for key in ["down", "down", "down", "enter"] { tab.press(key) }
+  for key in ["left", "left", "left", "left", "up", "up"] { tab.press(key) }
+  for key in ["enter", "up", "up", "up", "enter"] { tab.press(key) }
+  skip(tab, 200ms)
+  expect is_cushion(color_at(tab, 49, 129))
+}
+
 test "the kitchen is as it was when a lost GPU comes back" {
   set_time_limit(10m)
   tab = open_kitchen()
