@@ -2,7 +2,8 @@ import shading { vec2 }
 import test_tabs { css, open_tab, wait }
 import ./looking {
   color_at, colors_around, drag, edges_below, is_bare_tile, is_blue, is_cushion, is_ginger, is_jam,
-  is_pale_blue, is_soot, is_violet, is_wood, is_yellow, open_kitchen, skip, spoonfuls, twin_after,
+  is_pale_blue, is_soot, is_violet, is_wood, is_yellow, open_kitchen, point_at, skip, spoonfuls,
+  twin_after,
 }
 import ./rules/patches
 import ./world/kitchen { Kitchen }
@@ -142,6 +143,33 @@ test "Enter picks up a chair after it has found no bucket left to set down" {
   for key in ["enter", "up", "up", "up", "enter"] { tab.press(key) }
   skip(tab, 200ms)
   expect is_cushion(color_at(tab, 49, 129))
+}
+
+type Mishap = on_the_wall | none_left | started_over | pointer_let_go
+
+test "however the hand came to be empty, one Enter picks a chair up and the next puts it away" {
+  set_time_limit(20m)
+  mishap = each(Mishap.all)
+  tab = open_kitchen()
+  tab.set_gpu_drawing(false)
+  tab.press("b")
+  if mishap is :none_left {
+    for place in [vec2(300, 20), vec2(100, 20)] { drag(tab, place, place) }
+  }
+
+  point_at(tab, if mishap is :on_the_wall { vec2(120, -50) } else { vec2(120, 180) })
+  if mishap is :pointer_let_go { tab.pointer_down() }
+  tab.press_in(css("canvas"), "enter")
+  if mishap is :pointer_let_go { tab.pointer_up() }
+  wait(200ms)
+  if mishap is :started_over { tab.press_in("Start over", "enter") }
+
+  point_at(tab, vec2(45, 160))
+  for left in [6, 7] {
+    tab.press_in(css("canvas"), "enter")
+    wait(400ms)
+    expect tab.is_visible("Chair ({left} left)")
+  }
 }
 
 test "the kitchen is as it was when a lost GPU comes back" {

@@ -21,7 +21,7 @@ pub fn color_at(tab: BrowserTab, x: F32, y: F32) -> TestColor {
   tab.color_at(css("canvas"), left, top)
 }
 
-fn point_at(tab: BrowserTab, point: Vec2) {
+pub fn point_at(tab: BrowserTab, point: Vec2) {
   (left, top) = on_canvas(point)
   tab.point_at(css("canvas"), left, top)
 }
