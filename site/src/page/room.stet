@@ -16,7 +16,6 @@ fn place_of(event: PointerEvent) -> Vec2 {
 
 pub view Room() {
   var hand_at = tiles.size / 2
-  var is_key_holding = false
 
   // There's only one hand, so a second finger is ignored while the first is down.
   var pointer_id: Int? = none
@@ -32,7 +31,7 @@ pub view Room() {
 
   fn press(event: PointerEvent) {
     if event.button != 0 or @pointer_id is not none { return }
-    (@pointer_id, @is_key_holding) = (event.id, false)
+    @pointer_id = event.id
     follow(event)
     game.make(:press(controls.chosen))
   }
@@ -45,7 +44,7 @@ pub view Room() {
 
   fn leave(event: PointerEvent) {
     if (@pointer_id else event.id) != event.id { return }
-    (@pointer_id, @is_key_holding) = (none, false)
+    @pointer_id = none
     game.make(:leave)
   }
 
@@ -55,8 +54,7 @@ pub view Room() {
 
   fn grab_or_drop() {
     point(@hand_at)
-    @is_key_holding = not @is_key_holding
-    game.make(if @is_key_holding { :press(controls.chosen) } else { :release })
+    game.make(:toggle(controls.chosen))
   }
 
   <canvas

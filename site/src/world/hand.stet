@@ -14,8 +14,9 @@ const tap_slack: F32 = 4
 // A piece's picture lies within this many cells of the upright line through its middle.
 const reach: F32 = 18
 
-// A press on bare floor brings out a new piece of that kind.
-pub type Gesture = point(Vec2) | press(Kind) | release | leave
+// A press on bare floor brings out a new piece of that kind. A toggle is a press if the hand is
+// empty, and otherwise a release.
+pub type Gesture = point(Vec2) | press(Kind) | release | toggle(Kind) | leave
 
 // The piece hangs `offset` from `carried`, which trails behind the hand.
 pub data Grip { index: Size, offset: Vec2, carried: Vec2, is_tap: Bool }
@@ -47,8 +48,9 @@ pub fn Hand.make(edit self, gesture: Gesture, edit furniture: Furniture, mop_at:
         grip.is_tap = false
       }
     }
-    :press(kind) => if @grip is none { @grab(kind, edit furniture, mop_at) }
-    :release => @let_go(edit furniture, mop_at)
+    :press(kind) | :toggle(kind) if @grip is none => @grab(kind, edit furniture, mop_at)
+    :press(_) => {}
+    :release | :toggle(_) => @let_go(edit furniture, mop_at)
     :leave => self = Hand()
   }
 }
