@@ -172,6 +172,18 @@ test "however the hand came to be empty, one Enter picks a chair up and the next
   }
 }
 
+test "holding Enter down on a chair doesn't put it away" {
+  set_time_limit(10m)
+  tab = open_kitchen()
+  tab.set_gpu_drawing(false)
+  tab.focus(css("canvas"))
+  point_at(tab, vec2(45, 160))
+  tab.key_down("enter")
+  tab.key_repeat("enter")
+  wait(400ms)
+  expect tab.is_visible("Chair (6 left)")
+}
+
 test "the kitchen is as it was when a lost GPU comes back" {
   set_time_limit(10m)
   tab = open_kitchen()
