@@ -184,6 +184,32 @@ test "holding Enter down on a chair doesn't put it away" {
   expect tab.is_visible("Chair (6 left)")
 }
 
+test "each key that works a control acts once, however long it's held" {
+  set_time_limit(10m)
+  tab = open_kitchen()
+  tab.set_gpu_drawing(false)
+  tab.focus(css("canvas"))
+  point_at(tab, vec2(120, 180))
+  presses: List<(Text, Text)> = [
+    ("p", "Chair (6 left), Pause"),
+    ("h", "Chair (6 left), Hurry"),
+    ("h", "Chair (6 left)"),
+    ("b", "Bucket (2 left)"),
+    ("c", "Chair (6 left)"),
+    ("enter", "Chair (5 left)"),
+  ]
+  for (key, lit) in presses {
+    tab.key_down(key)
+    for _ in 0..3 {
+      tab.key_repeat(key)
+      wait(300ms)
+      expect tab.texts(css("[aria-pressed=true]")).join(", ") == lit
+    }
+
+    tab.key_up(key)
+  }
+}
+
 test "the kitchen is as it was when a lost GPU comes back" {
   set_time_limit(10m)
   tab = open_kitchen()
