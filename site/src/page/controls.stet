@@ -19,6 +19,7 @@ pub var chosen = Kind.chair
 var listener = shortcuts.Listener()
 
 pub fn press_key(event: KeyEvent) {
+  if event.repeat { return }
   order = @listener.press(event, commands) else return
   match order {
     :choose(kind) => @chosen = kind

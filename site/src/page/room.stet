@@ -71,6 +71,6 @@ pub view Room() {
     on.keydown.right.prevent={nudge(1, 0)}
     on.keydown.up.prevent={nudge(0, -1)}
     on.keydown.down.prevent={nudge(0, 1)}
-    on.keydown.enter={grab_or_drop()}
+    on.keydown.enter={if not event.repeat { grab_or_drop() }}
   ></canvas>
 }
