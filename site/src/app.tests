@@ -220,6 +220,21 @@ test "the kitchen is as it was when a lost GPU comes back" {
   expect is_cushion(color_at(tab, 124, 169)) and is_blue(color_at(tab, 312, 140))
 }
 
+test "a bucket that's let go while the GPU is away doesn't follow the pointer afterward" {
+  set_time_limit(10m)
+  tab = open_kitchen()
+  tab.set_gpu_drawing(false)
+  point_at(tab, vec2(195, 40))
+  tab.pointer_down()
+  tab.lose_gpu(missing_for: 1s)
+  wait(200ms)
+  tab.pointer_up()
+  wait(2500ms)
+  point_at(tab, vec2(285, 40))
+  skip(tab, 300ms)
+  expect is_pale_blue(color_at(tab, 190, 35))
+}
+
 test "the panel follows the paint from the floor to the bucket" {
   set_time_limit(10m)
   tab = open_kitchen()
