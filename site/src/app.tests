@@ -235,6 +235,33 @@ test "a bucket that's let go while the GPU is away doesn't follow the pointer af
   expect is_pale_blue(color_at(tab, 190, 35))
 }
 
+type Ending = lifted | canceled | by_enter
+
+test "however a hold ends while the GPU is away, the next tap is a fresh one" {
+  set_time_limit(20m)
+  ending = each(Ending.all)
+  tab = open_kitchen()
+  tab.set_gpu_drawing(false)
+  match ending {
+    :lifted | :canceled => tab.finger_down(css("canvas"), 260.0, 540.0)
+    :by_enter => tab.press_in(css("canvas"), "enter")
+  }
+
+  tab.lose_gpu(missing_for: 1s)
+  wait(200ms)
+  match ending {
+    :lifted => tab.finger_up()
+    :canceled => tab.cancel_touch()
+    :by_enter => tab.press("enter")
+  }
+
+  wait(2500ms)
+  expect tab.is_visible("Chair (5 left)")
+  drag(tab, vec2(45, 160), vec2(45, 160))
+  wait(400ms)
+  expect tab.is_visible("Chair (6 left)")
+}
+
 test "the panel follows the paint from the floor to the bucket" {
   set_time_limit(10m)
   tab = open_kitchen()
