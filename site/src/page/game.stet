@@ -48,6 +48,9 @@ task find_gpu {
       found += 1
       @status = :ready(found)
       await gpu.lost()
+
+      // The hand has to let go now, since it won't hear a release until the GPU is back.
+      make(:leave)
       @status = :starting
     } else {
       @status = :missing
