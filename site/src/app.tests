@@ -312,6 +312,34 @@ test "P stops the clock, and Hurry triples it" {
   expect tab.is_visible("Best 0:03")
 }
 
+// Nothing else changes the picture of the floor while the game is paused.
+fn slops_while_paused(frame_rate: Int, cells_per_second: Int) -> Bool {
+  tab = open_kitchen()
+  tab.press("p")
+  wait(100ms)
+  before = List.filled_by(20, k => color_at(tab, 235 + F32(k), 50))
+
+  tab.set_gpu_drawing(false)
+  tab.set_frame_rate(frame_rate)
+  point_at(tab, vec2(195, 50))
+  tab.pointer_down()
+  for frame in 1..=110 * frame_rate / cells_per_second {
+    point_at(tab, vec2(195 + F32(frame * cells_per_second) / F32(frame_rate), 50))
+    wait(1s / frame_rate)
+  }
+
+  tab.pointer_up()
+  tab.set_frame_rate(10)
+  skip(tab, 300ms)
+  expect is_pale_blue(color_at(tab, 298, 35))
+  List.filled_by(20, k => color_at(tab, 235 + F32(k), 50)) != before
+}
+
+test "a bucket that's hurried on a fast screen slops though the game is paused" {
+  set_time_limit(10m)
+  expect slops_while_paused(144, 720)
+}
+
 test "the page fits a phone" {
   set_time_limit(10m)
   tab = open_kitchen()
