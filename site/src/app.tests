@@ -340,6 +340,12 @@ test "a bucket that's hurried on a fast screen slops though the game is paused" 
   expect slops_while_paused(144, 720)
 }
 
+test "during a pause, a bucket slops just if it's hurried, on any screen" {
+  set_time_limit(20m)
+  (frame_rate, is_hurried) = (each(240, 20), each(true, false))
+  expect slops_while_paused(frame_rate, if is_hurried { 720 } else { 240 }) == is_hurried
+}
+
 test "the page fits a phone" {
   set_time_limit(10m)
   tab = open_kitchen()
