@@ -14,8 +14,9 @@ const report_ms = 250.0
 // Each GPU that's found has its own number, since a texture is no use on any but its own.
 pub type Graphics = starting | ready(Int) | missing
 
+// During a pause, a tick moves nothing but the hand.
 pub table Pace | speed: F64 {
-  paused       | 0.0
+  paused       | 1.0
   steady       | 1.0
   hurried      | 3.0
 }
@@ -83,11 +84,14 @@ fn play_while_gpu_lasts(edit kitchen: Kitchen, canvas: HTMLCanvasElement) {
     ticks_due += min(now - last_frame, 100.0) / 1000.0 * ticks_per_second * @pace.speed
     last_frame = now
     for gesture in replace(edit @gestures, []) { kitchen.make(gesture) }
-    if @pace is :paused { kitchen.carry() }
     while ticks_due >= 1.0 {
-      kitchen.step()
-      grain.record(kitchen.mop)
       ticks_due -= 1.0
+      if @pace is :paused {
+        kitchen.carry()
+      } else {
+        kitchen.step()
+        grain.record(kitchen.mop)
+      }
     }
 
     if now >= report_due { (@report, report_due) = (Report(kitchen), now + report_ms) }
