@@ -10,6 +10,7 @@ pub Account is fields.Fields
 
 // Rounding the running totals, and not each place's own, keeps the figures adding up.
 pub fn of(mess: Mess, kind: Dirt) -> Account {
+  claim result.kind == kind
   claim result.floor + result.mop + result.buckets == result.spilled
   claim is_about(result.floor, total(mess.floor, kind))
   claim is_about(result.mop, total(mess.strands, kind))

@@ -69,11 +69,21 @@ pub fn Wash.remove(edit self, part: Wash) {
   @yellow_paint -= part.yellow_paint
 }
 
+// The water that left took no more than its share of each kind of dirt, and no less than its share
+// of what doesn't cling, to within a speck.
+spec fn lost_its_share(before: Wash, after: Wash) -> Bool {
+  every kind: Dirt {
+    (water, dirt) = (before.water - after.water, before.dirt(kind) - after.dirt(kind))
+    dirt * before.water <= before.dirt(kind) * water < (dirt + 1) * (before.water + kind.cling)
+  }
+}
+
 // Takes out some water, with the dirt that it carries along.
 pub fn Wash.drain(edit self, water: Size) -> Wash {
   proved require water <= @water
   claim result.water == water and @water == old @water - water
   claim every kind: Dirt { @dirt(kind) + result.dirt(kind) == old @dirt(kind) }
+  claim lost_its_share(old self, self)
 
   runoff = Wash.by_kind(water, kind => @dirt(kind) * water / (@water + kind.cling))
   @remove(runoff)
@@ -88,7 +98,10 @@ pub type Room = Int where 1 <= it <= 10_000
 pub spec data Touch { strand: Wash, cell: Wash, strand_after: Wash, cell_after: Wash, room: Room }
 
 pub spec fn is_fair(touch: Touch) -> Bool {
-  touch.balances() and touch.goes_to_the_drier() and touch.moves_water_unless_nearly_even()
+  touch.balances()
+    and touch.goes_to_the_drier()
+    and touch.moves_water_unless_nearly_even()
+    and touch.carries_dirt()
 }
 
 // Whatever one of them loses, the other gains.
@@ -109,6 +122,14 @@ spec fn Touch.goes_to_the_drier(self) -> Bool {
 
 spec fn Touch.moves_water_unless_nearly_even(self) -> Bool {
   (@cell.water * @room - @strand.water).abs() < 4 * @room or @cell_after.water != @cell.water
+}
+
+spec fn Touch.carries_dirt(self) -> Bool {
+  if @cell.water * @room > @strand.water {
+    lost_its_share(@cell, @cell_after)
+  } else {
+    lost_its_share(@strand, @strand_after)
+  }
 }
 
 // A strand touches a cell, and the wetter of the two gives half of what would make them even.

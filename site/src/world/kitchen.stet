@@ -92,6 +92,9 @@ pub fn Kitchen.step(edit self) {
   claim never uses Mess.rinse except [Mop.step]
   claim never uses Mess.slosh except [Hand.carry]
   claim never uses Mess.settle except [Kitchen.rest_buckets]
+  claim never uses Mess.top_up except [Kitchen.rest_buckets]
+  claim never uses Mess.flow except [puddles.step]
+  claim never uses Mess.evaporate except [puddles.step]
 
   @ticks += 1
   @carry()
