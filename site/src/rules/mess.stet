@@ -122,6 +122,9 @@ pub fn Mess.rinse(edit self, bucket: BucketId, soak: Size) {
     }
   }
 
+  // The water doesn't come clean by giving the mop more than its share of the dirt.
+  claim rinsing.keeps_its_share(@buckets[bucket], old @buckets[bucket], old @strands)
+
   rinsing.rinse(edit @strands, edit @buckets[bucket], soak)
 }
 

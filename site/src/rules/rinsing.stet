@@ -6,6 +6,20 @@ pub spec fn is_as_dirty(one: Wash, other: Wash, kind: Dirt) -> Bool {
   one.dirt(kind) * other.water >= other.dirt(kind) * one.water
 }
 
+// Whether `left` would be as dirty as `mixed` if it had this many more specks.
+spec fn is_nearly_as_dirty(left: Wash, mixed: Wash, kind: Dirt, specks: Int) -> Bool {
+  (left.dirt(kind) + specks) * mixed.water >= mixed.dirt(kind) * left.water
+}
+
+// The water that's left has its share of the bucket's and the strands' dirt, less at most a speck
+// for each strand.
+pub spec fn keeps_its_share(left: Wash, bucket: Wash, strands: [Wash]) -> Bool {
+  every kind: Dirt {
+    (left.dirt(kind) + strands.size) * (bucket.water + water_in(strands))
+      >= (bucket.dirt(kind) + wash.total(strands, kind)) * left.water
+  }
+}
+
 spec fn water_in(strands: [Wash]) -> Int { strands.sum(strand => strand.water) }
 
 // Each strand comes out with `soak` units of water. If there isn't enough for that, the strands and
@@ -27,6 +41,9 @@ pub fn rinse(edit strands: List<Wash>, edit bucket: Wash, soak: Size) {
   claim if soak > 0 and old bucket.water + water_in(old strands) > strands.size {
     every strand in strands { strand.water > 0 }
   }
+
+  // It's also true if one strand takes all the dirt, and leaves the water and the rest spotless.
+  claim keeps_its_share(bucket, old bucket, old strands)
 
   spec before = bucket
   for at, strand in strands {
@@ -54,11 +71,13 @@ fn share_out(edit bucket: Wash, count: Size, soak: Size) -> List<Wash> {
   }
 
   claim every share in result { share.water == min(soak, old bucket.water / (count + 1)) }
+  claim every kind: Dirt { is_nearly_as_dirty(bucket, old bucket, kind, count) }
 
   ration = min(soak, bucket.water / (count + 1))
   var shares = List<Wash>()
   for given in 0..count {
     invariant bucket.water > (count - given) * ration
+    invariant every kind: Dirt { is_nearly_as_dirty(bucket, old bucket, kind, given) }
 
     shares.push(scoop(edit bucket, ration))
   }
@@ -79,6 +98,8 @@ fn scoop(edit bucket: Wash, water: Size) -> Wash {
     is_as_dirty(result, bucket, kind) and is_as_dirty(old bucket, bucket, kind)
   }
 
+  claim every kind: Dirt { is_nearly_as_dirty(bucket, old bucket, kind, 1) }
+
   share = Wash.by_kind(water, kind => share_of(bucket.dirt(kind), water, bucket.water))
   bucket.remove(share)
   share
@@ -86,7 +107,7 @@ fn scoop(edit bucket: Wash, water: Size) -> Wash {
 
 fn share_of(amount: Size, part: Size, whole: Size) -> Size {
   proved require part < whole
-  claim result <= amount and result * whole >= amount * part
+  claim result <= amount and result * whole >= amount * part > (result - 1) * whole
 
   (amount * part + whole - 1) / whole
 }
