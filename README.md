@@ -7,22 +7,15 @@ You can't steer the mop. You have three buckets and eight chairs, and the game i
 - **Tap the floor** to set down a chair or a bucket, **drag** either to move it, and **tap a chair** to put it away.
 - The mop rinses after every second patch, in the nearest bucket that it can reach, counting any detour. A bucket slowly settles and refills, and slops over if you hurry it. Chairs fence the mop in or out, and stop rolling jars.
 - **Keys:** C and B choose a chair or a bucket, P pauses and H hurries. While the kitchen has the focus, the arrows move your hand, and Enter picks up or sets down. Enter twice on a chair puts it away.
+- The mop keeps to its choice unless it's blocked or its bucket is moved, so a new spill or a nearer bucket waits for the next trip.
+- Furniture can be moved during a pause, and a hurried bucket slops then too.
+- Start over doesn't ask first.
 
 It's written in Stet, and needs a browser that has WebGPU.
 
     stet run      # serves it at http://127.0.0.1:8080
     stet prove    # proves the claims
     stet test     # takes a few minutes, since the page's tests draw in software
-
-## Questions for the owner
-
-The spec doesn't settle these.
-
-- **Should the mop change its mind on the way?** It keeps to its choice unless it's blocked or its bucket is moved, so a new spill or a nearer bucket waits for the next trip. It could pick again at once.
-- **Should the best time be kept?** A reload loses it with the game, and so does Start over, which doesn't ask first.
-- **Should furniture move during a pause?** It does, and a hurried bucket slops then too. That lets a player rearrange everything in no time.
-- **Should the very fastest drag slop?** A bucket that's let go jumps to the hand without spilling, so a drag that fits between two frames is free. It could travel there, and slop on the way.
-- **Should a rinsed mop look as dirty as its bucket?** It is as dirty, but the same water is drawn darker in a bucket than in a strand.
 
 ## Its rules
 
@@ -45,6 +38,8 @@ Which cells a jar, a puddle, a strand or a slop reaches is only tested. So is th
 **Rinsing never makes the mop cleaner than the bucket's water.** It's proved that after a rinse, every strand has at least as much of each kind of dirt, for its water, as the water that's left in the bucket, and that this water keeps its own share of the dirt, apart from rounding. Every strand also comes out wet, and so with some of each kind that's still in the water, unless the bucket was down to its last 56 units of 200 million. If the water is short, the strands share it equally. It's proved that the mop changes no bucket but the one that it jumped into, and only if that's still there. That a clean bucket helps, and when the mop rinses and which bucket it goes to, are only tested.
 
 The proofs are about calls that return, and don't rule out a panic. How the puddles, the jars and the cat move, where the furniture may stand, which piece your hand takes, and the score are only tested. So is the page: its tests read the panel, and look in the picture for the mop, the furniture, the cat, the jars, each kind of dirt, the streaks and the night. The sparks, the ring under your hand and most of the scenery have only been looked at. It has been run only on Chromium's software GPU.
+
+In a tight cluster of chairs, a jar may overlap one a little. The tips of the strands may reach just past a fence.
 
 The finest lines in the streaks are part of the picture, and not of the books. They follow the strands' paths, over faint whorls that the floor begins with. If the browser loses its GPU those lines are forgotten, and the kitchen is kept.
 
