@@ -1,9 +1,9 @@
 import shading { vec2 }
 import test_tabs { css, open_tab, wait }
 import ./looking {
-  color_at, colors_around, drag, edges_below, is_bare_tile, is_blue, is_cushion, is_ginger, is_jam,
-  is_pale_blue, is_soot, is_violet, is_wood, is_yellow, open_kitchen, point_at, skip, spoonfuls,
-  twin_after,
+  average, color_at, colors_around, drag, edges_below, is_bare_tile, is_blue, is_cushion, is_ginger,
+  is_jam, is_pale_blue, is_soot, is_violet, is_wood, is_yellow, open_kitchen, point_at, skip,
+  spoonfuls, twin_after,
 }
 import ./rules/patches
 import ./world/kitchen { Kitchen }
@@ -91,6 +91,24 @@ test "the mop streaks yellow paint to its bucket, hops in with yellow strands, a
 
   skip(tab, 1500ms)
   expect is_yellow(color_at(tab, 186, 36))
+}
+
+test "the mop comes out of its second rinse as murky as the water" {
+  set_time_limit(10m)
+  tab = open_kitchen()
+  clear = average(colors_around(tab, vec2(189, 35), 3))
+
+  // The strands hide this part of the water until the mop has hopped out.
+  skip(tab, 17s)
+  expect tab.is_visible("The mop is rinsing.")
+  strands = average(colors_around(tab, vec2(189, 35), 3))
+  skip(tab, 900ms)
+  water = average(colors_around(tab, vec2(189, 35), 3))
+
+  expect water.g < clear.g - 40 and water.b < clear.b - 80
+  expect strands.r <= water.r and strands.g <= water.g and strands.b <= water.b
+  expect (strands.g - strands.r - (water.g - water.r)).abs() < 8
+  expect (strands.g - strands.b - (water.g - water.b)).abs() < 8
 }
 
 test "a mop that's fenced in leaves the paint alone, and at night the paint shines" {

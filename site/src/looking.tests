@@ -68,6 +68,14 @@ pub fn colors_around(tab: BrowserTab, center: Vec2, side: Size) -> List<TestColo
   )
 }
 
+pub fn average(colors: [TestColor]) -> TestColor {
+  TestColor {
+    r: colors.sum(color => color.r) / colors.size,
+    g: colors.sum(color => color.g) / colors.size,
+    b: colors.sum(color => color.b) / colors.size,
+  }
+}
+
 // How many times the color jumps between one pixel and the next, down a line 20 cells long.
 pub fn edges_below(tab: BrowserTab, top: Vec2) -> Int {
   blues = List.filled_by(40, k => color_at(tab, top.x, top.y + F32(k) / 2).b)
