@@ -37,6 +37,8 @@ Which cells a jar, a puddle, a strand or a slop reaches is only tested. So is th
 
 **Rinsing never makes the mop cleaner than the bucket's water.** It's proved that after a rinse, every strand has at least as much of each kind of dirt, for its water, as the water that's left in the bucket, and that this water keeps its own share of the dirt, apart from rounding. Every strand also comes out wet, and so with some of each kind that's still in the water, unless the bucket was down to its last 56 units of 200 million. If the water is short, the strands share it equally. It's proved that the mop changes no bucket but the one that it jumped into, and only if that's still there. That a clean bucket helps, and when the mop rinses and which bucket it goes to, are only tested.
 
+**A rinsed mop looks as stained as the water.** Strands and water are colored alike, by how much dirt they hold for their water, so they come out of a rinse in one hue. With no more than a trace of dirt, the strands are cream and the water is blue. A strand's stain deepens as it dries, and fades once it's nearly dry. Silt shows as a smudge on the bucket's bottom, and doesn't stain the mop. All of this is only tested, on generated mixtures and levels, apart from the smudge.
+
 The proofs are about calls that return, and don't rule out a panic. How the puddles, the jars and the cat move, where the furniture may stand, which piece your hand takes, and the score are only tested. So is the page: its tests read the panel, and look in the picture for the mop, the furniture, the cat, the jars, each kind of dirt, the streaks and the night. The sparks, the ring under your hand and most of the scenery have only been looked at. It has been run only on Chromium's software GPU.
 
 In a tight cluster of chairs, a jar may overlap one a little. The tips of the strands may reach just past a fence.

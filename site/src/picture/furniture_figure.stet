@@ -1,7 +1,7 @@
 // How the chairs and buckets look.
 import math { pi }
 import shading { Rgb, Vec2, direction, srgb, vec2, white }
-import ../rules/mess { BucketId, Mess, bucket_capacity, bucket_count }
+import ../rules/mess { BucketId, Mess, bucket_capacity, bucket_count, strand_count }
 import ../world/furniture { Piece, radius, water_height }
 import ./shapes { cone, disc, oval, rod }
 import ./sketch { Sketch, above }
@@ -64,7 +64,9 @@ fn add_water(edit sketch: Sketch, mouth: Vec2, bucket: BucketId, mess: Mess) {
   fullness = F32(mess.buckets[bucket].water) / bucket_capacity
   surface = above(mouth, fullness * 3 - 4.2)
   half = vec2(11.2, 5.6) + vec2(2, 3) * fullness
-  color = stains.over(clear_water, stains.strengths(mess.buckets[bucket], 0.00005 / fullness))
+
+  // A rinse leaves it the odd drops that the strands can't share, and those mustn't make it murkier.
+  color = stains.soaked(clear_water, mess.buckets[bucket], dry_at: strand_count)
   sketch.add(oval(surface, half, color, finish: :water))
 
   silt = stains.over(color, stains.strengths(mess.silt[bucket], 0.00003))

@@ -20,7 +20,7 @@ pub fn add(edit sketch: Sketch, mop: Mop, mess: Mess, light: Light) {
   for k in 0..strand_count {
     // Taking them out of turn tangles them, where taking them in order would lay out a fan.
     strand = mop.strands[k * 23 % strand_count]
-    color = stains.over(cotton, stains.strengths(mess.strands[strand.id], 0.0015))
+    color = stains.soaked(cotton, mess.strands[strand.id])
     sketch.add_curve(strand.joints.map(joint => lifted(joint, mop)), 1.05, color, finish: :yarn)
   }
 

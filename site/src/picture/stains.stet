@@ -9,6 +9,14 @@ const soot: Rgb = rgb(3.6, 3.55, 3.2)
 const blue_paint: Rgb = rgb(4.8, 1.45, 0.25)
 const yellow_paint: Rgb = rgb(0, 0.5, 5.2)
 
+const dishwater: Rgb = rgb(0.68, 0.68, 0.68)
+
+// Dirty water looks as this many units of it would on a cell of the floor.
+const depth_seen: F32 = 4500
+
+// With less water than this a stain fades, or a few specks would blacken a strand that has dried.
+const nearly_dry: F32 = 20_000
+
 // How strongly each kind shows, from 0 to 1, in the four channels. The curve favors small amounts,
 // so that a faint streak and a thick spill can be seen in the same picture.
 pub fn strengths_of(amounts: Rgba) -> Rgba {
@@ -32,6 +40,15 @@ pub fn over(surface: Rgb, dirt: Rgba, favor: Rgba = rgba(1, 1, 1, 1)) -> Rgb {
   absorbed =
     (jam * say.r + soot * say.g + blue_paint * say.b + yellow_paint * say.a) / max(sum(say), 1e-12)
   surface.mix(white, smoothstep(0.1, 0.8, thickness(dirt))) * (absorbed * -thickness(dirt)).map(exp)
+}
+
+// The color of a strand, or of a bucket's water. Both go by how much dirt there is for the water,
+// so a rinse leaves them alike. Their own colors would tint them differently, and so give way to
+// the same gray as soon as any dirt shows.
+pub fn soaked(clean: Rgb, wash: Wash, dry_at: Size = 0) -> Rgb {
+  wetness = smoothstep(0, nearly_dry, F32(wash.water - dry_at))
+  dirt = strengths(wash, depth_seen / F32(max(wash.water, 1)) * wetness)
+  over(clean.mix(dishwater, smoothstep(0, 0.05, thickness(dirt))), dirt)
 }
 
 // The faintest traces are left out, so that a tile that counts as clean looks it.
