@@ -90,6 +90,39 @@ test "no strand of a parched mop comes out spotless from a bucket that's been sh
   expect kitchen.mess.strands.count(strand => strand.water == 0 or strand.grime() == 0) == 0
 }
 
+fn two_seconds_in() -> Kitchen {
+  var kitchen = Kitchen(1)
+  kitchen.run(2)
+  kitchen
+}
+
+fn Kitchen.make_all(edit self, gestures: [Gesture]) {
+  for gesture in gestures { @make(gesture) }
+}
+
+fn Kitchen.pause(edit self, ticks: Int) {
+  for _ in 0..ticks { @carry() }
+}
+
+const flick: List<Gesture> = [:point(vec2(195, 50)), :press(:chair), :point(vec2(45, 50))]
+
+fn Kitchen.expect_flick_slopped(self, before: Kitchen) {
+  expect @furniture.place_of(0) == vec2(45, 50)
+  expect before.mess.buckets[0].water - @mess.buckets[0].water == 3_360_960
+  on_path = List.filled_by(12 * 162, k => (44 + k / 162) * 390 + 39 + k % 162)
+  expect on_path.sum(cell => @mess.floor[cell].water - before.mess.floor[cell].water) == 3_360_960
+}
+
+test "a bucket that's flicked slops the same however soon it's let go" {
+  before = two_seconds_in()
+  var kitchen = copy before
+  kitchen.make_all(flick)
+  kitchen.pause(each(60, 3, 1, 0))
+  kitchen.make(:release)
+  kitchen.pause(30)
+  kitchen.expect_flick_slopped(before)
+}
+
 // Plays as an attentive person would, by keeping the clearest bucket beside the mop and leaving
 // the others in the corners to settle.
 fn Kitchen.tend(edit self) {
