@@ -52,6 +52,20 @@ test "a touch that's interrupted leaves the chair where it was" {
   expect trial.places() == [vec2(50, 50)]
 }
 
+test "a touch that's interrupted in a hurry leaves the bucket where it had got to" {
+  var trial = Trial(:bucket)
+  trial.make([:press(:chair), :point(vec2(150, 50))])
+  water = copy trial.mess.buckets[0].water
+  trial.make([:leave, :point(vec2(150, 50)), :release])
+  expect trial.places() == [vec2(85, 50)] and trial.mess.buckets[0].water == water
+}
+
+test "a tap on a bucket leaves it alone" {
+  var trial = Trial(:bucket)
+  trial.make([:press(:chair), :point(vec2(53, 50)), :release])
+  expect trial.places() == [vec2(50, 50)] and trial.mess.buckets[0].water == bucket_capacity
+}
+
 test "a bucket slops over only if it's hurried" {
   (pace, slops) = each((4, false), (12, true))
   var trial = Trial(:bucket)

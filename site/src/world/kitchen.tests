@@ -123,6 +123,104 @@ test "a bucket that's flicked slops the same however soon it's let go" {
   kitchen.expect_flick_slopped(before)
 }
 
+test "a tap in the same frame as a flick sets its chair down, and doesn't cancel the slop" {
+  before = two_seconds_in()
+  var kitchen = copy before
+  kitchen.make_all(flick)
+  kitchen.make_all([:release, :point(vec2(100, 180)), :press(:chair), :release])
+  kitchen.pause(30)
+  expect kitchen.furniture.pieces[3] == furniture.Piece { at: vec2(100, 180), bucket: none }
+  kitchen.expect_flick_slopped(before)
+}
+
+test "a bucket that's carried gently and let go without stopping slops nothing" {
+  before = two_seconds_in()
+  var kitchen = copy before
+  kitchen.make_all([:point(vec2(195, 50)), :press(:chair)])
+  for tick in 1..=38 {
+    kitchen.pause(1)
+    kitchen.make(:point(vec2(F32(max(195 - tick * 4, 45)), 50)))
+  }
+
+  kitchen.make(:release)
+  kitchen.pause(30)
+  expect kitchen.furniture.place_of(0) == vec2(45, 50) and kitchen.mess == before.mess
+}
+
+test "a chair that's flicked slops nothing" {
+  before = two_seconds_in()
+  var kitchen = copy before
+  kitchen.make_all([:point(vec2(45, 170)), :press(:chair), :point(vec2(195, 170)), :release])
+  kitchen.pause(30)
+  expect kitchen.furniture.pieces[1].at == vec2(195, 170) and kitchen.mess == before.mess
+}
+
+type Reach = Int where -220 <= it <= 220
+type Delay = Int where 0 <= it <= 8
+
+// What the hand does just after it has let go.
+type Sequel = stays | moves_on | leaves | lifts_again
+
+// The hand's place is measured from the mop, which is often in the bucket's way.
+test "letting go of a bucket slops just what holding the hand still would" (
+  x: Reach,
+  y: Reach,
+  delay: Delay,
+  is_paused: Bool,
+  by_key: Bool,
+  sequel: Sequel,
+) {
+  set_time_limit(5m)
+  var held = Kitchen(1)
+  held.make_all([:point(vec2(190, 40)), :press(:chair), :point(mop_start + vec2(F32(x), F32(y)))])
+  var dropped = copy held
+  for tick in 0..delay + 30 {
+    if tick == delay {
+      dropped.make(if by_key { :toggle(:chair) } else { :release })
+      match sequel {
+        :stays => {}
+        :moves_on => dropped.make(:point(vec2(300, 20)))
+        :leaves => dropped.make(:leave)
+        :lifts_again => dropped.make_all([:point(vec2(300, 20)), :release])
+      }
+    }
+
+    if is_paused { held.carry() } else { held.step() }
+    if is_paused { dropped.carry() } else { dropped.step() }
+    expect dropped.mess.buckets == held.mess.buckets
+  }
+
+  expect dropped.hand.grip is none
+  if is_paused {
+    held.make(:release)
+    expect dropped.mess == held.mess and dropped.furniture == held.furniture
+  }
+}
+
+test "a press that follows a flick acts as it would once the bucket had arrived" (
+  x: Reach,
+  y: Reach,
+  delay: Delay,
+  by_key: Bool,
+) {
+  set_time_limit(5m)
+  to = mop_start + vec2(F32(x), F32(y))
+  next = each(to, vec2(190, 40), vec2(45, 160))
+  var patient = Kitchen(1)
+  patient.make_all([:point(vec2(190, 40)), :press(:chair), :point(to)])
+  var hasty = copy patient
+  patient.pause(30)
+  patient.make(:release)
+  hasty.make(:release)
+  hasty.pause(delay)
+
+  press = if by_key { Gesture.toggle(:bucket) } else { :press(:bucket) }
+  patient.make_all([:point(next), press])
+  hasty.make_all([:point(next), press])
+  expect hasty.hand == patient.hand and hasty.furniture == patient.furniture
+  expect hasty.mess == patient.mess
+}
+
 // Plays as an attentive person would, by keeping the clearest bucket beside the mop and leaving
 // the others in the corners to settle.
 fn Kitchen.tend(edit self) {
