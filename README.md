@@ -7,6 +7,7 @@ You can't steer the mop. You have three buckets and eight chairs, and the game i
 - **Tap the floor** to set down a chair or a bucket, **drag** either to move it, and **tap a chair** to put it away.
 - The mop rinses after every second patch, in the nearest bucket that it can reach, counting any detour. A bucket slowly settles and refills, and slops over if you hurry it. Chairs fence the mop in or out, and stop rolling jars.
 - **Keys:** C and B choose a chair or a bucket, P pauses and H hurries. While the kitchen has the focus, the arrows move your hand, and Enter picks up or sets down. Enter twice on a chair puts it away.
+- A bucket that's let go before it has caught up with your hand goes on, and slops just as if you'd held still there. That takes a moment, unless you press again, when it goes the rest of its way at once. It ends on the nearest free spot as it arrives, or if there's none near, on the last one that it passed. A touch that's interrupted leaves a piece where it had got to.
 - The mop keeps to its choice unless it's blocked or its bucket is moved, so a new spill or a nearer bucket waits for the next trip.
 - Furniture can be moved during a pause, and a hurried bucket slops then too.
 - Start over doesn't ask first.
@@ -26,10 +27,10 @@ It's written in Stet, and needs a browser that has WebGPU.
 - A jar adds only its own kind of dirt. Jars and puddles change nothing but the floor.
 - What a strand wipes is booked to no other strand, and no two buckets share their water.
 - The mop leaves the floor alone from the start of its hop into a bucket until it lands again.
-- Nothing slops but the bucket that's in your hand, and only while it's moving fast.
+- Nothing slops but the bucket that's in your hand or that you've just let go, and only while it's moving fast.
 - Once in every 15 ticks, which is four times a second, a hundredth of the dirt in each bucket's water becomes its silt, rounded down, and it refills by a 350th, or up to the brim.
 
-Which cells a jar, a puddle, a strand or a slop reaches is only tested. So is that every strand does wipe, and that a hurried bucket does slop.
+Which cells a jar, a puddle, a strand or a slop reaches is only tested. So is that every strand does wipe, that a hurried bucket does slop, and that letting go of it saves no water.
 
 **A strand soaks up from a wetter floor, and gives to a drier one.** It's proved of each touch that the mop makes that neither water nor dirt goes the other way, that the drier never ends up the wetter, and that some water moves unless they're nearly even. It's also proved that the water takes its share of each kind of dirt, apart from some that clings. A strand counts as wetter near its root, where it's squeezed. How much it's squeezed, and how hard each kind clings, are only tested.
 

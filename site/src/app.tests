@@ -364,6 +364,21 @@ test "during a pause, a bucket slops just if it's hurried, on any screen" {
   expect slops_while_paused(frame_rate, if is_hurried { 720 } else { 240 }) == is_hurried
 }
 
+test "a flick within one frame leaves puddles on its way, and a tap straight after still works" {
+  set_time_limit(10m)
+  tab = open_kitchen()
+  tab.press("p")
+  wait(100ms)
+  splashes = [vec2(142.5, 50), vec2(108, 50), vec2(86, 50)]
+  before = splashes.map(at => color_at(tab, at.x, at.y))
+
+  drag(tab, vec2(195, 50), vec2(45, 50))
+  drag(tab, vec2(100, 180), vec2(100, 180))
+  skip(tab, 500ms)
+  expect is_pale_blue(color_at(tab, 40, 35)) and is_cushion(color_at(tab, 104, 169))
+  for k, at in splashes { expect color_at(tab, at.x, at.y).r < before[k].r - 5 }
+}
+
 test "the page fits a phone" {
   set_time_limit(10m)
   tab = open_kitchen()

@@ -65,7 +65,7 @@ fn add_water(edit sketch: Sketch, mouth: Vec2, bucket: BucketId, mess: Mess) {
   surface = above(mouth, fullness * 3 - 4.2)
   half = vec2(11.2, 5.6) + vec2(2, 3) * fullness
 
-  // A rinse leaves it the odd drops that the strands can't share, and those mustn't make it murkier.
+  // A rinse leaves it the odd drops that the strands can't share, which mustn't darken it.
   color = stains.soaked(clear_water, mess.buckets[bucket], dry_at: strand_count)
   sketch.add(oval(surface, half, color, finish: :water))
 

@@ -1,6 +1,6 @@
 // The player's hand, which can touch only the chairs and the buckets.
 import shading { Vec2, vec2 }
-import ../rules/mess { Mess, changed_only_at }
+import ../rules/mess { BucketId, Mess, changed_only_at }
 import ../rules/tiles
 import ./furniture { Furniture, Kind, Piece }
 import ./puddles
@@ -18,14 +18,19 @@ const reach: F32 = 18
 // empty, and otherwise a release.
 pub type Gesture = point(Vec2) | press(Kind) | release | toggle(Kind) | leave
 
-// The piece hangs `offset` from `carried`, which trails behind the hand.
-pub data Grip { index: Size, offset: Vec2, carried: Vec2, is_tap: Bool }
+// The piece hangs `offset` from `carried`, which trails behind the hand. A bucket that's let go
+// in a hurry carries on toward `left_at`, as if the hand had held still there.
+pub data Grip { index: Size, offset: Vec2, carried: Vec2, is_tap: Bool, left_at: Vec2? = none }
+
+fn Grip.stride(self, toward: Vec2) -> Vec2 { (toward - @carried) * 0.35 }
 
 pub type Hand { pub readonly at: Vec2? = none, pub readonly grip: Grip? = none }
 
 pub fn Hand.new() -> Hand { Hand {} }
 
-// The piece that it holds, or else the nearest one whose picture it's over.
+fn Hand.is_holding(self) -> Bool { @grip is some(grip) and grip.left_at is none }
+
+// The piece that it's moving, or else the nearest one whose picture it's over.
 pub fn Hand.piece(self, furniture: Furniture) -> Size? {
   if @grip is some(grip) { return grip.index }
   at = try @at
@@ -40,7 +45,13 @@ fn is_over(at: Vec2, piece: Piece) -> Bool {
 
 pub fn Hand.is_over_tiles(self) -> Bool { @at is some(at) and tiles.keep_inside(at, 0) == at }
 
-pub fn Hand.make(edit self, gesture: Gesture, edit furniture: Furniture, mop_at: Vec2) {
+pub fn Hand.make(
+  edit self,
+  gesture: Gesture,
+  edit furniture: Furniture,
+  edit mess: Mess,
+  mop_at: Vec2,
+) {
   match gesture {
     :point(at) => {
       @at = at
@@ -48,10 +59,13 @@ pub fn Hand.make(edit self, gesture: Gesture, edit furniture: Furniture, mop_at:
         grip.is_tap = false
       }
     }
-    :press(kind) | :toggle(kind) if @grip is none => @grab(kind, edit furniture, mop_at)
+    :press(kind) | :toggle(kind) if not @is_holding() => {
+      @finish_carry(edit furniture, edit mess, mop_at)
+      @grab(kind, edit furniture, mop_at)
+    }
     :press(_) => {}
     :release | :toggle(_) => @let_go(edit furniture, mop_at)
-    :leave => self = Hand()
+    :leave => self = Hand { grip: if @is_holding() { none } else { @grip } }
   }
 }
 
@@ -69,22 +83,53 @@ fn Hand.let_go(edit self, edit furniture: Furniture, mop_at: Vec2) {
   grip = @grip.take() else return
   if grip.is_tap {
     furniture.put_away(grip.index)
-  } else if @at is some(at) {
-    furniture.move(grip.index, at + grip.offset, mop_at)
+  } else {
+    @grip = Grip { ..grip, left_at: grip.left_at else @at }
+    @land(edit furniture, mop_at)
+  }
+}
+
+// Sets down a piece that has been let go, unless it could still slop on its way.
+fn Hand.land(edit self, edit furniture: Furniture, mop_at: Vec2) {
+  grip = @grip else return
+  at = grip.left_at else return
+  is_bucket = furniture.pieces[grip.index].kind() is :bucket
+  if is_bucket and grip.stride(at).length() > steady_speed { return }
+  furniture.move(grip.index, at + grip.offset, mop_at)
+  @grip = none
+}
+
+// A bucket that's still on its way goes the rest of it now, so that a press finds it there.
+fn Hand.finish_carry(edit self, edit furniture: Furniture, edit mess: Mess, mop_at: Vec2) {
+  proved require not @is_holding()
+  claim (old self).slops_only_its_own(old furniture, old mess, mess)
+
+  while @grip is not none {
+    invariant (old self).slops_only_its_own(old furniture, old mess, mess)
+    invariant @grip is none or @bucket(furniture) == (old self).bucket(old furniture)
+
+    @carry(edit furniture, edit mess, mop_at)
+  }
+}
+
+spec fn Hand.bucket(self, furniture: Furniture) -> BucketId? {
+  grip = try @grip
+  furniture.pieces.get(grip.index)?.bucket
+}
+
+// Nothing slops but the bucket that's in the hand, or that it has just let go.
+pub spec fn Hand.slops_only_its_own(self, furniture: Furniture, before: Mess, now: Mess) -> Bool {
+  if @bucket(furniture) is some(bucket) {
+    changed_only_at(before.buckets, now.buckets, [bucket])
+  } else {
+    identical(now, before)
   }
 }
 
 pub fn Hand.carry(edit self, edit furniture: Furniture, edit mess: Mess, mop_at: Vec2) {
   claim mess.strands == old mess.strands and mess.silt == old mess.silt
   claim mess.spilled == old mess.spilled
-
-  // Nothing slops but the bucket that's in the hand.
-  claim if old @grip is some(grip)
-      and (old furniture).pieces.get(grip.index)?.bucket is some(bucket) {
-    changed_only_at(old mess.buckets, mess.buckets, [bucket])
-  } else {
-    identical(mess, old mess)
-  }
+  claim (old self).slops_only_its_own(old furniture, old mess, mess)
 
   // It slops only in a tick in which the bucket itself moves fast.
   claim if old @grip is some(grip) and not identical(mess, old mess) {
@@ -92,9 +137,10 @@ pub fn Hand.carry(edit self, edit furniture: Furniture, edit mess: Mess, mop_at:
       > steady_speed
   }
 
-  at = @at else return
+  @land(edit furniture, mop_at)
+  at = (@grip?.left_at else @at) else return
   if edit @grip is some(grip) and not grip.is_tap and (at - grip.carried).length() > 0.1 {
-    stride = (at - grip.carried) * 0.35
+    stride = grip.stride(at)
     grip.carried += stride
     piece = furniture.pieces[grip.index]
     furniture.move(grip.index, grip.carried + grip.offset, mop_at)

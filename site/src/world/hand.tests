@@ -14,7 +14,7 @@ fn Trial.new(kind: Kind) -> Trial {
 // Makes one gesture at each tick.
 fn Trial.make(edit self, gestures: [Gesture]) {
   for gesture in gestures {
-    @hand.make(gesture, edit @furniture, mop_at)
+    @hand.make(gesture, edit @furniture, edit @mess, mop_at)
     @hand.carry(edit @furniture, edit @mess, mop_at)
   }
 }
@@ -43,6 +43,9 @@ test "a tap on the counter does nothing" {
 test "a piece moves as far as the hand that drags it" {
   var trial = Trial(each(Kind.all))
   trial.make([:point(vec2(55, 40)), :press(:chair), :point(vec2(155, 70)), :release])
+
+  // A bucket may take half a second to get there.
+  if trial.furniture.pieces[0].kind() is :bucket { trial.make(List.filled(29, Gesture.leave)) }
   expect trial.places() == [vec2(150, 80)]
 }
 

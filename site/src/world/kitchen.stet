@@ -67,10 +67,20 @@ pub fn Kitchen.is_spill_coming(self) -> Bool {
 }
 
 pub fn Kitchen.make(edit self, gesture: Gesture) {
-  // The player can't touch the dirt or the mop.
-  claim identical(self, Kitchen { ..old self, hand: @hand, furniture: @furniture })
+  // The player can't touch the mop, and touches the dirt only by slopping a bucket.
+  claim identical(self, Kitchen { ..old self, hand: @hand, furniture: @furniture, mess: @mess })
+  claim @mess.strands == old @mess.strands and @mess.silt == old @mess.silt
+  claim @mess.spilled == old @mess.spilled
+  claim never uses Mess.slosh except [Hand.carry]
 
-  @hand.make(gesture, edit @furniture, @mop.walker.at)
+  // That takes a press while the bucket that was last let go is still on its way.
+  claim if gesture is :press(_) | :toggle(_) and old @hand.grip?.left_at is not none {
+    (old @hand).slops_only_its_own(old @furniture, old @mess, @mess)
+  } else {
+    identical(@mess, old @mess)
+  }
+
+  @hand.make(gesture, edit @furniture, edit @mess, @mop.walker.at)
 }
 
 // This is part of every step, and can also be done while the clock is stopped.
