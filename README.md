@@ -10,7 +10,7 @@ You can't steer the mop. You have three buckets and eight chairs, and the game i
 - A bucket that's let go before it has caught up with your hand goes on, and slops just as if you'd held still there. That takes a moment, unless you press again, when it goes the rest of its way at once. It ends on the nearest free spot as it arrives, or if there's none near, on the last one that it passed. A touch that's interrupted leaves a piece where it had got to.
 - The mop keeps to its choice unless it's blocked or its bucket is moved, so a new spill or a nearer bucket waits for the next trip.
 - Furniture can be moved during a pause, and a hurried bucket slops then too.
-- Start over doesn't ask first.
+- **Best** is the longest run ever made in this browser, in the game's seconds. A run counts as it goes, in any tab, and the time survives Start over, a reload and closing the page. Nothing else is kept, and Start over doesn't ask first. If the browser won't store it, or what's stored can't be read, Best begins at 0:00 and lasts until the page is left.
 
 It's written in Stet, and needs a browser that has WebGPU.
 
@@ -40,6 +40,8 @@ Which cells a jar, a puddle, a strand or a slop reaches is only tested. So is th
 
 **A rinsed mop looks as stained as the water.** Strands and water are colored alike, by how much dirt they hold for their water, so they come out of a rinse in one hue. With no more than a trace of dirt, the strands are cream and the water is blue. A strand's stain deepens as it dries, and fades once it's nearly dry. Silt shows as a smudge on the bucket's bottom, and doesn't stain the mop. All of this is only tested, on generated mixtures and levels, apart from the smudge.
 
+**Your best time never goes down.** It's proved that counting a run leaves the longer of the run and the time so far. That the page counts every run, saves the time, reads it back and shares it between tabs is only tested. A browser that's killed may lose its last minute of saves.
+
 The proofs are about calls that return, and don't rule out a panic. How the puddles, the jars and the cat move, where the furniture may stand, which piece your hand takes, and the score are only tested. So is the page: its tests read the panel, and look in the picture for the mop, the furniture, the cat, the jars, each kind of dirt, the streaks and the night. The sparks, the ring under your hand and most of the scenery have only been looked at. It has been run only on Chromium's software GPU.
 
 In a tight cluster of chairs, a jar may overlap one a little. The tips of the strands may reach just past a fence.
@@ -53,6 +55,6 @@ It's in site/src.
 - **rules/** has the water, the dirt and the routes, in whole numbers. Start with mess.stet.
 - **world/** moves the mop, the puddles, the cat and the rest, and its claims tie those rules to the game. Start with kitchen.stet.
 - **picture/** draws them. Start with scene.stet. There are no images.
-- **page/** has the loop, the input and the panel.
+- **page/** has the loop, the input, the panel and the saving of the best time.
 
-The panel uses Stet's look, icons, data table, tooltips and shortcuts. It leaves out toasts, because the news changes every second or two, and they'd pile up over the page.
+The panel uses Stet's look, icons, data table, tooltips and shortcuts. It leaves out toasts, because the news changes every second or two, and they'd pile up over the page. The best time is kept with plain `Storage`, since a `storage.slot` would keep a copy of unreadable text too.

@@ -3,6 +3,7 @@ import widgets/tooltips
 import ./page/controls { Pace, Supplies }
 import ./page/game
 import ./page/panel { Advice, Books, News, Scoreboard }
+import ./page/record
 import ./page/room { Room }
 
 view Page() {
@@ -17,7 +18,7 @@ view Page() {
       </header>
       if game.status is :missing { <p class="alert warning">"This page needs WebGPU."</p> }
       if game.report is some(report) {
-        <Scoreboard score={report.score}/>
+        <Scoreboard score={report.score} best={record.best.seconds}/>
         <Supplies furniture={report.furniture}/>
         <News report={report}/>
         <Books accounts={report.accounts}/>

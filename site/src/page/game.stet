@@ -7,6 +7,7 @@ import ../picture/scene
 import ../world/clock { ticks_per_second }
 import ../world/hand { Gesture }
 import ../world/kitchen { Kitchen }
+import ./record
 import ./report { Report }
 
 const report_ms = 250.0
@@ -94,7 +95,12 @@ fn play_while_gpu_lasts(edit kitchen: Kitchen, canvas: HTMLCanvasElement) {
       }
     }
 
-    if now >= report_due { (@report, report_due) = (Report(kitchen), now + report_ms) }
+    // The panel has to hear of a new second at once, or the best time would get ahead of the run.
+    record.count(kitchen.score.best_run)
+    if now >= report_due or @report?.score.run != kitchen.score.run {
+      (@report, report_due) = (Report(kitchen), now + report_ms)
+    }
+
     graphics.resize_to_display(canvas)
     scene.draw(canvas, kitchen, edit grain)
   }

@@ -6,7 +6,7 @@ import ../rules/tiles
 import ../world/score { Score, Verdict }
 import ./report { Report, as_minutes }
 
-pub view Scoreboard(score: Score) {
+pub view Scoreboard(score: Score, best: Size) {
   <section class="score" aria-label="Score">
     <h2>{score.verdict().label}</h2>
     <p>"{score.clean_tiles()} of {tiles.count} tiles clean"</p>
@@ -15,7 +15,7 @@ pub view Scoreboard(score: Score) {
       <div class="goal" style.left="{Verdict.presentable.least_clean * 100 / tiles.count}%"></div>
     </div>
     <p>"{Verdict.presentable.least_clean} or more for {as_minutes(score.run)}"</p>
-    <p>"Best {as_minutes(score.best_run)}"</p>
+    <p>"Best {as_minutes(best)}"</p>
   </section>
 }
 
