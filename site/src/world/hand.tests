@@ -63,6 +63,13 @@ test "a touch that's interrupted in a hurry leaves the bucket where it had got t
   expect trial.places() == [vec2(85, 50)] and trial.mess.buckets[0].water == water
 }
 
+test "a bucket that's flung far beyond the screen is down within half a second" {
+  var trial = Trial(:bucket)
+  trial.make([:press(:chair), :point(vec2(100_000, 50)), :release])
+  trial.make(List.filled(29, Gesture.leave))
+  expect trial.places() == [vec2(375, 50)] and trial.hand.grip is none
+}
+
 test "a tap on a bucket leaves it alone" {
   var trial = Trial(:bucket)
   trial.make([:press(:chair), :point(vec2(53, 50)), :release])
