@@ -2,21 +2,35 @@
 
 An enchanted mop trades dirty water with a kitchen floor forever, while a cat knocks jam, soot and paint off the counter. Puddles run along the grout, the mop combs them into swirls, and at night the swirls shine.
 
-You can't steer the mop. You have three buckets and eight chairs, and the game is to keep 60 of the 91 tiles clean for as long as you can. Or leave it be, and watch it paint.
+You can't steer the mop. In free play you have three buckets and eight chairs, and the game is to keep 60 of the 91 tiles clean for as long as you can. Or take on one of six jobs, which the cook inspects. Or leave it be, and watch it paint.
 
 - **Tap the floor** to set down a chair or a bucket, **drag** either to move it, and **tap a chair** to put it away.
 - The mop rinses after every second patch, in the nearest bucket that it can reach, counting any detour. A bucket slowly settles and refills, and slops over if you hurry it. Chairs fence the mop in or out, and stop rolling jars.
-- **Keys:** C and B choose a chair or a bucket, P pauses and H hurries. While the kitchen has the focus, the arrows move your hand, and Enter picks up or sets down. Enter twice on a chair puts it away.
+- **Keys:** C and B choose a chair or a bucket, P pauses, H hurries, J lists the jobs and D shows the dirt. While the kitchen has the focus, the arrows move your hand, and Enter picks up or sets down. Enter twice on a chair puts it away.
 - A bucket that's let go before it has caught up with your hand goes on, and slops just as if you'd held still there. That takes a moment, unless you press again, when it goes the rest of its way at once. It ends on the nearest free spot as it arrives, or if there's none near, on the last one that it passed. A touch that's interrupted leaves a piece where it had got to.
 - The mop keeps to its choice unless it's blocked or its bucket is moved, so a new spill or a nearer bucket waits for the next trip.
 - Furniture can be moved during a pause, and a hurried bucket slops then too.
-- **Best** is the longest run ever made in this browser, in the game's seconds. A run counts as it goes, in any tab, and the time survives Start over, a reload and closing the page. Nothing else is kept, and Start over doesn't ask first. If the browser won't store it, or what's stored can't be read, Best begins at 0:00 and lasts until the page is left.
+- **Show dirt** frames the tiles that were dirty at the last count, which is made once in each of the game's seconds. It stays as you set it from one game to the next, and is off when the page opens.
+- **Best** is the longest run of free play ever made in this browser, in the game's seconds. A run counts as it goes, in any tab, and the time survives Start over, a reload and closing the page. Nothing else is kept but your stars, and Start over doesn't ask first. If the browser won't store it, or what's stored can't be read, Best begins at 0:00 and lasts until the page is left.
 
 It's written in Stet, and needs a browser that has WebGPU.
 
     stet run      # serves it at http://127.0.0.1:8080
     stet prove    # proves the claims
     stet test     # takes a few minutes, since the page's tests draw in software
+
+## Jobs
+
+The first job is open, and a star opens the next. Each has its own spills, furniture, supply and plan for the cat, and goes the same way every time for the same moves.
+
+- The kitchen waits while the list is up, and then goes on at the pace that it had. Choosing a job or Free play begins it afresh, and Start over sets the same one up again.
+- A job opens paused, so that you can arrange things. Begin starts the clock, and so does anything else that ends a pause, such as P or H. Jobs never count toward Best.
+- **Barrels** are fixed. They block the mop, the jars and your pieces as a chair does, and aren't part of your supply. A press on one does nothing.
+- **Guarded tiles** begin clean. If any is dirty at a count, even the last, the job is lost, and each that was dirty then stays pointed out. Your pieces may stand on them.
+- **A foul bucket** is one of your supply, and begins on the floor with murky water. Its dirt is in the books as spilled, and settles as usual once the clock runs.
+- When time is up, the cook gives a star for each goal that the clean tiles reach at that tick. She's pleased if she gives any. When a job is lost she comes at once, and gives none. The mop mops on, and nothing changes her verdict. A job that's left before she comes earns nothing.
+- The cat sleeps once she has done all that she planned.
+- **Stars** are kept as Best is: the most for each job, through reloads and across tabs. A job whose stars can't be read has none, and if the browser won't store them, they last until the page is left.
 
 ## Its rules
 
