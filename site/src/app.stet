@@ -1,6 +1,6 @@
 // The page: the kitchen, and a panel beside it.
 import widgets/tooltips
-import ./page/controls { Pace, Supplies }
+import ./page/controls { Pace, Supplies, Toolbar }
 import ./page/game
 import ./page/panel { Advice, Books, News, Scoreboard }
 import ./page/record
@@ -18,6 +18,7 @@ view Page() {
       </header>
       if game.status is :missing { <p class="alert warning">"This page needs WebGPU."</p> }
       if game.report is some(report) {
+        <Toolbar/>
         <Scoreboard score={report.score} best={record.best.seconds}/>
         <Supplies furniture={report.furniture}/>
         <News report={report}/>

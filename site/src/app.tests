@@ -2,8 +2,8 @@ import shading { vec2 }
 import test_tabs { css, open_tab, wait }
 import ./looking {
   average, color_at, colors_around, drag, edges_below, is_bare_tile, is_blue, is_cushion, is_ginger,
-  is_jam, is_pale_blue, is_soot, is_violet, is_wood, is_yellow, open_kitchen, point_at, skip,
-  spoonfuls, twin_after,
+  is_jam, is_orange, is_pale_blue, is_soot, is_violet, is_wood, is_yellow, open_kitchen, point_at,
+  skip, spoonfuls, twin_after,
 }
 import ./rules/patches
 import ./world/kitchen { Kitchen }
@@ -125,6 +125,11 @@ test "a mop that's fenced in leaves the paint alone, and at night the paint shin
   expect tab.is_visible("The mop can't reach a bucket!")
   expect color_at(tab, 375, 15).r < 100
   expect color_at(tab, 312, 140).b > 200 or color_at(tab, 250, 105).r > 230
+
+  // The frames on its tiles are as bright as they are by day.
+  tab.click("Show dirt")
+  wait(200ms)
+  expect is_orange(color_at(tab, 315, 123.5))
 }
 
 test "a tap sets a chair down or puts it away, and a drag carries the bucket" {

@@ -43,6 +43,7 @@ pub fn is_wood(color: TestColor) -> Bool { color.r > color.g + 25 and color.g > 
 pub fn is_cushion(color: TestColor) -> Bool { color.g > color.r + 40 and color.g > color.b }
 pub fn is_pale_blue(color: TestColor) -> Bool { color.b > color.r + 25 and color.g > 190 }
 pub fn is_yellow(color: TestColor) -> Bool { color.r > color.g > color.b + 80 }
+pub fn is_orange(color: TestColor) -> Bool { color.r > 220 and 90 < color.g < 140 and color.b < 50 }
 
 // Every game opens the same way, so this kitchen is just like the page's.
 pub fn twin_after(ticks: Int) -> Kitchen {

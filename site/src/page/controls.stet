@@ -4,13 +4,14 @@ import widgets/shortcuts { Command }
 import ../world/furniture { Furniture, Kind }
 import ./game
 
-type Order = choose(Kind) | pause | hurry
+type Order = choose(Kind) | pause | hurry | show_dirt
 
 const commands: List<Command<Order>> = [
   Command { id: :choose(:bucket), label: "Place buckets", keys: "b" },
   Command { id: :choose(:chair), label: "Place chairs", keys: "c" },
   Command { id: :pause, label: "Pause", keys: "p" },
   Command { id: :hurry, label: "Hurry", keys: "h" },
+  Command { id: :show_dirt, label: "Show dirt", keys: "d" },
 ]
 
 // What a press on the bare floor brings out.
@@ -25,7 +26,22 @@ pub fn press_key(event: KeyEvent) {
     :choose(kind) => @chosen = kind
     :pause => game.toggle_pace(:paused)
     :hurry => game.toggle_pace(:hurried)
+    :show_dirt => game.toggle_dirt()
   }
+}
+
+pub view Toolbar() {
+  <div class="row">
+    <label class="end" data-tip="Frame the tiles that count as dirty" data-tip-keys="D">
+      <input
+        type="checkbox"
+        role="switch"
+        checked={game.shows_dirt}
+        on.change={game.toggle_dirt()}
+      />
+      "Show dirt"
+    </label>
+  </div>
 }
 
 pub view Supplies(furniture: Furniture) {

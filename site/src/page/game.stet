@@ -25,6 +25,7 @@ pub table Pace | speed: F64 {
 pub var pace = Pace.steady
 pub var status = Graphics.starting
 pub var report: Report? = none
+pub var shows_dirt = false
 
 var screen: HTMLCanvasElement? = none
 var gestures: List<Gesture> = []
@@ -39,6 +40,8 @@ pub fn make(gesture: Gesture) {
 pub fn toggle_pace(pace: Pace) {
   @pace = if @pace == pace { :steady } else { pace }
 }
+
+pub fn toggle_dirt() { @shows_dirt = not @shows_dirt }
 
 pub fn start_over() { (@games_begun, @pace) = (@games_begun + 1, :steady) }
 
@@ -102,6 +105,6 @@ fn play_while_gpu_lasts(edit kitchen: Kitchen, canvas: HTMLCanvasElement) {
     }
 
     graphics.resize_to_display(canvas)
-    scene.draw(canvas, kitchen, edit grain)
+    scene.draw(canvas, kitchen, edit grain, @shows_dirt)
   }
 }

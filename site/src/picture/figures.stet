@@ -10,12 +10,13 @@ import ./furniture_figure
 import ./jar_figure
 import ./light { Light }
 import ./magic
+import ./marks
 import ./mop_figure
 import ./sketch { Sketch }
 
 const hand_color: Rgb = srgb(0x2a6f64)
 
-pub fn sketch_of(kitchen: Kitchen, light: Light) -> Sketch {
+pub fn sketch_of(kitchen: Kitchen, light: Light, shows_dirt: Bool) -> Sketch {
   var sketch = Sketch()
   backdrop.add(edit sketch, light)
   cat_figure.add(edit sketch, kitchen.cat, light.time)
@@ -31,6 +32,11 @@ pub fn sketch_of(kitchen: Kitchen, light: Light) -> Sketch {
       :jar(jar) => jar_figure.add(edit sketch, jar, tilt_of(jar, kitchen.cat))
       :piece(piece) => furniture_figure.add(edit sketch, piece, kitchen.mess)
     }
+  }
+
+  // These go over the furniture, which could hide a whole tile.
+  if shows_dirt {
+    for tile in kitchen.score.dirty_tiles() { marks.add_dirty(edit sketch, tile) }
   }
 
   magic.add_sparks(edit sketch, kitchen, light.time)

@@ -13,7 +13,7 @@ import ./grain { Grain }
 import ./light { Light, day_seconds }
 import ./shapes { Shape }
 
-pub fn draw(canvas: HTMLCanvasElement, kitchen: Kitchen, edit grain: Grain) {
+pub fn draw(canvas: HTMLCanvasElement, kitchen: Kitchen, edit grain: Grain, shows_dirt: Bool) {
   grain.comb()
   var frame = Frame.new(canvas)
   view = camera.fitting(vec2(F32(frame.width), F32(frame.height)))
@@ -21,7 +21,7 @@ pub fn draw(canvas: HTMLCanvasElement, kitchen: Kitchen, edit grain: Grain) {
   light =
     Light(F32(kitchen.ticks % (day_seconds * ticks_per_second)) * tick_seconds, kitchen.mop.head.at)
   floor = Floor(edit frame, kitchen.mess, grain)
-  sketch = figures.sketch_of(kitchen, light)
+  sketch = figures.sketch_of(kitchen, light, shows_dirt)
   shadows = draw_shadows(edit frame, view, sketch.shadows)
 
   frame.render_to_screen(black, (edit pass) => {
@@ -63,9 +63,8 @@ fn draw_shapes(edit pass: RenderPass, shapes: [Shape], light: Light, pixel_size:
     shape => shape.quad(pixel_size),
     (pixel, shape) => {
       point = pixel.position_2d()
-      (shape.color_at(point, light.time) * light.on_figure(point)).with_alpha(
-        shape.coverage(point, pixel_size)
-      )
+      lighting = if shape.is_lit { light.on_figure(point) } else { white }
+      (shape.color_at(point, light.time) * lighting).with_alpha(shape.coverage(point, pixel_size))
     },
   )
 }

@@ -4,7 +4,7 @@ import shading { Quad, Rgb, Vec2, abs, clamp, direction, noise, saturate, sin, s
 pub type Finish = flat | domed | tube | yarn | wood | water
 
 // `half` is half of its size, along `axis` and across it. A box with a `taper` of 1 comes to a
-// point at its far end.
+// point at its far end. One that isn't `is_lit` keeps its color by day and night.
 pub data Shape {
   center: Vec2,
   half: Vec2,
@@ -16,6 +16,7 @@ pub data Shape {
   taper: F32 = 0,
   opacity: F32 = 1,
   blur: F32 = 0,
+  is_lit: Bool = true,
 }
 
 pub fn oval(center: Vec2, half: Vec2, color: Rgb, finish: Finish = :flat) -> Shape {
@@ -73,6 +74,8 @@ pub fn cone(
 pub fn Shape.faded(self, opacity: F32) -> Shape { Shape { ..self, opacity: @opacity * opacity } }
 
 pub fn Shape.blurred(self, blur: F32) -> Shape { Shape { ..self, blur } }
+
+pub fn Shape.unlit(self) -> Shape { Shape { ..self, is_lit: false } }
 
 pub fn Shape.turned(self, angle: F32) -> Shape {
   Shape { ..self, axis: @axis.rotate(direction(angle)) }

@@ -27,6 +27,15 @@ pub fn Score.new(grime_by_patch: [Int]) -> Score {
 
 pub fn Score.clean_tiles(self) -> Int { @is_clean.count(is_clean => is_clean) }
 
+pub fn Score.dirty_tiles(self) -> List<Size> {
+  var dirty = List<Size>()
+  for tile, is_clean in @is_clean {
+    if not is_clean { dirty.push(tile) }
+  }
+
+  dirty
+}
+
 pub fn Score.verdict(self) -> Verdict {
   Verdict.all.first_where(verdict => @clean_tiles() >= verdict.least_clean)
     else panic("the last one always fits")

@@ -17,6 +17,7 @@ test "a run lasts while 60 tiles are clean, and the best one is remembered" {
 
   score.inspect(blots(32))
   expect (score.verdict(), score.run, score.best_run) == (:streaky, 0, 3)
+  expect score.dirty_tiles() == List.filled_by(32, tile => tile)
 
   score.inspect(blots(30))
   expect (score.run, score.best_run) == (1, 3) and score.just_cleaned == [30, 31]
