@@ -1,6 +1,6 @@
-// How the chairs and buckets look.
+// How the chairs, buckets and barrels look.
 import math { pi }
-import shading { Rgb, Vec2, direction, srgb, vec2, white }
+import shading { Rgb, Vec2, direction, sin, srgb, vec2, white }
 import ../rules/mess { BucketId, Mess, bucket_capacity, bucket_count, strand_count }
 import ../world/furniture { Piece, radius, water_height }
 import ./shapes { cone, disc, oval, rod }
@@ -10,6 +10,8 @@ import ./stains
 const beech: Rgb = srgb(0xc0803f)
 const walnut: Rgb = srgb(0x8a5228)
 const cushion: Rgb = srgb(0x4f9a8a)
+const oak: Rgb = srgb(0x7d4a2e)
+const iron: Rgb = srgb(0x45444f)
 const zinc: Rgb = srgb(0xc5ced6)
 const clear_water: Rgb = srgb(0xb4e6f5)
 const enamels: [Rgb; bucket_count] = [srgb(0xe2703f), srgb(0x4aa870), srgb(0x8f78d6)]
@@ -18,6 +20,7 @@ pub fn add(edit sketch: Sketch, piece: Piece, mess: Mess) {
   sketch.add_round_shadow(piece.at + vec2(-1, 3), radius + 1)
   match piece.bucket {
     some(bucket) => add_bucket(edit sketch, piece.at, bucket, mess)
+    none if piece.is_fixed => add_barrel(edit sketch, piece.at)
     none => add_chair(edit sketch, piece.at)
   }
 }
@@ -40,6 +43,24 @@ fn add_chair(edit sketch: Sketch, at: Vec2) {
   }
 
   sketch.add_curve(back, 1.5, beech)
+}
+
+// It's a stack of slices, which bulge in the middle. Three of them are its hoops.
+fn add_barrel(edit sketch: Sketch, at: Vec2) {
+  for k in 0..=14 {
+    (slice, girth) = (above(at, F32(k) * 2.2 - 3), 12.6 + sin(F32(k) / 14 * pi) * 2.6)
+    color = if k is 1 | 5 | 12 { iron } else { oak }
+    sketch.add(oval(slice, vec2(girth * 0.7, girth), color, finish: :tube).turned(pi / 2))
+  }
+
+  lid = above(at, 28)
+  sketch.add(oval(lid, vec2(12.6, 8.8), oak * 0.6))
+  sketch.add(oval(lid, vec2(11, 7.4), oak * 1.7, finish: :wood))
+  for y in [F32(-2.5), 2.5] {
+    sketch.add(rod(lid + vec2(-10, y), lid + vec2(10, y), 0.3, oak * 0.6, finish: :flat))
+  }
+
+  sketch.add(oval(lid + vec2(5, 0), vec2(1.6, 1.1), oak * 0.4))
 }
 
 fn add_bucket(edit sketch: Sketch, at: Vec2, bucket: BucketId, mess: Mess) {

@@ -10,9 +10,17 @@ fn piece_under(point: Vec2, edit furniture: Furniture, edit mess: Mess) -> Size?
   hand.piece(furniture)
 }
 
+// With no kind, it's a barrel.
+fn with_one(kind: Kind?) -> Furniture {
+  own = kind else return Furniture(barrels: [middle])
+  var furniture = Furniture()
+  _ = furniture.add(own, middle, mop_at)
+  furniture
+}
+
 test "a piece can be taken by any part that's drawn, and not from floor that's well clear of it" {
-  var furniture = Furniture(), mess = Mess(), sketch = Sketch()
-  _ = furniture.add(each(Kind.all), middle, mop_at)
+  var furniture = with_one(each(some(Kind.chair), some(Kind.bucket), none))
+  var mess = Mess(), sketch = Sketch()
   add(edit sketch, furniture.pieces[0], mess)
 
   for y in -70..=40 {
@@ -29,8 +37,7 @@ test "a piece can be taken by any part that's drawn, and not from floor that's w
 }
 
 test "of two pieces that touch, each is taken by its own seat or mouth" {
-  var furniture = Furniture(), mess = Mess()
-  _ = furniture.add(each(Kind.all), middle, mop_at)
+  var furniture = with_one(each(some(Kind.chair), some(Kind.bucket), none)), mess = Mess()
   _ = furniture.add(each(Kind.all), middle + direction(F32(each(0..8)) * pi / 4) * 30.1, mop_at)
   for index, piece in copy furniture.pieces {
     expect piece_under(above(piece.at, water_height), edit furniture, edit mess) == index

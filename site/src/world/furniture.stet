@@ -1,4 +1,5 @@
-// The chairs and buckets that stand on the floor. Each one fills a circle that the mop can't enter.
+// The chairs, buckets and barrels that stand on the floor. Each one fills a circle that the mop
+// can't enter.
 import shading { Vec2, direction, sqrt, vec2 }
 import ../rules/mess { BucketId, bucket_count }
 import ../rules/patches { Patch }
@@ -11,20 +12,28 @@ pub const water_height: F32 = 15
 // part of an open patch is out of reach under a chair.
 const clearance: F32 = 8
 
-pub table Kind | label: Str | supply: Int  | height: F32 {
-  chair        | "Chair"    | 8            | 26
-  bucket       | "Bucket"   | bucket_count | water_height
+pub table Kind | label: Str | height: F32 {
+  chair        | "Chair"    | 26
+  bucket       | "Bucket"   | water_height
 }
 
-// A piece that has no `bucket` is a chair.
-pub data Piece { at: Vec2, bucket: BucketId? }
+// How many of each the player has, counting those that are on the floor.
+pub data Supply { chairs: Size = 8, buckets: Size = bucket_count } where buckets <= bucket_count
+
+// A piece that has no `bucket` is a chair. If it `is_fixed`, it's drawn as a barrel, and blocks as
+// a chair does, but isn't the player's.
+pub data Piece { at: Vec2, bucket: BucketId?, is_fixed: Bool = false }
 
 pub fn Piece.kind(self) -> Kind {
   if @bucket is none { :chair } else { :bucket }
 }
 
 // `is_open` says of each patch whether there's room for the mop on it.
-pub type Furniture { pub readonly pieces: List<Piece>, pub readonly is_open: List<Bool> }
+pub type Furniture {
+  pub readonly pieces: List<Piece>,
+  pub readonly is_open: List<Bool>,
+  supply: Supply,
+}
   // It's never out of date, however the pieces are rearranged.
   claim @is_open.size == patches.count
     and every patch: Patch { @is_open[patch] == has_room(@pieces, patch) }
@@ -39,12 +48,14 @@ spec fn has_room(pieces: [Piece], patch: Patch) -> Bool {
   }
 }
 
-pub fn Furniture.new() -> Furniture {
-  Furniture { pieces: [], is_open: List.filled(patches.count, true) }
+pub fn Furniture.new(supply: Supply = Supply {}, barrels: [Vec2] = []) -> Furniture {
+  pieces = barrels.map(at => Piece { at, bucket: none, is_fixed: true })
+  Furniture { is_open: open_patches(pieces), pieces, supply }
 }
 
 pub fn Furniture.spare(self, kind: Kind) -> Int {
-  kind.supply - @pieces.count(piece => piece.kind() == kind)
+  supply = if kind is :chair { @supply.chairs } else { @supply.buckets }
+  supply - @pieces.count(piece => piece.kind() == kind and not piece.is_fixed)
 }
 
 // The nearest bucket that the mop could hop into from this patch.
@@ -80,13 +91,14 @@ pub fn Furniture.push_out(self, point: Vec2, margin: F32) -> Vec2 {
 // Returns the new piece's place in the list, or none if there are no more of its kind.
 pub fn Furniture.add(edit self, kind: Kind, near: Vec2, mop_at: Vec2) -> Size? {
   if @spare(kind) == 0 { return none }
-  bucket = if kind is :bucket { BucketId.of(bucket_count - @spare(kind)) } else { none }
+  bucket = if kind is :bucket { BucketId.of(@supply.buckets - @spare(kind)) } else { none }
   @pieces.push(Piece { at: try free_spot(near, @pieces, mop_at), bucket })
   @is_open = open_patches(@pieces)
   @pieces.size - 1
 }
 
 pub fn Furniture.move(edit self, index: Size, near: Vec2, mop_at: Vec2) {
+  if @pieces[index].is_fixed { return }
   others = @pieces[..index] + @pieces[index + 1..]
   @pieces[index].at = free_spot(near, others, mop_at) else return
   @is_open = open_patches(@pieces)
@@ -94,7 +106,7 @@ pub fn Furniture.move(edit self, index: Size, near: Vec2, mop_at: Vec2) {
 
 // A bucket can't be put away, since its dirt would leave the kitchen with it.
 pub fn Furniture.put_away(edit self, index: Size) {
-  if @pieces[index].kind() is :bucket { return }
+  if @pieces[index].kind() is :bucket or @pieces[index].is_fixed { return }
   _ = @pieces.remove(index)
   @is_open = open_patches(@pieces)
 }

@@ -66,3 +66,22 @@ test "pieces stay on the floor, off each other and off the mop's patch" (
     }
   }
 }
+
+test "a smaller supply runs out sooner, and barrels aren't part of it" {
+  var furniture = Furniture(supply: Supply { chairs: 1, buckets: 2 }, barrels: [vec2(55, 55)])
+  expect (furniture.spare(:chair), furniture.spare(:bucket)) == (1, 2)
+  for kind in Kind.all {
+    for _ in 0..4 { _ = furniture.add(kind, vec2(55, 55), mop_at) }
+  }
+
+  expect furniture.pieces.map(piece => piece.bucket) == [none, none, some(0), some(1)]
+}
+
+test "a barrel blocks just as a chair does, and can't be moved or put away" {
+  var with_barrel = Furniture(barrels: [vec2(55, 55)]), with_chair = Furniture()
+  _ = with_chair.add(:chair, vec2(55, 55), mop_at)
+  with_barrel.move(0, vec2(105, 55), mop_at)
+  with_barrel.put_away(0)
+  expect with_barrel.is_open == with_chair.is_open
+  expect with_barrel.push_out(vec2(55, 60), 5) == vec2(55, 75)
+}

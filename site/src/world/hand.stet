@@ -72,6 +72,7 @@ pub fn Hand.make(
 fn Hand.grab(edit self, kind: Kind, edit furniture: Furniture, mop_at: Vec2) {
   at = @at else return
   if @piece(furniture) is some(index) {
+    if furniture.pieces[index].is_fixed { return }
     @grip = Grip { index, offset: furniture.pieces[index].at - at, carried: at, is_tap: true }
   } else if @is_over_tiles() {
     index = furniture.add(kind, at, mop_at) else return

@@ -117,3 +117,24 @@ test "a click sets down a chair that was picked up by the keyboard, and doesn't 
   trial.make([:press(:chair), :point(vec2(90, 50)), :press(:chair), :release])
   expect trial.places() == [vec2(90, 50)]
 }
+
+fn with_barrel() -> Trial {
+  Trial { hand: Hand(), furniture: Furniture(barrels: [vec2(100, 100)]), mess: Mess() }
+}
+
+test "a tap, a drag and Enter twice on a barrel change nothing" {
+  (kind, on_it) = (each(Kind.all), each(vec2(100, 110), vec2(100, 90), vec2(100, 65)))
+  var trial = with_barrel()
+  trial.make([:point(on_it), :press(kind), :release])
+  trial.make([:press(kind), :point(vec2(200, 100)), :release])
+  trial.make([:point(on_it), :toggle(kind), :toggle(kind)])
+  expect trial.furniture == with_barrel().furniture and trial.hand.grip is none
+  expect (trial.furniture.spare(:chair), trial.furniture.spare(:bucket)) == (8, 3)
+}
+
+test "a chair that's dragged onto a barrel ends beside it" {
+  var trial = with_barrel()
+  trial.make([:point(vec2(200, 100)), :press(:chair), :point(vec2(100, 100)), :release])
+  expect trial.places()[0] == vec2(100, 100)
+  expect 30 <= (trial.places()[1] - vec2(100, 100)).length() < 31
+}

@@ -56,6 +56,13 @@ test "it goes around a chair that's put in its way, and leaves the floor under i
   for y in 93..118 { expect trial.mess.floor[y * tiles.width + 200].water == 0 }
 }
 
+test "with the dirtiest patch under a barrel, it picks the dirtiest that it can reach" {
+  var trial = Trial { ..Trial(), furniture: Furniture(barrels: [big_spill]) }
+  trial.run_until(:seeking_dirt)
+  trial.run_until(:scrubbing)
+  expect trial.mop.walker.at == small_spill
+}
+
 test "a fence of chairs turns it to the dirt that it can still reach" {
   var trial = Trial()
   trial.run_until(:seeking_dirt)
