@@ -27,8 +27,8 @@ pub type Mess {
     @spilled.dirt(kind)
       == total(@floor, kind) + total(@strands, kind) + total(@buckets, kind) + total(@silt, kind)
   }
-  // Only a spill changes that total, whatever methods are added later.
-  claim every method except [spill] { @spilled == old @spilled }
+  // Only a spill or a fouled bucket changes that total, whatever methods are added later.
+  claim every method except [spill, foul] { @spilled == old @spilled }
 
 // The books would still balance if dirt went to the wrong place. So each method also says which
 // lists it changes, and uses this to say where.
@@ -52,7 +52,8 @@ pub fn Mess.new() -> Mess {
 
 // ## The floor
 
-// This is the only way for dirt to enter the kitchen, and there's no way for it to leave.
+// This and `foul` are the only ways for dirt to enter the kitchen, and there's none for it to
+// leave.
 pub fn Mess.spill(edit self, cell: Cell, spill: Wash) {
   claim every kind: Dirt {
     @spilled.dirt(kind) == old @spilled.dirt(kind) + spill.dirt(kind)
@@ -129,6 +130,19 @@ pub fn Mess.rinse(edit self, bucket: BucketId, soak: Size) {
 }
 
 // ## The buckets
+
+// Stirs dirt into a bucket's water, and books it as spilled.
+pub fn Mess.foul(edit self, bucket: BucketId, murk: Wash) {
+  claim every kind: Dirt {
+    @spilled.dirt(kind) == old @spilled.dirt(kind) + murk.dirt(kind)
+  }
+
+  claim identical(self, Mess { ..old self, buckets: @buckets, spilled: @spilled })
+  claim changed_only_at(old @buckets, @buckets, [bucket])
+
+  @buckets[bucket].add(murk)
+  @spilled.add(murk)
+}
 
 // A hundredth of the dirt in a bucket's water sinks to the bottom.
 pub fn Mess.settle(edit self, bucket: BucketId) {

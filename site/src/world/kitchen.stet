@@ -8,6 +8,7 @@ import ./clock { ticks_per_second }
 import ./furniture { Furniture }
 import ./hand { Gesture, Hand }
 import ./jars { Jar }
+import ./layout { Layout, free_play }
 import ./mop { Mop }
 import ./puddles
 import ./score { Score }
@@ -24,7 +25,7 @@ pub type Kitchen {
   pub readonly mop: Mop,
   pub readonly furniture: Furniture,
   pub readonly jars: List<Jar>,
-  pub readonly cat: Cat = Cat {},
+  pub readonly cat: Cat,
   pub readonly hand: Hand = Hand(),
   pub readonly score: Score,
   pub readonly ticks: Size = 0,
@@ -36,15 +37,15 @@ pub type Kitchen {
     every kind: Dirt { @mess.spilled.dirt(kind) >= old @mess.spilled.dirt(kind) }
   }
 
-// Every game opens the same way, with two jars already spilled. The seed decides what the cat does
-// after her first nap.
-pub fn Kitchen.new(seed: Int) -> Kitchen {
-  var mess = Mess(), furniture = Furniture(), splatter = random.new(0)
-  _ = furniture.add(:bucket, vec2(195, 50), mop_start)
-  _ = furniture.add(:chair, vec2(45, 170), mop_start)
-  _ = furniture.add(:chair, vec2(360, 50), mop_start)
+// A layout always opens the same way. The seed decides only what a cat who has no plan does after
+// her first nap.
+pub fn Kitchen.new(seed: Int, layout: Layout = free_play) -> Kitchen {
+  var mess = Mess(), splatter = random.new(0)
+  var furniture = Furniture(supply: layout.supply, barrels: layout.barrels)
+  for (kind, at) in layout.pieces { _ = furniture.add(kind, at, mop_start) }
   mess.rinse(0, mop.soak)
-  for (kind, at) in [(Dirt.yellow_paint, vec2(250, 105)), (Dirt.blue_paint, vec2(312, 140))] {
+  mess.foul(0, layout.murk)
+  for (kind, at) in layout.spills {
     var jar = Jar(kind)
     jar.knock(at)
     while jar.stage is not :returning { jar.step(edit mess, furniture, edit splatter) }
@@ -56,6 +57,7 @@ pub fn Kitchen.new(seed: Int) -> Kitchen {
     mop: Mop(mop_start),
     furniture,
     jars: shelf,
+    cat: Cat(layout.plan),
     score,
     splatter,
     whims: random.new(seed),
@@ -97,6 +99,7 @@ pub fn Kitchen.step(edit self) {
 
   // Each of these changes is made only by the one function whose claims say where it lands.
   claim never uses Mess.spill except [Jar.step]
+  claim never uses Mess.foul
   claim never uses Mess.touch except [Strand.wipe]
   claim never uses Strand.wipe except [Mop.step]
   claim never uses Mess.rinse except [Mop.step]

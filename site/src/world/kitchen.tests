@@ -52,6 +52,16 @@ test "every bucket settles by about half in 17 seconds" {
   expect kitchen.mess.silt[bucket].soot + kitchen.mess.buckets[bucket].soot == soot
 }
 
+test "a foul bucket's dirt is booked as spilled, spares the mop at first, and settles as usual" {
+  var kitchen = Kitchen(1, layout: Layout { ..free_play, murk: Wash { soot: 9_000_000 } })
+  expect kitchen.mess.buckets[0].soot == kitchen.mess.spilled.soot == 9_000_000
+  expect kitchen.mess.strands.all(strand => strand.grime() == 0)
+
+  kitchen.furniture = Furniture()  // This keeps the mop out of the bucket.
+  kitchen.run(17)
+  expect kitchen.mess.silt[0].soot * 100 / 9_000_000 == 49
+}
+
 test "every bucket makes good a dry mop's rinse in 18 seconds" {
   bucket = each(0..3)
   var kitchen = Kitchen(1)
