@@ -1,6 +1,7 @@
 // The whole world. It knows nothing of the page or the GPU.
 import random { Rng }
 import shading { Vec2, vec2 }
+import ../rules/inspection { Inspection, Terms, judge }
 import ../rules/mess { BucketId, Mess, bucket_capacity, bucket_count }
 import ../rules/wash { Dirt }
 import ./cat { Cat }
@@ -19,7 +20,8 @@ const mop_start: Vec2 = vec2(185, 135)
 const ticks_per_settling = 15
 const refill = bucket_capacity / 350
 
-// `jars` has one for each kind of dirt, in the order of `Dirt.all`.
+// `jars` has one for each kind of dirt, in the order of `Dirt.all`. Free play has no `terms`, and
+// so never has an `inspection`.
 pub type Kitchen {
   pub readonly mess: Mess,
   pub readonly mop: Mop,
@@ -28,6 +30,8 @@ pub type Kitchen {
   pub readonly cat: Cat,
   pub readonly hand: Hand = Hand(),
   pub readonly score: Score,
+  pub readonly terms: Terms?,
+  pub readonly inspection: Inspection? = none,
   pub readonly ticks: Size = 0,
   splatter: Rng,
   whims: Rng,
@@ -39,7 +43,7 @@ pub type Kitchen {
 
 // A layout always opens the same way. The seed decides only what a cat who has no plan does after
 // her first nap.
-pub fn Kitchen.new(seed: Int, layout: Layout = free_play) -> Kitchen {
+pub fn Kitchen.new(seed: Int, layout: Layout = free_play, terms: Terms? = none) -> Kitchen {
   var mess = Mess(), splatter = random.new(0)
   var furniture = Furniture(supply: layout.supply, barrels: layout.barrels)
   for (kind, at) in layout.pieces { _ = furniture.add(kind, at, mop_start) }
@@ -59,6 +63,7 @@ pub fn Kitchen.new(seed: Int, layout: Layout = free_play) -> Kitchen {
     jars: shelf,
     cat: Cat(layout.plan),
     score,
+    terms,
     splatter,
     whims: random.new(seed),
   }
@@ -116,7 +121,14 @@ pub fn Kitchen.step(edit self) {
   @mop.step(edit @mess, @furniture)
   puddles.step(edit @mess, @ticks)
   if @ticks % ticks_per_settling == 0 { @rest_buckets() }
-  if @ticks % ticks_per_second == 0 { @score.inspect(survey.grime_by_patch(@mess)) }
+  if @ticks % ticks_per_second == 0 { @count_tiles() }
+}
+
+fn Kitchen.count_tiles(edit self) {
+  @score.inspect(survey.grime_by_patch(@mess))
+  if @inspection is none and @terms is some(terms) {
+    @inspection = judge(terms, @ticks / ticks_per_second, @score.is_clean)
+  }
 }
 
 fn Kitchen.rest_buckets(edit self) {

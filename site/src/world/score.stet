@@ -15,7 +15,7 @@ pub table Verdict | label: Str    | least_clean: Int {
 // `run` is for how many seconds the floor has been presentable or better. `just_cleaned` has the
 // tiles that were dirty a second ago.
 pub type Score {
-  is_clean: List<Bool>,
+  pub readonly is_clean: List<Bool>,
   pub readonly just_cleaned: List<Size> = [],
   pub readonly run: Size = 0,
   pub readonly best_run: Size = 0,
