@@ -15,6 +15,8 @@ pub type Mood = napping | prowling | teasing | admiring
 
 pub data Prank { prey: Dirt, aim: Vec2 }
 
+pub fn Prank.new(prey: Dirt, x: F32, y: F32) -> Prank { Prank { prey, aim: vec2(x, y) } }
+
 // She means to knock the jar of `prey` to `aim`, and the last of those `waiting` is next. `facing`
 // is 1 for right and -1 for left, and `rise` goes from 0 when she's curled up to 1 when she's on
 // her feet. If she has a `plan`, it holds the pranks that are still to come.
