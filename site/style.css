@@ -21,6 +21,24 @@ h1 { margin: 0 0 6px; font-size: 29px; color: #f6d68c; }
 .gauge.is-short .filled { background: #e8707f; }
 .gauge .goal { position: absolute; inset-block: -3px; width: 2px; background: white; }
 
+.job { grid-template-columns: auto auto; }
+.job h2 { font-size: 20px; }
+.job p:nth-child(2) { text-align: end; color: inherit; font-weight: 600; }
+.cook, .verdict { display: grid; gap: 8px; }
+.cook { padding: 12px; border-radius: 8px; background: #ffffff10; }
+.cook p { color: inherit; }
+.verdict { scroll-margin: 16px; }
+.verdict header { display: flex; justify-content: space-between; align-items: center; }
+.verdict h3 { margin: 0; font-size: 17px; }
+.verdict .row { --gap: 6px; }
+.stars, .stars span { display: inline-flex; color: #9a8c80; }
+.stars svg { width: 20px; height: 20px; }
+.stars .is-earned svg { color: #f6d68c; fill: currentColor; }
+
+.jobs ol { display: grid; gap: 6px; margin: 0; padding: 0; }
+.jobs li { display: grid; grid-template-columns: 1fr auto auto; gap: 10px; align-items: center; margin: 0; }
+.jobs li button { justify-content: start; min-height: 38px; }
+
 .supplies { display: grid; gap: 6px; }
 .supplies .segmented { display: grid; grid-template-columns: 1fr 1fr; width: 100%; }
 .supplies button { min-height: 38px; }

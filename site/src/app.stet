@@ -2,6 +2,7 @@
 import widgets/tooltips
 import ./page/controls { Pace, Supplies, Toolbar }
 import ./page/game
+import ./page/job_views { JobBoard, JobList }
 import ./page/panel { Advice, Books, News, Scoreboard }
 import ./page/record
 import ./page/room { Room }
@@ -19,7 +20,11 @@ view Page() {
       if game.status is :missing { <p class="alert warning">"This page needs WebGPU."</p> }
       if game.report is some(report) {
         <Toolbar/>
-        <Scoreboard score={report.score} best={record.best.seconds}/>
+        if report.job is some(job) {
+          <JobBoard job={job} report={report}/>
+        } else {
+          <Scoreboard score={report.score} best={record.best.seconds}/>
+        }
         <Supplies furniture={report.furniture}/>
         <News report={report}/>
         <Books accounts={report.accounts}/>
@@ -27,6 +32,7 @@ view Page() {
         <Advice/>
       }
     </aside>
+    if game.is_list_up { <JobList/> }
     <tooltips.Tooltips/>
   </main>
 }

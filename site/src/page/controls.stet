@@ -4,7 +4,7 @@ import widgets/shortcuts { Command }
 import ../world/furniture { Furniture, Kind }
 import ./game
 
-type Order = choose(Kind) | pause | hurry | show_dirt
+type Order = choose(Kind) | pause | hurry | show_dirt | list_jobs
 
 const commands: List<Command<Order>> = [
   Command { id: :choose(:bucket), label: "Place buckets", keys: "b" },
@@ -12,6 +12,7 @@ const commands: List<Command<Order>> = [
   Command { id: :pause, label: "Pause", keys: "p" },
   Command { id: :hurry, label: "Hurry", keys: "h" },
   Command { id: :show_dirt, label: "Show dirt", keys: "d" },
+  Command { id: :list_jobs, label: "Jobs", keys: "j" },
 ]
 
 // What a press on the bare floor brings out.
@@ -27,11 +28,21 @@ pub fn press_key(event: KeyEvent) {
     :pause => game.toggle_pace(:paused)
     :hurry => game.toggle_pace(:hurried)
     :show_dirt => game.toggle_dirt()
+    :list_jobs => game.show_list(true)
   }
 }
 
 pub view Toolbar() {
   <div class="row">
+    <button
+      class="small"
+      aria-haspopup="dialog"
+      data-tip="Choose a job, or free play"
+      data-tip-keys="J"
+      on.click={game.show_list(true)}
+    >
+      <Icon name={icons.clipboard_list}/>"Jobs"
+    </button>
     <label class="end" data-tip="Frame the tiles that count as dirty" data-tip-keys="D">
       <input
         type="checkbox"

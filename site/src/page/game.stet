@@ -6,9 +6,11 @@ import ../picture/grain { Grain }
 import ../picture/scene
 import ../world/clock { ticks_per_second }
 import ../world/hand { Gesture }
+import ../world/jobs { Job }
 import ../world/kitchen { Kitchen }
 import ./record
 import ./report { Report }
+import ./stars
 
 const report_ms = 250.0
 
@@ -26,10 +28,17 @@ pub var pace = Pace.steady
 pub var status = Graphics.starting
 pub var report: Report? = none
 pub var shows_dirt = false
+pub var is_list_up = false
+
+// This is true from when a job opens until its clock is first started.
+pub var is_briefing = false
 
 var screen: HTMLCanvasElement? = none
 var gestures: List<Gesture> = []
 var games_begun = 0
+
+// It's none in free play.
+var job: Job? = none
 
 pub fn show_on(canvas: HTMLCanvasElement) { @screen = canvas }
 
@@ -39,11 +48,23 @@ pub fn make(gesture: Gesture) {
 
 pub fn toggle_pace(pace: Pace) {
   @pace = if @pace == pace { :steady } else { pace }
+  @is_briefing = false
 }
 
 pub fn toggle_dirt() { @shows_dirt = not @shows_dirt }
 
-pub fn start_over() { (@games_begun, @pace) = (@games_begun + 1, :steady) }
+pub fn show_list(is_up: Bool) { @is_list_up = is_up }
+
+pub fn open(job: Job?) {
+  (@job, @games_begun) = (job, @games_begun + 1)
+  (@is_list_up, @is_briefing) = (false, job is not none)
+  @pace = if @is_briefing { :paused } else { :steady }
+
+  // What the hand did in the last game mustn't move anything in this one.
+  @gestures.clear()
+}
+
+pub fn start_over() { open(@job) }
 
 // A browser may take its GPU away, as after a long sleep, and then have none for a while.
 task find_gpu {
@@ -69,14 +90,15 @@ task play {
   run while @screen is some(canvas)
   restart on @games_begun
 
-  var kitchen = Kitchen(Random.below(1_000_000))
+  this_job = @job
+  var kitchen = this_job?.set_up() else Kitchen(Random.below(1_000_000))
   loop {
     await until @status is :ready(_)
-    await play_while_gpu_lasts(edit kitchen, canvas)
+    await play_while_gpu_lasts(edit kitchen, this_job, canvas)
   }
 }
 
-fn play_while_gpu_lasts(edit kitchen: Kitchen, canvas: HTMLCanvasElement) {
+fn play_while_gpu_lasts(edit kitchen: Kitchen, this_job: Job?, canvas: HTMLCanvasElement) {
   this_gpu = @status
   var grain = Grain(), ticks_due = 0.25, report_due = 0.0
   var last_frame = await Window.next_frame()
@@ -85,7 +107,8 @@ fn play_while_gpu_lasts(edit kitchen: Kitchen, canvas: HTMLCanvasElement) {
     if @status != this_gpu { return }
 
     // A hidden tab gets no frames, so the gap is limited.
-    ticks_due += min(now - last_frame, 100.0) / 1000.0 * ticks_per_second * @pace.speed
+    speed = if @is_list_up { 0.0 } else { @pace.speed }
+    ticks_due += min(now - last_frame, 100.0) / 1000.0 * ticks_per_second * speed
     last_frame = now
     for gesture in replace(edit @gestures, []) { kitchen.make(gesture) }
     while ticks_due >= 1.0 {
@@ -98,10 +121,15 @@ fn play_while_gpu_lasts(edit kitchen: Kitchen, canvas: HTMLCanvasElement) {
       }
     }
 
-    // The panel has to hear of a new second at once, or the best time would get ahead of the run.
-    record.count(kitchen.score.best_run)
-    if now >= report_due or @report?.score.run != kitchen.score.run {
-      (@report, report_due) = (Report(kitchen), now + report_ms)
+    match this_job {
+      some(played) => stars.count(played, kitchen.inspection?.stars else 0)
+      none => record.count(kitchen.score.best_run)
+    }
+
+    // The panel has to hear of a new second at once, or the best time would get ahead of the run,
+    // and the cook ahead of her verdict.
+    if now >= report_due or @report?.seconds != kitchen.seconds() {
+      (@report, report_due) = (Report(kitchen, job: this_job), now + report_ms)
     }
 
     graphics.resize_to_display(canvas)

@@ -1,11 +1,17 @@
 // What the panel says about the kitchen.
 import ../rules/accounts { Account }
+import ../rules/inspection { Inspection, Terms }
+import ../rules/tiles
 import ../rules/wash { Dirt }
 import ../world/furniture { Furniture }
+import ../world/jobs { Job }
 import ../world/kitchen { Kitchen }
 import ../world/score { Score }
 
 pub data Report {
+  job: Job?,
+  inspection: Inspection?,
+  seconds: Size,
   score: Score,
   furniture: Furniture,
   accounts: List<Account>,
@@ -13,8 +19,11 @@ pub data Report {
   cat_news: Text,
 }
 
-pub fn Report.new(kitchen: Kitchen) -> Report {
+pub fn Report.new(kitchen: Kitchen, job: Job? = none) -> Report {
   Report {
+    job,
+    inspection: kitchen.inspection,
+    seconds: kitchen.seconds(),
     score: kitchen.score,
     furniture: kitchen.furniture,
     accounts: Dirt.all.map(kind => accounts.of(kitchen.mess, kind)),
@@ -38,6 +47,22 @@ fn cat_news(kitchen: Kitchen) -> Text {
     :napping => "The cat is asleep."
     :prowling | :teasing => "The cat is after the {kitchen.cat.prey.label.lower_ascii()}!"
     :admiring => "The cat regrets nothing."
+  }
+}
+
+pub fn reason_for(verdict: Inspection, terms: Terms) -> Text {
+  if not verdict.spoiled.is_empty() {
+    places =
+      verdict.spoiled.map(tile => "row {tile / tiles.across + 1}, column {tile % tiles.across + 1}")
+    noun = if places.size == 1 { "A guarded tile" } else { "Guarded tiles" }
+    return "{noun} got dirty: {places.join("; ")}."
+  }
+
+  count = "{verdict.clean_tiles} of {tiles.count} tiles were clean"
+  match verdict.stars {
+    0 => "{count}, and she wanted {terms.goals[0]}."
+    3 => "{count}, which meets every goal."
+    else => "{count}. The next star takes {terms.goals[verdict.stars]}."
   }
 }
 

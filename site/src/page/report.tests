@@ -46,3 +46,18 @@ test "the warning follows each change to the fence, even while the clock is stop
   tap(edit kitchen, vec2(300, 100), kind: :bucket)
   expect kitchen.furniture.spare(:bucket) == 1 and warns(kitchen)
 }
+
+fn reason(clean_tiles: Int, stars: inspection.Stars, spoiled: List<Size> = []) -> Text {
+  verdict = Inspection { seconds: 60, clean_tiles, spoiled, stars }
+  reason_for(verdict, Terms { seconds: 60, goals: [60, 65, 69] })
+}
+
+test "the cook gives her reason" {
+  expect reason(59, 0) == "59 of 91 tiles were clean, and she wanted 60."
+  expect reason(60, 1) == "60 of 91 tiles were clean. The next star takes 65."
+  expect reason(68, 2) == "68 of 91 tiles were clean. The next star takes 69."
+  expect reason(69, 3) == "69 of 91 tiles were clean, which meets every goal."
+  expect reason(70, 0, spoiled: [32]) == "A guarded tile got dirty: row 3, column 7."
+  expect reason(70, 0, spoiled: [0, 90])
+    == "Guarded tiles got dirty: row 1, column 1; row 7, column 13."
+}

@@ -58,6 +58,7 @@ pub view Room() {
   }
 
   <canvas
+    id="room"
     role="application"
     aria-label="An enchanted mop on a kitchen floor. The arrow keys move your hand, and Enter picks up or sets down a chair or a bucket."
     tabindex="0"

@@ -69,6 +69,8 @@ pub fn Kitchen.new(seed: Int, layout: Layout = free_play, terms: Terms? = none) 
   }
 }
 
+pub fn Kitchen.seconds(self) -> Size { @ticks / ticks_per_second }
+
 pub fn Kitchen.is_spill_coming(self) -> Bool {
   @cat.mood is :prowling | :teasing or @jars[Int(@cat.prey)].stage is :falling
 }
@@ -127,7 +129,7 @@ pub fn Kitchen.step(edit self) {
 fn Kitchen.count_tiles(edit self) {
   @score.inspect(survey.grime_by_patch(@mess))
   if @inspection is none and @terms is some(terms) {
-    @inspection = judge(terms, @ticks / ticks_per_second, @score.is_clean)
+    @inspection = judge(terms, @seconds(), @score.is_clean)
   }
 }
 

@@ -1,0 +1,159 @@
+import shading { vec2 }
+import test_tabs { BrowserTab, css, role, wait }
+import ../visiting { choose, figures, listed, open_small, press_at, tap_at, verdict }
+
+with test_tabs
+
+test "the kitchen waits for the list, the first job waits for Begin, and left alone it earns nothing" {
+  set_time_limit(30m)
+  tab = open_small()
+  wait(30s)
+  expect tab.is_visible("Best 0:23")
+  tab.press("j")
+  wait(400ms)
+  expect listed(tab) == ["0", "0 closed", "0 closed", "0 closed", "0 closed", "0 closed"]
+  before = tab.texts(css("aside"))
+  wait(10s)
+  expect tab.texts(css("aside")) == before
+  tab.press("escape")
+  expect not tab.is_visible(role(:dialog)) and tab.is_visible("59 of 91 tiles clean")
+  wait(1s)
+  expect tab.texts(css("aside")) != before
+
+  choose(tab, :morning)
+  for _ in 0..2 {
+    expect figures(tab)
+      == ["First Morning", "1:00 left", "81 of 91 tiles clean", "Goals 60, 65, 69"]
+    expect tab.is_visible("Set down buckets near the spills.") and not tab.is_visible("Best 0:23")
+    wait(10s)
+  }
+
+  tab.click("Begin")
+  wait(59_500ms)
+  expect figures(tab)[1] == "0:01 left" and verdict(tab) == []
+  wait(600ms)
+  expect figures(tab)[1..3] == ["0:00 left", "55 of 91 tiles clean"]
+  expect verdict(tab) == [
+    "The cook is cross.",
+    "55 of 91 tiles were clean, and she wanted 60.",
+    "Try again",
+    "Free play",
+    "0 of 3 stars",
+  ]
+
+  // This time the floor is presentable for far longer than Best.
+  tab.click("Try again")
+  wait(400ms)
+  set_two_buckets(tab)
+  tab.click("Begin")
+  tab.press("h")
+  wait(20_200ms)
+  expect verdict(tab) == two_stars
+  wait(20s)
+  news = tab.texts(css(".news li"))
+  expect test_tabs.becomes_true(5s, () => tab.texts(css(".news li")) != news)
+  expect verdict(tab) == two_stars and figures(tab)[1..3] == ["0:00 left", "68 of 91 tiles clean"]
+
+  tab.click("Next job")
+  wait(400ms)
+  expect figures(tab)[..2] == ["Yesterday's Water", "1:15 left"] and tab.is_visible("Begin")
+  tab.click("Jobs")
+  expect listed(tab) == ["2", "0", "0 closed", "0 closed", "0 closed", "0 closed"]
+  tab.click("Free play")
+  wait(1400ms)
+  expect tab.is_visible("60 or more for 0:01") and tab.is_visible("Best 0:23")
+}
+
+const two_stars: List<Text> = [
+  "The cook is pleased.",
+  "68 of 91 tiles were clean. The next star takes 69.",
+  "Try again",
+  "Free play",
+  "Next job",
+  "2 of 3 stars",
+]
+
+fn set_two_buckets(tab: BrowserTab) {
+  tab.press("b")
+  for place in [vec2(100, 120), vec2(290, 120)] { tap_at(tab, place) }
+}
+
+type Manner = slow_screen | fast_screen | hurried | paused_halfway
+
+test "the same moves get the same verdict at any frame rate, hurried, and with a pause" {
+  set_time_limit(30m)
+  manner = each(Manner.all)
+  tab = open_small()
+  choose(tab, :morning)
+  tab.set_frame_rate(match manner {
+    :slow_screen => 20
+    :fast_screen => 60
+    else => 10
+  })
+
+  set_two_buckets(tab)
+  tab.click("Begin")
+  if manner is :hurried { tab.press("h") }
+  if manner is :paused_halfway {
+    wait(30_500ms)
+    tab.press("p")
+    wait(5s)
+    expect figures(tab)[1] == "0:30 left" and not tab.is_visible("Begin")
+    tab.press("p")
+  }
+
+  wait(match manner {
+    :hurried => 20_200ms
+    :paused_halfway => 29_700ms
+    else => 60_200ms
+  })
+
+  expect verdict(tab) == two_stars
+}
+
+test "a job can be chosen, arranged, begun and started over by keys alone" {
+  set_time_limit(10m)
+  tab = open_small()
+  tab.press("j")
+  tab.press("j")
+  expect not tab.is_visible(role(:dialog))
+  tab.press("j")
+  expect tab.is_focused("First Morning")
+
+  // The Enter that chose it is still down when Begin takes the focus.
+  tab.key_down("enter")
+  wait(400ms)
+  tab.key_repeat("enter")
+  tab.key_up("enter")
+  expect tab.is_focused("Begin")
+  for _ in 0..3 { tab.press("shift+tab") }
+  for key in ["up", "enter", "enter"] { tab.press(key) }
+  for _ in 0..3 { tab.press("tab") }
+  tab.press("enter")
+  wait(2100ms)
+  expect figures(tab)[1] == "0:58 left" and tab.is_visible("Chair (5 left)")
+  expect tab.is_focused(css("canvas"))
+
+  tab.press_in("Start over", "enter")
+  wait(2s)
+  expect figures(tab)[..2] == ["First Morning", "1:00 left"] and tab.is_visible("Chair (6 left)")
+  tab.press("p")
+  wait(1100ms)
+  expect figures(tab)[1] == "0:59 left" and not tab.is_visible("Begin")
+}
+
+test "a pause outlasts the list, and a drag that the list cuts short doesn't stick to the hand" {
+  set_time_limit(10m)
+  tab = open_small()
+  tab.press("p")
+  press_at(tab, vec2(120, 180))
+  wait(200ms)
+  tab.press("j")
+  tab.pointer_up()
+  tab.click("Close")
+  wait(2s)
+  expect tab.is_visible("Best 0:00") and tab.is_visible("Chair (5 left)")
+  tap_at(tab, vec2(45, 160))
+  wait(400ms)
+  expect tab.is_visible("Chair (6 left)")
+}

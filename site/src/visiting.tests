@@ -1,0 +1,53 @@
+// Helpers for the tests that choose a job on the page, and read what it says of one.
+import shading { Vec2 }
+import test_tabs { BrowserTab, css, open_blank_tab, wait }
+import ./world/jobs { Job }
+
+// Long games are far quicker in a tiny window with nothing drawn. It has two cells to a pixel.
+pub fn small_tab() -> BrowserTab {
+  tab = open_blank_tab()
+  tab.add_gpu()
+  tab.resize(205 + 340, 156)
+  tab.set_frame_rate(10)
+  tab.set_gpu_drawing(false)
+  tab
+}
+
+pub fn open_small() -> BrowserTab {
+  tab = small_tab()
+  tab.visit("/")
+  wait(300ms)
+  tab
+}
+
+pub fn press_at(tab: BrowserTab, point: Vec2) {
+  tab.point_at(css("canvas"), F64(point.x + 10) / 2.0, F64(point.y + 92) / 2.0)
+  tab.pointer_down()
+}
+
+pub fn tap_at(tab: BrowserTab, point: Vec2) {
+  press_at(tab, point)
+  tab.pointer_up()
+}
+
+pub fn choose(tab: BrowserTab, job: Job) {
+  tab.click("Jobs")
+  tab.click(job.label)
+  wait(400ms)
+}
+
+// Each job's stars, and whether it's closed. The list has to be up.
+pub fn listed(tab: BrowserTab) -> List<Text> {
+  Job.all.map(job => {
+    earned = tab.count(css(".jobs li:nth-child({Int(job) + 1}) .is-earned"))
+    if tab.is_disabled(job.label) { "{earned} closed" } else { "{earned}" }
+  })
+}
+
+pub fn figures(tab: BrowserTab) -> List<Text> { tab.texts(css(".job :is(h2, p)")) }
+
+// What the cook says, what's offered, and her stars.
+pub fn verdict(tab: BrowserTab) -> List<Text> {
+  if tab.count(css(".verdict")) == 0 { return [] }
+  tab.texts(css(".verdict :is(h3, p, button)")) + [tab.name_of(css(".verdict .stars"))]
+}
