@@ -101,7 +101,7 @@ test "two more buckets earn a star in the first job, and a minute later the verd
   var kitchen = Job.morning.set_up()
   play(edit kitchen, [tap(0, :bucket, vec2(100, 120)), tap(0, :bucket, vec2(290, 120))])
   verdict = Inspection { seconds: 60, clean_tiles: 68, spoiled: [], stars: 2 }
-  expect kitchen.inspection == verdict
+  expect kitchen.inspection == verdict and kitchen.score.best_run > 23
 
   for _ in 0..60 * 60 { kitchen.step() }
   expect kitchen.score.clean_tiles() != 68 and kitchen.inspection == verdict
