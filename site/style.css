@@ -25,7 +25,7 @@ h1 { margin: 0 0 6px; font-size: 29px; color: #f6d68c; }
 .job h2 { font-size: 20px; }
 .job p:nth-child(2) { text-align: end; color: inherit; font-weight: 600; }
 .cook, .verdict { display: grid; gap: 8px; }
-.cook { padding: 12px; border-radius: 8px; background: #ffffff10; }
+.cook { padding: 12px; border-radius: 8px; background: #0000004d; }
 .cook p { color: inherit; }
 .verdict { scroll-margin: 16px; }
 .verdict header { display: flex; justify-content: space-between; align-items: center; }

@@ -1,6 +1,7 @@
 import shading { vec2 }
 import test_tabs { BrowserTab, css, role, wait }
-import ../visiting { choose, figures, listed, open_small, press_at, tap_at, verdict }
+import ../looking { color_at, drag, is_wood, skip }
+import ../visiting { choose, figures, listed, open_small, press_at, small_tab, tap_at, verdict }
 
 with test_tabs
 
@@ -156,4 +157,64 @@ test "a pause outlasts the list, and a drag that the list cuts short doesn't sti
   tap_at(tab, vec2(45, 160))
   wait(400ms)
   expect tab.is_visible("Chair (6 left)")
+}
+
+fn open_last_job() -> BrowserTab {
+  tab = small_tab()
+  tab.store(:local, "tireless-mop-stars-corners", "1")
+  tab.visit("/")
+  wait(300ms)
+  choose(tab, :feast)
+  tab
+}
+
+test "the last job shows its barrels, shields and foul water, and then the cook when it's lost" {
+  set_time_limit(20m)
+  tab = open_last_job()
+  tab.resize(820 + 340, 624)
+  drag(tab, vec2(285, 180), vec2(250, 60))
+  skip(tab, 400ms)
+  expect tab.texts(css(".supplies button")) == ["Chair (3 left)", "Bucket (2 left)"]
+  expect tab.texts(css("tbody tr"))[1] == "Soot 0 0 300 300"
+  (shield, water) = (color_at(tab, 15, 195), color_at(tab, 250, 115))
+  expect is_wood(color_at(tab, 285, 164)) and shield.b > shield.r + 80 and water.g < 140
+  expect color_at(tab, 236, -26).r < 120
+
+  tab.set_gpu_drawing(false)
+  tab.press("h")
+  skip(tab, 3800ms)
+  expect figures(tab)[1..3] == ["2:49 left", "69 of 91 tiles clean"]
+  expect verdict(tab) == [
+    "The cook is cross.",
+    "A guarded tile got dirty: row 3, column 7.",
+    "Try again",
+    "Free play",
+    "0 of 3 stars",
+  ]
+  (frame, apron) = (color_at(tab, 181, 80), color_at(tab, 236, -26))
+  expect frame.r > 230 and frame.g < 40 and apron.r > 230 and apron.b > 220
+}
+
+fn fits(tab: BrowserTab, target: Str) -> Bool {
+  box = tab.bounding_box(target)
+  not tab.overflows_horizontally(css("html, aside"))
+    and not tab.overflows_horizontally(target)
+    and 0.0 <= box.x <= 360.0 - box.width
+    and 0.0 <= box.y <= 640.0 - box.height
+}
+
+test "the list, the brief and the verdict fit a phone" {
+  set_time_limit(20m)
+  tab = open_last_job()
+  tab.resize(360, 640)
+  tab.click("Jobs")
+  expect fits(tab, css("dialog"))
+  tab.click("The Midnight Feast")
+  wait(400ms)
+  expect fits(tab, css(".cook")) and fits(tab, css("canvas"))
+
+  // A thumb has to scroll down for Hurry, and the verdict brings it back.
+  tab.click("Hurry")
+  wait(4s)
+  expect fits(tab, css(".verdict"))
 }

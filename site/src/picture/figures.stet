@@ -1,11 +1,13 @@
 // Puts everything that stands in the kitchen into one sketch.
 import shading { Rgb, srgb }
+import ../rules/inspection { Inspection }
 import ../world/cat { Cat }
 import ../world/furniture { Piece }
 import ../world/jars { Jar }
 import ../world/kitchen { Kitchen }
 import ./backdrop
 import ./cat_figure
+import ./cook_figure
 import ./furniture_figure
 import ./jar_figure
 import ./light { Light }
@@ -20,6 +22,10 @@ pub fn sketch_of(kitchen: Kitchen, light: Light, shows_dirt: Bool) -> Sketch {
   var sketch = Sketch()
   backdrop.add(edit sketch, light)
   cat_figure.add(edit sketch, kitchen.cat, light.time)
+  if kitchen.terms is some(terms) {
+    for tile in terms.guarded { marks.add_guarded(edit sketch, tile) }
+  }
+
   if kitchen.is_spill_coming() {
     jar_figure.add_target(edit sketch, kitchen.cat.prey, kitchen.cat.aim, light.time)
   }
@@ -29,6 +35,7 @@ pub fn sketch_of(kitchen: Kitchen, light: Light, shows_dirt: Bool) -> Sketch {
   for (_, figure) in far_to_near(kitchen) {
     match figure {
       :mop => mop_figure.add(edit sketch, kitchen.mop, kitchen.mess, light)
+      :cook(verdict) => cook_figure.add(edit sketch, verdict, light.time)
       :jar(jar) => jar_figure.add(edit sketch, jar, tilt_of(jar, kitchen.cat))
       :piece(piece) => furniture_figure.add(edit sketch, piece, kitchen.mess)
     }
@@ -37,6 +44,10 @@ pub fn sketch_of(kitchen: Kitchen, light: Light, shows_dirt: Bool) -> Sketch {
   // These go over the furniture, which could hide a whole tile.
   if shows_dirt {
     for tile in kitchen.score.dirty_tiles() { marks.add_dirty(edit sketch, tile) }
+  }
+
+  if kitchen.inspection is some(verdict) {
+    for tile in verdict.spoiled { marks.add_spoiled(edit sketch, tile, light.time) }
   }
 
   magic.add_sparks(edit sketch, kitchen, light.time)
@@ -53,13 +64,14 @@ fn add_hand(edit sketch: Sketch, kitchen: Kitchen, time: F32) {
   }
 }
 
-type Figure = mop | piece(Piece) | jar(Jar)
+type Figure = mop | piece(Piece) | jar(Jar) | cook(Inspection)
 
 fn far_to_near(kitchen: Kitchen) -> List<(F32, Figure)> {
   // A mop that's hopping into a bucket is drawn over it, even if it comes from behind.
   var figures: List<(F32, Figure)> = [(kitchen.mop.head.at.y + kitchen.mop.height(), :mop)]
   for piece in kitchen.furniture.pieces { figures.push((piece.at.y, :piece(piece))) }
   for jar in kitchen.jars { figures.push((jar.at.y, :jar(jar))) }
+  if kitchen.inspection is some(verdict) { figures.push((cook_figure.feet.y, :cook(verdict))) }
   figures.sorted_by(((depth, _)) => depth)
 }
 

@@ -1,6 +1,7 @@
 import shading { black }
 import test_tabs { wait }
 import ../looking { color_at, is_orange, open_kitchen, twin_after }
+import ../world/jobs { Job }
 import ../world/kitchen { Kitchen }
 import ./figures
 import ./light { Light }
@@ -63,4 +64,28 @@ test "D shows the frames, and D again takes them away" with test_tabs {
   tab.press("d")
   wait(200ms)
   expect not tab.is_checked("Show dirt") and not is_orange(color_at(tab, 315, 123.5))
+}
+
+test "just a job's guarded tiles have a border and a shield" {
+  job = each(Job.all)
+  (sketch, guarded) = (drawn(job.set_up(), false), job.terms().guarded.sorted())
+  expect tiles_marked(sketch, vec2(15.5, 15.5), navy) == guarded
+  expect tiles_marked(sketch, vec2(1.5, 15.5), gold) == guarded
+}
+
+test "the tile that lost a job is pointed out, even after it has come clean" {
+  set_time_limit(3m)
+  var kitchen = Job.feast.set_up()
+  while kitchen.inspection is none {
+    if kitchen.ticks % 60 == 59 {
+      expect tiles_marked(drawn(kitchen, false), vec2(2, 20), red) == []
+    }
+
+    kitchen.step()
+  }
+
+  expect kitchen.inspection?.spoiled == [32] and dirty_tiles(kitchen).has(32)
+  expect tiles_marked(drawn(kitchen, false), vec2(2, 20), red) == [32]
+  while not kitchen.score.is_clean[32] { kitchen.step() }
+  expect tiles_marked(drawn(kitchen, false), vec2(2, 20), red) == [32]
 }

@@ -20,11 +20,11 @@ pub table Job | label: Str {
 
 pub table brief(job: Job) -> Str {
   :morning     => "Set down buckets near the spills."
-  :foul_water  => "That bucket is foul. Set it aside to settle."
-  :delivery    => "Barrels won't budge. Keep a bucket each side."
-  :cooks_place => "Keep the mop off the guarded tiles, with chairs."
-  :corners     => "Stop jars from rolling into the guarded corners."
-  :feast       => "Three places to guard, and too few chairs."
+  :foul_water  => "Set that foul bucket aside to settle."
+  :delivery    => "Barrels won't budge, but buckets will."
+  :cooks_place => "Guard the cook's tiles with chairs."
+  :corners     => "Stop jars rolling into the corners."
+  :feast       => "Guard three places with too few chairs."
 }
 
 pub fn Job.next(self) -> Job? { Job.all.get(Int(self) + 1) }
