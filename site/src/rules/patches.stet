@@ -41,6 +41,10 @@ pub proof fn center_is_inside(patch: Patch) {
   prove misplaced is none
 }
 
+pub fn tile_of(patch: Patch) -> Size {
+  patch / across * size / tiles.tile_size * tiles.across + patch % across * size / tiles.tile_size
+}
+
 pub spec fn has_cell(patch: Patch, cell: Int) -> Bool {
   cell % tiles.width / size == patch % across and cell / tiles.width / size == patch / across
 }

@@ -21,11 +21,6 @@ pub fn cell_at(point: Vec2) -> Cell {
 }
 
 // Tiles are numbered in rows too.
-pub fn tile_at(point: Vec2) -> Size {
-  cell = cell_at(point)
-  cell / width / tile_size * across + cell % width / tile_size
-}
-
 pub fn center(tile: Size) -> Vec2 {
   (vec2(F32(tile % across), F32(tile / across)) + 0.5) * tile_size
 }

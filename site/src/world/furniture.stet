@@ -40,6 +40,12 @@ pub type Furniture {
   // No two pieces share one bucket's water. The buckets are numbered as they come out.
   claim @pieces.filter_map(piece => piece.bucket)
     == range_list(0, @pieces.count(piece => piece.kind() == :bucket))
+  // Nothing moves a barrel, takes one away or adds one, or changes the supply.
+  claim every method {
+    identical(@barrels(), old @barrels()) and @supply == old @supply
+  }
+
+pub spec fn Furniture.barrels(self) -> [Piece] { @pieces.filter(piece => piece.is_fixed) }
 
 // No piece's center is within 23 cells of the patch's: 15 for the piece, and 8 for the mop.
 spec fn has_room(pieces: [Piece], patch: Patch) -> Bool {
@@ -54,8 +60,10 @@ pub fn Furniture.new(supply: Supply = Supply {}, barrels: [Vec2] = []) -> Furnit
 }
 
 pub fn Furniture.spare(self, kind: Kind) -> Int {
-  supply = if kind is :chair { @supply.chairs } else { @supply.buckets }
-  supply - @pieces.count(piece => piece.kind() == kind and not piece.is_fixed)
+  match kind {
+    :chair => @supply.chairs - @pieces.count(piece => piece.kind() == :chair and not piece.is_fixed)
+    :bucket => @supply.buckets - @pieces.count(piece => piece.kind() == :bucket)
+  }
 }
 
 // The nearest bucket that the mop could hop into from this patch.

@@ -1,8 +1,9 @@
 // The whole world. It knows nothing of the page or the GPU.
 import random { Rng }
 import shading { Vec2, vec2 }
-import ../rules/inspection { Inspection, Terms, judge }
+import ../rules/inspection { Inspection, Terms, is_just, judge }
 import ../rules/mess { BucketId, Mess, bucket_capacity, bucket_count }
+import ../rules/patches
 import ../rules/wash { Dirt }
 import ./cat { Cat }
 import ./clock { ticks_per_second }
@@ -12,7 +13,7 @@ import ./jars { Jar }
 import ./layout { Layout, free_play }
 import ./mop { Mop }
 import ./puddles
-import ./score { Score }
+import ./score { Score, is_count_of }
 import ./strands { Strand }
 import ./survey
 
@@ -40,6 +41,15 @@ pub type Kitchen {
   claim every method {
     every kind: Dirt { @mess.spilled.dirt(kind) >= old @mess.spilled.dirt(kind) }
   }
+  // Nothing changes a job's terms, its barrels, or a verdict that has been given.
+  claim every method {
+    @terms == old @terms
+      and identical(@furniture.barrels(), old @furniture.barrels())
+      and (old @inspection is none or @inspection == old @inspection)
+  }
+  // The cook comes only in a job, and only as its clock moves.
+  claim @terms is not none or @inspection is none
+  claim every method except [step, count_tiles] { @inspection == old @inspection }
 
 // A layout always opens the same way. The seed decides only what a cat who has no plan does after
 // her first nap.
@@ -98,6 +108,12 @@ pub fn Kitchen.carry(edit self) { @hand.carry(edit @furniture, edit @mess, @mop.
 pub fn Kitchen.step(edit self) {
   claim Kitchen.rest_buckets.calls.size == if @ticks % ticks_per_settling == 0 { 1 } else { 0 }
 
+  // In a job, she judges the floor as it is at the end of each second's last tick, and at no other.
+  claim @ticks == old @ticks + 1
+  claim if old @inspection is none and @terms is some(terms) {
+    if @ticks % 60 == 0 { @is_judged(terms) } else { @inspection is none }
+  }
+
   // The mop takes one step, among the furniture as the hand has just left it.
   claim Mop.step.calls.size == 1
   claim every Mop.step(stepped, _, seen) returned _ {
@@ -126,7 +142,15 @@ pub fn Kitchen.step(edit self) {
   if @ticks % ticks_per_second == 0 { @count_tiles() }
 }
 
+spec fn Kitchen.is_judged(self, terms: Terms) -> Bool {
+  grime = range_list(0, patches.count).map(patch => survey.grime_on(@mess, patch))
+  is_count_of(@score.is_clean, grime) and is_just(@inspection, terms, @ticks / 60, @score.is_clean)
+}
+
 fn Kitchen.count_tiles(edit self) {
+  claim identical(self, Kitchen { ..old self, score: @score, inspection: @inspection })
+  claim if old @inspection is none and @terms is some(terms) { @is_judged(terms) }
+
   @score.inspect(survey.grime_by_patch(@mess))
   if @inspection is none and @terms is some(terms) {
     @inspection = judge(terms, @seconds(), @score.is_clean)

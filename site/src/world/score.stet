@@ -20,6 +20,7 @@ pub type Score {
   pub readonly run: Size = 0,
   pub readonly best_run: Size = 0,
 }
+  claim @is_clean.size == tiles.count
 
 pub fn Score.new(grime_by_patch: [Int]) -> Score {
   Score { is_clean: clean_by_tile(grime_by_patch) }
@@ -43,6 +44,8 @@ pub fn Score.verdict(self) -> Verdict {
 
 // This is called once a second.
 pub fn Score.inspect(edit self, grime_by_patch: [Int]) {
+  claim is_count_of(@is_clean, grime_by_patch)
+
   @just_cleaned.clear()
   for tile, is_clean in clean_by_tile(grime_by_patch) {
     if is_clean and not @is_clean[tile] { @just_cleaned.push(tile) }
@@ -53,8 +56,33 @@ pub fn Score.inspect(edit self, grime_by_patch: [Int]) {
   @best_run = max(@best_run, @run)
 }
 
+// A tile is clean just if its nine patches have at most 270,000 specks between them.
+pub spec fn is_count_of(is_clean: [Bool], grime_by_patch: [Int]) -> Bool {
+  is_clean.size == tiles.count and every tile in 0..tiles.count {
+    is_clean[tile] == (grime_before(grime_by_patch, tile, grime_by_patch.size) <= 270_000)
+  }
+}
+
+spec fn grime_before(grime_by_patch: [Int], tile: Int, end: Int) -> Int {
+  require 0 <= end <= grime_by_patch.size
+
+  if end == 0 { return 0 }
+  is_on_tile = (end - 1) % 39 / 3 == tile % 13 and (end - 1) / 39 / 3 == tile / 13
+  grime_before(grime_by_patch, tile, end - 1)
+    + (if is_on_tile { grime_by_patch[end - 1] } else { 0 })
+}
+
 fn clean_by_tile(grime_by_patch: [Int]) -> List<Bool> {
+  claim is_count_of(result, grime_by_patch)
+
   var sums = List.filled(tiles.count, 0)
-  for patch, amount in grime_by_patch { sums[tiles.tile_at(patches.center(patch))] += amount }
+  for patch, amount in grime_by_patch {
+    invariant every tile in 0..tiles.count {
+      sums[tile] == grime_before(grime_by_patch, tile, patch)
+    }
+
+    sums[patches.tile_of(patch)] += amount
+  }
+
   sums.map(grime => grime <= most_on_clean_tile)
 }
