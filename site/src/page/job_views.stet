@@ -83,15 +83,7 @@ view Begin() {
     Window.focus("room")
   }
 
-  // It takes the focus as a job opens, so an Enter that's still held down mustn't press it.
-  <button
-    class="primary"
-    autofocus
-    on.keydown.enter={if event.repeat { event.prevent_default() }}
-    on.click={begin()}
-  >
-    "Begin"
-  </button>
+  <button class="primary" autofocus on.click={begin()}>"Begin"</button>
 }
 
 // This leaves the focus alone, or an Enter that was meant for a chair could dismiss it.

@@ -118,8 +118,13 @@ test "a job can be chosen, arranged, begun and started over by keys alone" {
   tab.press("j")
   tab.press("j")
   expect not tab.is_visible(role(:dialog))
-  tab.press("j")
-  expect tab.is_focused("First Morning")
+
+  // An Enter that's held down on Jobs mustn't go on to choose one, and end the game in play.
+  tab.focus("Jobs")
+  tab.key_down("enter")
+  tab.key_repeat("enter")
+  tab.key_up("enter")
+  expect tab.is_visible(role(:dialog)) and tab.is_focused("First Morning")
 
   // The Enter that chose it is still down when Begin takes the focus.
   tab.key_down("enter")
