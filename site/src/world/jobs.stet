@@ -20,7 +20,7 @@ pub table Job | label: Str {
 
 pub table brief(job: Job) -> Str {
   :morning     => "Set down buckets near the spills."
-  :foul_water  => "Set that foul bucket aside to settle."
+  :foul_water  => "Swap that foul bucket for a fresh one."
   :delivery    => "Barrels won't budge, but buckets will."
   :cooks_place => "Guard the cook's tiles with chairs."
   :corners     => "Stop jars rolling into the corners."
@@ -35,7 +35,7 @@ pub fn Job.set_up(self) -> Kitchen { Kitchen(0, layout: @layout(), terms: @terms
 pub fn Job.terms(self) -> Terms {
   match self {
     :morning => Terms { seconds: 60, goals: [60, 65, 69] }
-    :foul_water => Terms { seconds: 75, goals: [61, 64, 67] }
+    :foul_water => Terms { seconds: 75, goals: [60, 63, 66] }
     :delivery => Terms { seconds: 90, goals: [58, 65, 71] }
     :cooks_place => Terms { seconds: 90, goals: [59, 63, 67], guarded: block(6, 0, 1, 3) }
     :corners => {
@@ -44,7 +44,7 @@ pub fn Job.terms(self) -> Terms {
     }
     :feast => {
       guarded = block(6, 1, 1, 2) + block(0, 5, 1, 2) + block(12, 5, 1, 2)
-      Terms { seconds: 180, goals: [62, 68, 73], guarded }
+      Terms { seconds: 180, goals: [60, 65, 70], guarded }
     }
   }
 }
