@@ -17,24 +17,33 @@ It's written in Stet, and needs a browser that has WebGPU.
 
     stet run      # serves it at http://127.0.0.1:8080
     stet prove    # proves the claims
-    stet test     # takes a few minutes, since the page's tests draw in software
+    stet test     # takes about a quarter of an hour, since the page's tests draw in software
 
 ## Jobs
 
 The first job is open, and a star opens the next. Each has its own spills, furniture, supply and plan for the cat, and goes the same way every time for the same moves.
 
+| Job | Time | Goals | Chairs | Buckets | It has |
+|-|-|-|-|-|-|
+| First Morning | 1:00 | 60, 65, 69 | 8 | 3 | Free play's opening kitchen |
+| Yesterday's Water | 1:15 | 60, 63, 66 | 2 | 2 | A foul bucket |
+| The Cider Delivery | 1:30 | 58, 65, 71 | 2 | 2 | Barrels |
+| The Cook's Place | 1:30 | 59, 63, 67 | 5 | 3 | Guarded tiles in the mop's way |
+| Rolling Jars | 2:00 | 66, 72, 77 | 2 | 2 | Barrels, and guarded tiles in the jars' way |
+| The Midnight Feast | 3:00 | 60, 65, 70 | 3 | 3 | All of those hazards |
+
 - The kitchen waits while the list is up, and then goes on at the pace that it had. Choosing a job or Free play begins it afresh, and Start over sets the same one up again.
 - A job opens paused, so that you can arrange things. Begin starts the clock, and so does anything else that ends a pause, such as P or H. Jobs never count toward Best.
 - **Barrels** are fixed. They block the mop, the jars and your pieces as a chair does, and aren't part of your supply. A press on one does nothing.
-- **Guarded tiles** begin clean. If any is dirty at a count, even the last, the job is lost, and each that was dirty then stays pointed out. Your pieces may stand on them.
+- **Guarded tiles** have a gold border and a shield, and begin clean. If any is dirty at a count, even the last, the job is lost, and each that was dirty then stays pointed out. Your pieces may stand on them.
 - **A foul bucket** is one of your supply, and begins on the floor with murky water. Its dirt is in the books as spilled, and settles as usual once the clock runs.
-- When time is up, the cook gives a star for each goal that the clean tiles reach at that tick. She's pleased if she gives any. When a job is lost she comes at once, and gives none. The mop mops on, and nothing changes her verdict. A job that's left before she comes earns nothing.
+- When time is up, the cook gives a star for each goal that the clean tiles reach at that tick. She's pleased if she gives any. When a job is lost she comes at once, and gives none. The mop mops on, but nothing changes her verdict, and the panel keeps her count while Show dirt follows the floor. Next job is offered if it's open, even from an earlier try. A job that's left before she comes earns nothing.
 - The cat sleeps once she has done all that she planned.
 - **Stars** are kept as Best is: the most for each job, through reloads and across tabs. A job whose stars can't be read has none, and if the browser won't store them, they last until the page is left.
 
 ## Its rules
 
-**Each kind of dirt is always accounted for.** It's proved that all that has been spilled is on the floor, in the strands or in a bucket, whether in the water or as silt, that only a spill changes that total, and that it never falls during a game. It's also proved that the spoonfuls worked out for the panel add up, and that each place's is within one of the true amount. Water isn't conserved, since the floor dries and the buckets refill.
+**Each kind of dirt is always accounted for.** It's proved that all that has been spilled is on the floor, in the strands or in a bucket, whether in the water or as silt, that only a spill or a job's foul bucket changes that total, and that it never falls during a game. It's also proved that the spoonfuls worked out for the panel add up, and that each place's is within one of the true amount. Water isn't conserved, since the floor dries and the buckets refill.
 
 **Dirt goes only where it should.** It's proved that each spill, flow, touch, rinse and slop, and all drying, settling and refilling, leaves alone every cell, strand and bucket but its own. These are proved too:
 
@@ -48,7 +57,7 @@ Which cells a jar, a puddle, a strand or a slop reaches is only tested. So is th
 
 **A strand soaks up from a wetter floor, and gives to a drier one.** It's proved of each touch that the mop makes that neither water nor dirt goes the other way, that the drier never ends up the wetter, and that some water moves unless they're nearly even. It's also proved that the water takes its share of each kind of dirt, apart from some that clings. A strand counts as wetter near its root, where it's squeezed. How much it's squeezed, and how hard each kind clings, are only tested.
 
-**The mop picks the dirtiest patch that it can reach.** It picks as it sets out, and again if its way is blocked, so a new spill waits for its next trip. It's proved that it can reach the patch that it picks, and that no other within reach has more dirt on its cells at that moment. A patch is within reach if a walk from neighbor to neighbor leads there over open ones, and it's proved that a patch is open just when its center is at least 23 cells from that of every chair and bucket, as they stand now. It's also proved that the mop keeps to its choice until it's blocked, and scrubs only once it's on that patch. That it gets there at all, that its shortcuts keep off closed patches, and just when it counts as blocked, are only tested.
+**The mop picks the dirtiest patch that it can reach.** It picks as it sets out, and again if its way is blocked, so a new spill waits for its next trip. It's proved that it can reach the patch that it picks, and that no other within reach has more dirt on its cells at that moment. A patch is within reach if a walk from neighbor to neighbor leads there over open ones, and it's proved that a patch is open just when its center is at least 23 cells from that of every chair, bucket and barrel, as they stand now. It's also proved that the mop keeps to its choice until it's blocked, and scrubs only once it's on that patch. That it gets there at all, that its shortcuts keep off closed patches, and just when it counts as blocked, are only tested.
 
 **Rinsing never makes the mop cleaner than the bucket's water.** It's proved that after a rinse, every strand has at least as much of each kind of dirt, for its water, as the water that's left in the bucket, and that this water keeps its own share of the dirt, apart from rounding. Every strand also comes out wet, and so with some of each kind that's still in the water, unless the bucket was down to its last 56 units of 200 million. If the water is short, the strands share it equally. It's proved that the mop changes no bucket but the one that it jumped into, and only if that's still there. That a clean bucket helps, and when the mop rinses and which bucket it goes to, are only tested.
 
@@ -56,7 +65,13 @@ Which cells a jar, a puddle, a strand or a slop reaches is only tested. So is th
 
 **Your best time never goes down.** It's proved that counting a run leaves the longer of the run and the time so far. That the page counts every run, saves the time, reads it back and shares it between tabs is only tested. A browser that's killed may lose its last minute of saves.
 
-The proofs are about calls that return, and don't rule out a panic. How the puddles, the jars and the cat move, where the furniture may stand, which piece your hand takes, and the score are only tested. So is the page: its tests read the panel, and look in the picture for the mop, the furniture, the cat, the jars, each kind of dirt, the streaks and the night. The sparks, the ring under your hand and most of the scenery have only been looked at. It has been run only on Chromium's software GPU.
+**You get just the stars that the floor earned.** It's proved that until she has come, the cook judges a job at the end of each second's last tick and at no other time, by the dirt that's on each tile's cells at that moment. She comes just if time is up or a guarded tile is dirty. She names each guarded tile that's dirty, gives no star if there's one, and otherwise gives one for each goal that the clean tiles reach. It's also proved that nothing in a game changes her verdict, the job's time, goals or guarded tiles, or its barrels. That the page plays the job that you chose, and shows her verdict, is only tested.
+
+**You never lose a star.** It's proved that counting a verdict leaves that job with the more of its stars and the new ones, changes no other job's, and closes no job. That the page counts each verdict for the right job, opens just the next one, keeps jobs out of Best, and saves, reads and shares the stars is only tested.
+
+**Every job is fair.** This is only tested. Each job is left alone for no star, and played for three by a hand that only points, presses and lets go, at a person's pace. The last three are lost if that play's chairs are left out. The first is played on the page at 20 and 60 frames a second, hurried and with a pause, for the same count. The rules above about the dirt and the mop's choice are proved for any kitchen, and so for every job.
+
+The proofs are about calls that return, and don't rule out a panic. How the puddles, the jars and the cat move, where the furniture may stand, which piece your hand takes, how many pieces you may set down, and free play's run are only tested. So is the page: its tests read the panel, and look in the picture for the mop, the furniture, the cat, the jars, each kind of dirt, the streaks, the night, the marks on tiles and the cook. The sparks, the ring under your hand and most of the scenery have only been looked at. It has been run only on Chromium's software GPU.
 
 In a tight cluster of chairs, a jar may overlap one a little. The tips of the strands may reach just past a fence.
 
@@ -66,9 +81,9 @@ The finest lines in the streaks are part of the picture, and not of the books. T
 
 It's in site/src.
 
-- **rules/** has the water, the dirt and the routes, in whole numbers. Start with mess.stet.
-- **world/** moves the mop, the puddles, the cat and the rest, and its claims tie those rules to the game. Start with kitchen.stet.
+- **rules/** has the water, the dirt, the routes and the cook's verdict, in whole numbers. Start with mess.stet.
+- **world/** moves the mop, the puddles, the cat and the rest, and its claims tie those rules to the game. Start with kitchen.stet. The jobs are in jobs.stet.
 - **picture/** draws them. Start with scene.stet. There are no images.
-- **page/** has the loop, the input, the panel and the saving of the best time.
+- **page/** has the loop, the input, the panel, the list of jobs, and the saving of the best time and the stars.
 
-The panel uses Stet's look, icons, data table, tooltips and shortcuts. It leaves out toasts, because the news changes every second or two, and they'd pile up over the page. The best time is kept with plain `Storage`, since a `storage.slot` would keep a copy of unreadable text too.
+The panel uses Stet's look, icons, data table, dialog, tooltips and shortcuts. It leaves out toasts, because the news changes every second or two, and they'd pile up over the page. The list of jobs is six buttons in a fixed order, and so is a plain list and not a data table. The best time and the stars are kept with plain `Storage`, since a `storage.slot` would keep a copy of unreadable text too.
