@@ -17,7 +17,7 @@ It's written in Stet, and needs a browser that has WebGPU.
 
     stet run      # serves it at http://127.0.0.1:8080
     stet prove    # proves the claims
-    stet test     # takes about a quarter of an hour, since the page's tests draw in software
+    stet test     # takes up to twenty minutes, since the page's tests draw in software
 
 ## Jobs
 
