@@ -6,7 +6,7 @@ You can't steer the mop. In free play you have three buckets and eight chairs, a
 
 - **Tap the floor** to set down a chair or a bucket, **drag** either to move it, and **tap a chair** to put it away.
 - The mop rinses after every second patch, in the nearest bucket that it can reach, counting any detour. A bucket slowly settles and refills, and slops over if you hurry it. Chairs fence the mop in or out, and stop rolling jars.
-- **Keys:** C and B choose a chair or a bucket, P pauses, H hurries, J lists the jobs and D shows the dirt. While the kitchen has the focus, the arrows move your hand, and Enter picks up or sets down. Enter twice on a chair puts it away.
+- **Keys:** C and B choose a chair or a bucket, P pauses, H hurries, S skips to a job's inspection, J lists the jobs and D shows the dirt. While the kitchen has the focus, the arrows move your hand, and Enter picks up or sets down. Enter twice on a chair puts it away.
 - A bucket that's let go before it has caught up with your hand goes on, and slops just as if you'd held still there. That takes a moment, unless you press again, when it goes the rest of its way at once. It ends on the nearest free spot as it arrives, or if there's none near, on the last one that it passed. A touch that's interrupted leaves a piece where it had got to.
 - The mop keeps to its choice unless it's blocked or its bucket is moved, so a new spill or a nearer bucket waits for the next trip.
 - Furniture can be moved during a pause, and a hurried bucket slops then too.
@@ -34,6 +34,9 @@ The first job is open, and a star opens the next. Each has its own spills, furni
 
 - The kitchen waits while the list is up, and then goes on at the pace that it had. Choosing a job or Free play begins it afresh, and Start over sets the same one up again.
 - A job opens paused, so that you can arrange things. Begin starts the clock, and so does anything else that ends a pause, such as P or H. Jobs never count toward Best.
+- Whenever one of the first three jobs opens, Bucket is chosen for you, and for the last three, Chair. Going to free play leaves your choice as it was.
+- **Skip** is there from when a job opens until the cook has come, and works at any pace, even before Begin. It plays out the rest of the job in a few seconds, so she comes just when she would have, and gives the verdict that you'd have got by waiting. Then the mop goes on at the ordinary pace. S does nothing while the list is up.
+- Skip first lets go of the piece in your hand, so a hurried bucket still slops. A chair that you've picked up and not moved stays where it is, and isn't put away. Until she comes, Pause, Hurry and a press on the floor do nothing. The skip waits while the list is up, and you can still leave the job.
 - **Barrels** are fixed. They block the mop, the jars and your pieces as a chair does, and aren't part of your supply. A press on one does nothing.
 - **Guarded tiles** have a gold border and a shield, and begin clean. If any is dirty at a count, even the last, the job is lost, and each that was dirty then stays pointed out. Your pieces may stand on them.
 - **A foul bucket** is one of your supply, and begins on the floor with murky water. Its dirt is in the books as spilled, and settles as usual once the clock runs.
