@@ -15,16 +15,13 @@ const commands: List<Command<Order>> = [
   Command { id: :list_jobs, label: "Jobs", keys: "j" },
 ]
 
-// What a press on the bare floor brings out.
-pub var chosen = Kind.chair
-
 var listener = shortcuts.Listener()
 
 pub fn press_key(event: KeyEvent) {
   if event.repeat { return }
   order = @listener.press(event, commands) else return
   match order {
-    :choose(kind) => @chosen = kind
+    :choose(kind) => game.choose(kind)
     :pause => game.toggle_pace(:paused)
     :hurry => game.toggle_pace(:hurried)
     :show_dirt => game.toggle_dirt()
@@ -61,10 +58,10 @@ pub view Supplies(furniture: Furniture) {
     <div class="segmented" role="group" aria-label="What to set down">
       for kind in Kind.all {
         <button
-          aria-pressed={@chosen == kind}
+          aria-pressed={game.chosen == kind}
           data-tip="Place {kind.name}s"
           data-tip-keys={kind.label.first_bytes(1)}
-          on.click={@chosen = kind}
+          on.click={game.choose(kind)}
         >
           <Icon name={if kind is :chair { icons.armchair } else { icons.paint_bucket }}/>
           "{kind.label} ({furniture.spare(kind)} left)"

@@ -5,6 +5,7 @@ import graphics
 import ../picture/grain { Grain }
 import ../picture/scene
 import ../world/clock { ticks_per_second }
+import ../world/furniture { Kind }
 import ../world/hand { Gesture }
 import ../world/jobs { Job }
 import ../world/kitchen { Kitchen }
@@ -30,6 +31,9 @@ pub var report: Report? = none
 pub var shows_dirt = false
 pub var is_list_up = false
 
+// What a press on the bare floor brings out.
+pub var chosen = Kind.chair
+
 // This is true from when a job opens until its clock is first started.
 pub var is_briefing = false
 
@@ -46,6 +50,8 @@ pub fn make(gesture: Gesture) {
   if @status is :ready(_) { @gestures.push(gesture) }
 }
 
+pub fn choose(kind: Kind) { @chosen = kind }
+
 pub fn toggle_pace(pace: Pace) {
   @pace = if @pace == pace { :steady } else { pace }
   @is_briefing = false
@@ -59,6 +65,7 @@ pub fn open(job: Job?) {
   (@job, @games_begun) = (job, @games_begun + 1)
   (@is_list_up, @is_briefing) = (false, job is not none)
   @pace = if @is_briefing { :paused } else { :steady }
+  if job is some(opened) { @chosen = opened.first_choice }
 
   // What the hand did in the last game mustn't move anything in this one.
   @gestures.clear()

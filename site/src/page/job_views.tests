@@ -133,7 +133,7 @@ test "a job can be chosen, arranged, begun and started over by keys alone" {
   tab.key_up("enter")
   expect tab.is_focused("Begin")
   for _ in 0..3 { tab.press("shift+tab") }
-  for key in ["up", "enter", "enter"] { tab.press(key) }
+  for key in ["c", "up", "enter", "enter"] { tab.press(key) }
   for _ in 0..3 { tab.press("tab") }
   tab.press("enter")
   wait(2100ms)
@@ -162,6 +162,40 @@ test "a pause outlasts the list, and a drag that the list cuts short doesn't sti
   tap_at(tab, vec2(45, 160))
   wait(400ms)
   expect tab.is_visible("Chair (6 left)")
+}
+
+fn chosen(tab: BrowserTab) -> List<Text> { tab.texts(css(".supplies [aria-pressed=true]")) }
+
+test "a job chooses what to set down as it opens, and free play leaves the choice alone" {
+  set_time_limit(10m)
+  tab = open_small()
+  for job in Job.all { tab.store(:local, "tireless-mop-stars-{job.name}", "1") }
+  expect chosen(tab) == ["Chair (6 left)"]
+  choose(tab, :morning)
+  tap_at(tab, vec2(100, 120))
+  wait(400ms)
+  expect chosen(tab) == ["Bucket (1 left)"]
+  tab.click("Chair (6 left)")
+  expect chosen(tab) == ["Chair (6 left)"]
+  tab.click("Start over")
+  wait(400ms)
+  expect chosen(tab) == ["Bucket (2 left)"]
+
+  for k, job in Job.all {
+    tab.press(if k < 3 { "c" } else { "b" })
+    choose(tab, job)
+    expect chosen(tab)[0].starts_with(if k < 3 { "Bucket" } else { "Chair" })
+  }
+
+  for (key, left) in [("b", "Bucket (2 left)"), ("c", "Chair (6 left)")] {
+    choose(tab, :cooks_place)
+    tab.press(key)
+    tab.click("Jobs")
+    tab.click("Free play")
+    wait(400ms)
+    tab.click("Start over")
+    expect chosen(tab) == [left]
+  }
 }
 
 fn open_last_job() -> BrowserTab {

@@ -3,7 +3,6 @@ import browser
 import shading { Vec2, vec2 }
 import ../picture/camera
 import ../rules/tiles
-import ./controls
 import ./game
 
 const key_stride: F32 = 10
@@ -33,7 +32,7 @@ pub view Room() {
     if event.button != 0 or @pointer_id is not none { return }
     @pointer_id = event.id
     follow(event)
-    game.make(:press(controls.chosen))
+    game.make(:press(game.chosen))
   }
 
   fn release(event: PointerEvent) {
@@ -54,7 +53,7 @@ pub view Room() {
 
   fn grab_or_drop() {
     point(@hand_at)
-    game.make(:toggle(controls.chosen))
+    game.make(:toggle(game.chosen))
   }
 
   <canvas

@@ -4,18 +4,18 @@ import ../rules/inspection { Terms }
 import ../rules/tiles
 import ../rules/wash { Wash }
 import ./cat { Prank }
-import ./furniture { Supply }
+import ./furniture { Kind, Supply }
 import ./kitchen { Kitchen }
 import ./layout { Layout, free_play }
 
-// Stars are saved under these names.
-pub table Job | label: Str {
-  morning     | "First Morning"
-  foul_water  | "Yesterday's Water"
-  delivery    | "The Cider Delivery"
-  cooks_place | "The Cook's Place"
-  corners     | "Rolling Jars"
-  feast       | "The Midnight Feast"
+// Stars are saved under these names. `first_choice` is chosen for the player as the job opens.
+pub table Job | label: Str | first_choice: Kind {
+  morning     | "First Morning" | :bucket
+  foul_water  | "Yesterday's Water" | :bucket
+  delivery    | "The Cider Delivery" | :bucket
+  cooks_place | "The Cook's Place" | :chair
+  corners     | "Rolling Jars" | :chair
+  feast       | "The Midnight Feast" | :chair
 }
 
 pub table brief(job: Job) -> Str {
