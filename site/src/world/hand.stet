@@ -15,8 +15,8 @@ const tap_slack: F32 = 4
 const reach: F32 = 18
 
 // A press on bare floor brings out a new piece of that kind. A toggle is a press if the hand is
-// empty, and otherwise a release.
-pub type Gesture = point(Vec2) | press(Kind) | release | toggle(Kind) | leave
+// empty, and otherwise a release. `set_down` is a release that never counts as a tap.
+pub type Gesture = point(Vec2) | press(Kind) | release | toggle(Kind) | set_down | leave
 
 // The piece hangs `offset` from `carried`, which trails behind the hand. A bucket that's let go
 // in a hurry carries on toward `left_at`, as if the hand had held still there.
@@ -52,6 +52,8 @@ pub fn Hand.make(
   edit mess: Mess,
   mop_at: Vec2,
 ) {
+  claim if gesture is :set_down { furniture.pieces.size == old furniture.pieces.size }
+
   match gesture {
     :point(at) => {
       @at = at
@@ -64,7 +66,8 @@ pub fn Hand.make(
       @grab(kind, edit furniture, mop_at)
     }
     :press(_) => {}
-    :release | :toggle(_) => @let_go(edit furniture, mop_at)
+    :set_down if @grip is some(grip) and grip.is_tap => @grip = none
+    :release | :toggle(_) | :set_down => @let_go(edit furniture, mop_at)
     :leave => self = Hand { grip: if @is_holding() { none } else { @grip } }
   }
 }

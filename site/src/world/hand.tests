@@ -118,6 +118,24 @@ test "a click sets down a chair that was picked up by the keyboard, and doesn't 
   expect trial.places() == [vec2(90, 50)]
 }
 
+test "setting down a piece that has been moved is just like letting go of it" {
+  (kind, to) = (each(Kind.all), each(vec2(58, 50), vec2(350, 50)))
+  var set_down = Trial(kind), released = Trial(kind)
+  rest = List.filled(30, Gesture.point(vec2(100, 150)))
+  set_down.make([:press(kind), :point(to), :set_down])
+  set_down.make(rest)
+  released.make([:press(kind), :point(to), :release])
+  released.make(rest)
+  expect set_down.places() == [to] and set_down.hand.grip is none
+  expect set_down.mess == released.mess
+}
+
+test "setting down a piece that hasn't been moved leaves it there, and an empty hand does nothing" {
+  var trial = Trial(each(Kind.all))
+  trial.make([:toggle(:chair), :set_down, :point(vec2(150, 50)), :set_down, :release])
+  expect trial.places() == [vec2(50, 50)] and trial.hand.grip is none
+}
+
 fn with_barrel() -> Trial {
   Trial { hand: Hand(), furniture: Furniture(barrels: [vec2(100, 100)]), mess: Mess() }
 }
