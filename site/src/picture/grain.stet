@@ -10,13 +10,19 @@ import ../rules/tiles
 import ../world/mop { Mop }
 
 const pixels_per_cell = 5
+const combing_joints = [5, 8]
+
+// It's more than a hurried frame has, so only a skip leaves any for later frames.
+const most_ticks_combed = 60
 
 // A joint of a strand leaves a ridge of dirt if its `tone` is near 1, and a furrow if it's near 0.
 // Its `bias` points toward the kinds of dirt that show most in it, so a mixture is streaked with
 // the colors that went into it.
 data Stroke { from: Vec2, to: Vec2, tone: F32, bias: Vec2, radius: F32 }
 
-pub type Grain { pub readonly texture: Texture, strokes: List<Stroke> = [] }
+// `trails` has one for each tick that's still to be combed in, with both ends of each stroke.
+// They're bare numbers, since a skip leaves up to a million strokes here.
+pub type Grain { pub readonly texture: Texture, trails: Deque<List<F32>> = Deque() }
 
 pub fn Grain.new() -> Grain {
   texture = graphics.create_texture_by_drawing(
@@ -43,24 +49,47 @@ fn old_wear(point: Vec2) -> Rgb {
 // Notes where the strands went in the last tick.
 pub fn Grain.record(edit self, mop: Mop) {
   if mop.dunk > 0 { return }
+  var trail = List.filled(mop.strands.size * combing_joints.size * 4, F32(0)), at = 0
   for strand in mop.strands {
-    for joint in [5, 8] {
-      seed = strand.id * 10 + joint
-      @strokes.push(Stroke {
-        from: strand.before[joint],
-        to: strand.joints[joint],
-        tone: smoothstep(1, 0, strand.looseness(joint)),
-        bias: direction(F32(strand.id) * 0.34 + random(seed + 2) * 1.5),
-        radius: 0.3 + random(seed + 1) * 0.45,
-      })
+    for joint in combing_joints {
+      (trail[at], trail[at + 1]) = (strand.before[joint].x, strand.before[joint].y)
+      (trail[at + 2], trail[at + 3]) = (strand.joints[joint].x, strand.joints[joint].y)
+      at += 4
     }
   }
+
+  @trails.push_back(trail)
 }
 
-// Adds the strokes that have been noted to the texture.
-pub fn Grain.comb(edit self) {
-  if @strokes.is_empty() { return }
-  strokes = gpu.Buffer.of(replace(edit @strokes, []))
+// Takes the oldest strokes that have been noted, as many as one frame has time for.
+fn next_strokes(edit trails: Deque<List<F32>>, mop: Mop) -> List<Stroke> {
+  var strokes = List<Stroke>()
+  for _ in 0..most_ticks_combed {
+    trail = trails.pop_front() else break
+    var at = 0
+    for strand in mop.strands {
+      for joint in combing_joints {
+        seed = strand.id * 10 + joint
+        strokes.push(Stroke {
+          from: vec2(trail[at], trail[at + 1]),
+          to: vec2(trail[at + 2], trail[at + 3]),
+          tone: smoothstep(1, 0, strand.looseness(joint)),
+          bias: direction(F32(strand.id) * 0.34 + random(seed + 2) * 1.5),
+          radius: 0.3 + random(seed + 1) * 0.45,
+        })
+
+        at += 4
+      }
+    }
+  }
+
+  strokes
+}
+
+// Adds the next strokes to the texture.
+pub fn Grain.comb(edit self, mop: Mop) {
+  if @trails.is_empty() { return }
+  strokes = gpu.Buffer.of(next_strokes(edit @trails, mop))
   @texture.redraw(none, (edit pass) => {
     pass.camera = Camera2d { top_left: Vec2.zero(), size: tiles.size }
     pass.draw_quads(

@@ -14,7 +14,7 @@ import ./light { Light, day_seconds }
 import ./shapes { Shape }
 
 pub fn draw(canvas: HTMLCanvasElement, kitchen: Kitchen, edit grain: Grain, shows_dirt: Bool) {
-  grain.comb()
+  grain.comb(kitchen.mop)
   var frame = Frame.new(canvas)
   view = camera.fitting(vec2(F32(frame.width), F32(frame.height)))
   pixel_size = view.size.y / F32(frame.height)

@@ -9,12 +9,12 @@ import ./kitchen { Kitchen }
 import ./layout { Layout, free_play }
 
 // Stars are saved under these names. `first_choice` is chosen for the player as the job opens.
-pub table Job | label: Str | first_choice: Kind {
-  morning     | "First Morning" | :bucket
-  foul_water  | "Yesterday's Water" | :bucket
+pub table Job | label: Str           | first_choice: Kind {
+  morning     | "First Morning"      | :bucket
+  foul_water  | "Yesterday's Water"  | :bucket
   delivery    | "The Cider Delivery" | :bucket
-  cooks_place | "The Cook's Place" | :chair
-  corners     | "Rolling Jars" | :chair
+  cooks_place | "The Cook's Place"   | :chair
+  corners     | "Rolling Jars"       | :chair
   feast       | "The Midnight Feast" | :chair
 }
 
