@@ -4,13 +4,14 @@ import widgets/shortcuts { Command }
 import ../world/furniture { Furniture, Kind }
 import ./game
 
-type Order = choose(Kind) | pause | hurry | show_dirt | list_jobs
+type Order = choose(Kind) | pause | hurry | skip | show_dirt | list_jobs
 
 const commands: List<Command<Order>> = [
   Command { id: :choose(:bucket), label: "Place buckets", keys: "b" },
   Command { id: :choose(:chair), label: "Place chairs", keys: "c" },
   Command { id: :pause, label: "Pause", keys: "p" },
   Command { id: :hurry, label: "Hurry", keys: "h" },
+  Command { id: :skip, label: "Skip", keys: "s" },
   Command { id: :show_dirt, label: "Show dirt", keys: "d" },
   Command { id: :list_jobs, label: "Jobs", keys: "j" },
 ]
@@ -24,6 +25,7 @@ pub fn press_key(event: KeyEvent) {
     :choose(kind) => game.choose(kind)
     :pause => game.toggle_pace(:paused)
     :hurry => game.toggle_pace(:hurried)
+    :skip => game.skip_to_inspection()
     :show_dirt => game.toggle_dirt()
     :list_jobs => game.show_list(true)
   }
@@ -92,6 +94,17 @@ pub view Pace() {
     >
       <Icon name={icons.fast_forward}/>"Hurry"
     </button>
+    if game.can_skip {
+      <button
+        class="small"
+        aria-pressed={game.pace == :skipping}
+        data-tip="Skip to the inspection"
+        data-tip-keys="S"
+        on.click={game.skip_to_inspection()}
+      >
+        <Icon name={icons.skip_forward}/>"Skip"
+      </button>
+    }
     <button class="small ghost end" on.click={game.start_over()}>"Start over"</button>
   </footer>
 }

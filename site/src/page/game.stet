@@ -15,14 +15,19 @@ import ./stars
 
 const report_ms = 250.0
 
+// A skip draws just one frame for this many of the game's seconds, or a slow GPU would hold it up.
+const seconds_skipped_per_frame = 20
+
 // Each GPU that's found has its own number, since a texture is no use on any but its own.
 pub type Graphics = starting | ready(Int) | missing
 
-// During a pause, a tick moves nothing but the hand.
+// During a pause, a tick moves nothing but the hand. A skip's ticks come from `skip_ahead`, and
+// not from the clock.
 pub table Pace | speed: F64 {
   paused       | 1.0
   steady       | 1.0
   hurried      | 3.0
+  skipping     | 0.0
 }
 
 pub var pace = Pace.steady
@@ -37,6 +42,10 @@ pub var chosen = Kind.chair
 // This is true from when a job opens until its clock is first started.
 pub var is_briefing = false
 
+// This is true from when a job opens until the cook has come. The report can't say so, since it's
+// still the last game's for a frame or two.
+pub var can_skip = false
+
 var screen: HTMLCanvasElement? = none
 var gestures: List<Gesture> = []
 var games_begun = 0
@@ -47,14 +56,22 @@ var job: Job? = none
 pub fn show_on(canvas: HTMLCanvasElement) { @screen = canvas }
 
 pub fn make(gesture: Gesture) {
+  if @pace is :skipping and gesture is :press(_) | :toggle(_) { return }
   if @status is :ready(_) { @gestures.push(gesture) }
 }
 
 pub fn choose(kind: Kind) { @chosen = kind }
 
 pub fn toggle_pace(pace: Pace) {
+  if @pace is :skipping { return }
   @pace = if @pace == pace { :steady } else { pace }
   @is_briefing = false
+}
+
+pub fn skip_to_inspection() {
+  if not @can_skip or @is_list_up { return }
+  make(:set_down)
+  (@pace, @is_briefing) = (:skipping, false)
 }
 
 pub fn toggle_dirt() { @shows_dirt = not @shows_dirt }
@@ -63,7 +80,7 @@ pub fn show_list(is_up: Bool) { @is_list_up = is_up }
 
 pub fn open(job: Job?) {
   (@job, @games_begun) = (job, @games_begun + 1)
-  (@is_list_up, @is_briefing) = (false, job is not none)
+  (@is_list_up, @is_briefing, @can_skip) = (false, job is not none, job is not none)
   @pace = if @is_briefing { :paused } else { :steady }
   if job is some(opened) { @chosen = opened.first_choice }
 
@@ -128,6 +145,11 @@ fn play_while_gpu_lasts(edit kitchen: Kitchen, this_job: Job?, canvas: HTMLCanva
       }
     }
 
+    if kitchen.inspection is not none {
+      @can_skip = false
+      if @pace is :skipping { @pace = :steady }
+    }
+
     match this_job {
       some(played) => stars.count(played, kitchen.inspection?.stars else 0)
       none => record.count(kitchen.score.best_run)
@@ -141,5 +163,19 @@ fn play_while_gpu_lasts(edit kitchen: Kitchen, this_job: Job?, canvas: HTMLCanva
 
     graphics.resize_to_display(canvas)
     scene.draw(canvas, kitchen, edit grain, @shows_dirt)
+    if @pace is :skipping { await skip_ahead(edit kitchen, edit grain) }
+  }
+}
+
+// This takes every tick that waiting would, and so comes to the same verdict. It stops once in each
+// of the game's seconds, so that the page can hear the player.
+fn skip_ahead(edit kitchen: Kitchen, edit grain: Grain) {
+  for _ in 0..seconds_skipped_per_frame {
+    await sleep(0ms)
+    for _ in 0..ticks_per_second {
+      if @is_list_up or kitchen.inspection is not none { return }
+      kitchen.step()
+      grain.record(kitchen.mop)
+    }
   }
 }
