@@ -1,6 +1,9 @@
 import shading { Vec2, vec2 }
 import test_tabs { BrowserTab, css, wait }
-import ../visiting { figures, listed, open_small, tap_at, verdict }
+import ../looking { color_at, edges_below }
+import ../visiting { figures, listed, open_small, press_at, tap_at, verdict }
+import ../world/playing { Move, play, tap }
+import ./report { reason_for }
 
 with test_tabs
 
@@ -145,4 +148,151 @@ test "a skip of a whole job gives the verdict that waiting does" {
   expect lit(tab) == ["Skip"] and not tab.is_visible("Begin")
   expect wait_for_cook(tab) == three_stars and lit(tab) == []
   expect figures(tab)[1] == "0:00 left" and tab.stored(:local, "tireless-mop-best") is none
+}
+
+test "a bucket that's in the hand is let go first, however far behind it is" {
+  set_time_limit(20m)
+  var twin = Job.morning.set_up()
+  for gesture in [Gesture.point(vec2(96, 120)), :press(:bucket), :point(vec2(344, 164)), :release] {
+    twin.make(gesture)
+  }
+
+  play(edit twin, [])
+  tab = open_small()
+  arrange(tab, [])
+  press_at(tab, vec2(96, 120))
+  tab.point_at(css("canvas"), (344.0 + 10.0) / 2.0, (164.0 + 92.0) / 2.0)
+  tab.press("s")
+
+  // The button is still down, but the bucket no longer follows.
+  tab.point_at(css("canvas"), 20.0, 60.0)
+  expect wait_for_cook(tab)[1] == twin.inspection.map(it => reason_for(it, Job.morning.terms()))
+}
+
+test "a chair that has been picked up and not moved stays on the floor" {
+  set_time_limit(20m)
+  tab = open_small()
+  arrange(tab, [])
+  press_at(tab, vec2(45, 160))
+  tab.press("s")
+  tab.pointer_up()
+  expect wait_for_cook(tab) == cross and tab.is_visible("Chair (6 left)")
+}
+
+// These keep the longest job from being lost.
+fn guarding() -> List<Move> {
+  [
+    tap(0, :chair, vec2(180, 56)),
+    tap(0, :chair, vec2(190, 90)),
+    tap(0, :chair, vec2(340, 136)),
+    tap(0, :bucket, vec2(80, 130)),
+    tap(0, :bucket, vec2(310, 120)),
+  ]
+}
+
+fn reason_by_waiting(moves: [Move]) -> Text? {
+  var twin = Job.feast.set_up()
+  play(edit twin, moves)
+  twin.inspection.map(waited => reason_for(waited, Job.feast.terms()))
+}
+
+// Each step of a test takes a few frames, so only a long job's skip can be caught halfway.
+fn skip_last_job(moves: [Move]) -> BrowserTab {
+  tab = open_small()
+  tab.store(:local, "tireless-mop-stars-corners", "1")
+  visiting.choose(tab, :feast)
+  for move in moves {
+    tab.press(if move.kind is :chair { "c" } else { "b" })
+    tap_at(tab, move.to)
+  }
+
+  tab.press("s")
+  tab
+}
+
+test "a skip stops where a job is lost" {
+  set_time_limit(20m)
+  tab = skip_last_job([])
+  expect wait_for_cook(tab)[1] == reason_by_waiting([])
+  expect figures(tab)[1..3] == ["2:49 left", "69 of 91 tiles clean"]
+}
+
+type Meddling = tap_on_chair | pause | hurry | list | lost_gpu
+
+test "the longest skip gives the verdict that waiting does, whatever happens meanwhile" {
+  set_time_limit(30m)
+  (meddling, tab) = (each(Meddling.all), skip_last_job(guarding()))
+  match meddling {
+    :tap_on_chair => tab.click(css("canvas"))
+    :pause => tab.press("p")
+    :hurry => tab.press("h")
+    :list => tab.press("j")
+    :lost_gpu => tab.lose_gpu(missing_for: 1s)
+  }
+
+  expect lit(tab) == ["Skip"] and figures(tab)[1] != "3:00 left"
+  wait(3s)
+  if meddling is :list {
+    expect verdict(tab) == [] and listed(tab)[5] == "0"
+    tab.click("Close")
+  }
+
+  expect wait_for_cook(tab)[1] == reason_by_waiting(guarding()) and lit(tab) == []
+  expect figures(tab)[1] == "0:00 left" and tab.is_visible("Chair (0 left)")
+  expect tab.stored(:local, "tireless-mop-stars-feast") is not none
+
+  // The hand works again.
+  tab.click(css("canvas"))
+  wait(400ms)
+  expect tab.is_visible("Chair (1 left)")
+}
+
+test "a job that's left during a skip earns nothing, and the next game isn't skipped" {
+  set_time_limit(20m)
+  (starts_over, tab) = (each(true, false), skip_last_job(guarding()))
+  expect figures(tab)[1] != "3:00 left" and verdict(tab) == []
+  if starts_over {
+    tab.click("Start over")
+    wait(2400ms)
+    expect figures(tab)[1] == "3:00 left" and lit(tab) == ["Pause"]
+  } else {
+    tab.press("j")
+    tab.click("Free play")
+    wait(2400ms)
+    expect tab.is_visible("Best 0:02") and lit(tab) == [] and not tab.is_visible("Skip")
+  }
+
+  expect tab.stored(:local, "tireless-mop-stars-feast") is none
+}
+
+test "after a skip the picture has the cook, and the lines that the mop combed on the way" {
+  set_time_limit(30m)
+  tab = looking.open_kitchen()
+  tab.set_gpu_drawing(false)
+  arrange(tab, [])
+  tab.set_gpu_drawing(true)
+  tab.press("s")
+  expect wait_for_cook(tab) == cross
+  apron = color_at(tab, 236, -26)
+  expect apron.r > 230 and apron.b > 220
+
+  // The mop is paused, so only the skip can have left these.
+  tab.press("p")
+  wait(5s)
+  expect edges_below(tab, vec2(70, 125)) > 8 and edges_below(tab, vec2(310, 120)) > 8
+}
+
+test "Skip is beside Pause and Hurry on a phone, and its verdict comes into view" {
+  set_time_limit(20m)
+  tab = open_small()
+  arrange(tab, [])
+  tab.resize(360, 640)
+  boxes = tab.bounding_boxes(css("aside > footer button"))
+  expect boxes.size == 4 and boxes.all(box => box.y == boxes[0].y and box.x + box.width <= 360.0)
+  expect not tab.overflows_horizontally(css("html, aside"))
+  tab.tap("Skip")
+  expect wait_for_cook(tab) == cross
+  wait(400ms)
+  box = tab.bounding_box(css(".verdict"))
+  expect 0.0 <= box.y <= 640.0 - box.height
 }
