@@ -72,13 +72,15 @@ Which cells a jar, a puddle, a strand or a slop reaches is only tested. So is th
 
 **You never lose a star.** It's proved that counting a verdict leaves that job with the more of its stars and the new ones, changes no other job's, and closes no job. That the page counts each verdict for the right job, opens just the next one, keeps jobs out of Best, and saves, reads and shares the stars is only tested.
 
+**A skip gets the verdict that waiting would.** This is only tested, on the page, with the first job and the last. A skip takes the same ticks as waiting, so the rules above hold through it. It's proved that setting down what's in your hand takes no piece off the floor. On four cores with a software GPU, skipping all of the first job took about 3 seconds, and all of the last 7 to 9. The page hears you meanwhile, but the picture and the panel change only once in 20 of the game's seconds.
+
 **Every job is fair.** This is only tested. Each job is left alone for no star, and played for three by a hand that only points, presses and lets go, at a person's pace. The last three are lost if that play's chairs are left out. The first is played on the page at 20 and 60 frames a second, hurried and with a pause, for the same count. The rules above about the dirt and the mop's choice are proved for any kitchen, and so for every job.
 
 The proofs are about calls that return, and don't rule out a panic. How the puddles, the jars and the cat move, where the furniture may stand, which piece your hand takes, how many pieces you may set down, and free play's run are only tested. So is the page: its tests read the panel, and look in the picture for the mop, the furniture, the cat, the jars, each kind of dirt, the streaks, the night, the marks on tiles and the cook. The sparks, the ring under your hand and most of the scenery have only been looked at. It has been run only on Chromium's software GPU.
 
 In a tight cluster of chairs, a jar may overlap one a little. The tips of the strands may reach just past a fence.
 
-The finest lines in the streaks are part of the picture, and not of the books. They follow the strands' paths, over faint whorls that the floor begins with. If the browser loses its GPU those lines are forgotten, and the kitchen is kept.
+The finest lines in the streaks are part of the picture, and not of the books. They follow the strands' paths, over faint whorls that the floor begins with. After a skip they catch up, by a second of mopping in each frame. If the browser loses its GPU those lines are forgotten, and the kitchen is kept.
 
 ## The code
 
