@@ -46,37 +46,60 @@ The first job is open, and a star opens the next. Each has its own spills, furni
 
 ## Its rules
 
-**Each kind of dirt is always accounted for.** It's proved that all that has been spilled is on the floor, in the strands or in a bucket, whether in the water or as silt, that only a spill or a job's foul bucket changes that total, and that it never falls during a game. It's also proved that the spoonfuls worked out for the panel add up, and that each place's is within one of the true amount. Water isn't conserved, since the floor dries and the buckets refill.
+A tile is 30 *cells* wide, and the mop sees it as nine *patches*. The game moves in *ticks*, 60 to each of its seconds.
 
-**Dirt goes only where it should.** It's proved that each spill, flow, touch, rinse and slop, and all drying, settling and refilling, leaves alone every cell, strand and bucket but its own. These are proved too:
+What's proved below holds in free play and in every job. The proofs don't rule out a crash or a hang, and they don't cover the page. So it's only tested that the page passes on your moves, plays the job that you chose, and shows what the kitchen worked out.
 
+**Each kind of dirt is always accounted for.** It's proved that all that has been spilled is on the floor, in the strands, or in a bucket's water or silt. That total never falls during a game, and only a spill or a job's foul bucket adds to it. It's also proved that the panel's spoonfuls add up, and that each place's figure is within one of the true amount. Water isn't conserved, since the floor dries and the buckets refill.
+
+**Dirt goes only where it should.** These are proved:
+
+- Spilling, flowing, wiping, rinsing, slopping, drying, settling and refilling each change only the cells, strands and bucket that take part.
 - A jar adds only its own kind of dirt. Jars and puddles change nothing but the floor.
-- What a strand wipes is booked to no other strand, and no two buckets share their water.
+- What a strand wipes up goes into no other strand, and no two buckets share their water.
 - The mop leaves the floor alone from the start of its hop into a bucket until it lands again.
 - Nothing slops but the bucket that's in your hand or that you've just let go, and only while it's moving fast.
-- Once in every 15 ticks, which is four times a second, a hundredth of the dirt in each bucket's water becomes its silt, rounded down, and it refills by a 350th, or up to the brim.
+- Every 15 ticks, a hundredth of the dirt in each bucket's water sinks as silt, rounded down. The bucket also gains a 350th of a bucketful, up to the brim.
 
-Which cells a jar, a puddle, a strand or a slop reaches is only tested. So is that every strand does wipe, that a hurried bucket does slop, and that letting go of it saves no water.
+Which cells a jar, a puddle, a strand or a slop reaches is only tested. So is that every strand does wipe, that a hurried bucket does slop, and that letting go of it slops as much as holding still.
 
-**A strand soaks up from a wetter floor, and gives to a drier one.** It's proved of each touch that the mop makes that neither water nor dirt goes the other way, that the drier never ends up the wetter, and that some water moves unless they're nearly even. It's also proved that the water takes its share of each kind of dirt, apart from some that clings. A strand counts as wetter near its root, where it's squeezed. How much it's squeezed, and how hard each kind clings, are only tested.
+**A strand soaks up from a wetter floor, and gives to a drier one.** It's proved that whenever they touch, neither water nor dirt goes the other way, and the drier never ends up the wetter. Some water moves unless they're nearly even, and it takes its share of each kind of dirt, apart from some that clings. A strand counts as wetter near its root, where it's squeezed. How much it's squeezed, and how hard each kind clings, are only tested.
 
-**The mop picks the dirtiest patch that it can reach.** It picks as it sets out, and again if its way is blocked, so a new spill waits for its next trip. It's proved that it can reach the patch that it picks, and that no other within reach has more dirt on its cells at that moment. A patch is within reach if a walk from neighbor to neighbor leads there over open ones, and it's proved that a patch is open just when its center is at least 23 cells from that of every chair, bucket and barrel, as they stand now. It's also proved that the mop keeps to its choice until it's blocked, and scrubs only once it's on that patch. That it gets there at all, that its shortcuts keep off closed patches, and just when it counts as blocked, are only tested.
+**The mop picks the dirtiest patch that it can reach.** It picks as it sets out, and again if its way is blocked, so a new spill waits for its next trip. These are proved:
 
-**Rinsing never makes the mop cleaner than the bucket's water.** It's proved that after a rinse, every strand has at least as much of each kind of dirt, for its water, as the water that's left in the bucket, and that this water keeps its own share of the dirt, apart from rounding. Every strand also comes out wet, and so with some of each kind that's still in the water, unless the bucket was down to its last 56 units of 200 million. If the water is short, the strands share it equally. It's proved that the mop changes no bucket but the one that it jumped into, and only if that's still there. That a clean bucket helps, and when the mop rinses and which bucket it goes to, are only tested.
+- It can reach the patch that it picks, and no other within reach has more dirt at that moment.
+- A patch is within reach if a path of open patches leads to it. An open patch is one whose center is at least 23 cells from the center of every chair, bucket and barrel, as they stand now.
+- It doesn't switch to another patch on the way unless it's blocked, and it scrubs only once it's there.
 
-**A rinsed mop looks as stained as the water.** Strands and water are colored alike, by how much dirt they hold for their water, so they come out of a rinse in one hue. With no more than a trace of dirt, the strands are cream and the water is blue. A strand's stain deepens as it dries, and fades once it's nearly dry. Silt shows as a smudge on the bucket's bottom, and doesn't stain the mop. All of this is only tested, on generated mixtures and levels, apart from the smudge.
+That it gets there at all, that its shortcuts keep to open patches, and just when it counts as blocked, are only tested.
 
-**Your best time never goes down.** It's proved that counting a run leaves the longer of the run and the time so far. That the page counts every run, saves the time, reads it back and shares it between tabs is only tested. A browser that's killed may lose its last minute of saves.
+**Rinsing never makes the mop cleaner than the bucket's water.** These are proved:
 
-**You get just the stars that the floor earned.** It's proved that until she has come, the cook judges a job at the end of each second's last tick and at no other time, by the dirt that's on each tile's cells at that moment. She comes just if time is up or a guarded tile is dirty. She names each guarded tile that's dirty, gives no star if there's one, and otherwise gives one for each goal that the clean tiles reach. It's also proved that nothing in a game changes her verdict, the job's time, goals or guarded tiles, or its barrels. That the page plays the job that you chose, and shows her verdict, is only tested.
+- After a rinse, the water in every strand is at least as murky, with each kind of dirt, as the water that's left in the bucket.
+- The bucket's water keeps its own share of the dirt, apart from rounding.
+- Every strand comes out wet, unless the bucket was down to its last 56 drops of 200 million. If the water is short, the strands share it equally.
+- The mop changes no bucket but the one that it jumped into, and only if that's still there.
 
-**You never lose a star.** It's proved that counting a verdict leaves that job with the more of its stars and the new ones, changes no other job's, and closes no job. That the page counts each verdict for the right job, opens just the next one, keeps jobs out of Best, and saves, reads and shares the stars is only tested.
+That a clean bucket helps, when the mop rinses, and which bucket it goes to are only tested.
 
-**A skip gets the verdict that waiting would.** This is only tested, on the page, with the first job and the last. A skip takes the same ticks as waiting, so the rules above hold through it. It's proved that setting down what's in your hand takes no piece off the floor. On four cores with a software GPU, skipping all of the first job took about 3 seconds, and all of the last 7 to 9. The page hears you meanwhile, but the picture and the panel change only once in 20 of the game's seconds.
+**A rinsed mop looks as stained as the water.** Strands and water are colored alike, by how much dirt they hold for their water, so they come out of a rinse in one hue. With no more than a trace of dirt, the strands are cream and the water is blue. A strand's stain deepens as it dries, and fades once it's nearly dry. Silt shows as a smudge on the bucket's bottom, and doesn't stain the mop. None of this is proved. All but the smudge is tested, on generated mixtures and levels.
 
-**Every job is fair.** This is only tested. Each job is left alone for no star, and played for three by a hand that only points, presses and lets go, at a person's pace. The last three are lost if that play's chairs are left out. The first is played on the page at 20 and 60 frames a second, hurried and with a pause, for the same count. The rules above about the dirt and the mop's choice are proved for any kitchen, and so for every job.
+**You get just the stars that the floor earned.** These are proved:
 
-The proofs are about calls that return, and don't rule out a panic. How the puddles, the jars and the cat move, where the furniture may stand, which piece your hand takes, how many pieces you may set down, and free play's run are only tested. So is the page: its tests read the panel, and look in the picture for the mop, the furniture, the cat, the jars, each kind of dirt, the streaks, the night, the marks on tiles and the cook. The sparks, the ring under your hand and most of the scenery have only been looked at. It has been run only on Chromium's software GPU.
+- Until the cook comes, the floor is judged at the end of each second and at no other time, by the dirt that's on each tile then.
+- She comes at the first of those counts at which time is up or a guarded tile is dirty.
+- If any guarded tiles are dirty, she names them all and gives no star. Otherwise she gives one for each goal that the clean tiles reach.
+- Nothing in a game changes her verdict, or the job's time, goals, guarded tiles or barrels.
+
+**Your best time never goes down, and you never lose a star.** Only the counting is proved: Best keeps the longer time, a job keeps the most stars, and a verdict changes no other job's stars and closes no job. The rest is only tested: that every run is counted, that a verdict goes to the right job and opens just the next, that jobs stay out of Best, and that both are saved, read back and shared between tabs. A browser that's killed may lose the time and the stars from its last minute.
+
+**A skip gets the verdict that waiting would.** This is only tested, with the first job and the last. It's proved that the way in which Skip lets go of a piece never puts it away, as a tap on a chair would. On four cores with a software GPU, skipping all of the first job took about 3 seconds, and all of the last 6 to 9. With the processor slowed four times, the last took about 30. The page hears you meanwhile, but the picture and the panel change only once in 20 of the game's seconds.
+
+**Every job is fair.** This is only tested. Left alone, each job earns no star. A scripted player wins three in each, by pointing, pressing and letting go at a person's pace, and loses the last three jobs without its chairs. The first job gives the same count at 20 and 60 frames a second, hurried and with a pause.
+
+How the puddles, the jars and the cat move, where the furniture may stand, which piece your hand takes, how many pieces you may set down, and how free play's run is timed are only tested.
+
+The page's tests read the panel, and look in the picture for the mop, the furniture, the cat, the jars, each kind of dirt, the streaks, the night, the marks on tiles and the cook. The sparks, the ring under your hand and most of the scenery have only been looked at. The page has been run only on Chromium's software GPU.
 
 In a tight cluster of chairs, a jar may overlap one a little. The tips of the strands may reach just past a fence.
 
