@@ -2,7 +2,7 @@
 
 ## 2027-01-08, at 12db6e1
 
-I played the built page in Chromium, in real time on a software GPU, by mouse, keys and touch, in nine window sizes from 320 by 568 up. Places on the floor are in cells, as in TICKET.md.
+I played the built page in Chromium, in real time on a software GPU, by mouse, keys and touch, in eleven window sizes from 320 by 568 up. Places on the floor are in cells, as in TICKET.md.
 
 - Skip: before Begin, twice, after Start over, with the list up, with a chair in hand, by Enter and with a capital S. Left alone, all six jobs gave the verdict that waiting does, and their spoonfuls added up. Stars survived a reload.
 - Each job took 20 minutes of random gestures, outside the page. There was no panic, no stalled mop and no lost dirt. None of 1,800 jars got through a fence.
