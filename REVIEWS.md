@@ -24,3 +24,27 @@ I found two bugs. Neither gives a wrong verdict or loses a saved star.
 - **Should a double click on a job set a piece down?** In a window of 1160 by 760, the first click closes the list and the second lands on the floor. That happened in each of the five jobs that I tried. In the first three it brings out a bucket, which only Start over can put back, and in two of those it's the last one.
 - **May a crash cost a star?** Three stars were gone when the browser was killed 1 s after the verdict, and kept when it was killed after 10 s. README.md gave this gap only for Best.
 - **Should Skip put away a chair that's been picked up and not moved?** It stays on the floor, as README.md says. TICKET.md says "as if I'd let go", and letting go would put it away. Keeping it seems the safer reading.
+
+## 2027-01-08, at 639e231
+
+The code is the same as above, so I left Skip alone and looked at the rest. Phones were Chromium's emulation, and the GPU was software.
+
+- In the built page: Back and reload, crashes of the GPU, zoom, high contrast, held keys, two fingers, and the list opened in mid-drag. The scripted wins of jobs 3 to 5 earned three stars by mouse. The spoonfuls added up after each of 4,394 random moves by mouse and keys, and 60 Start overs in a row did no harm.
+- Outside the page: four game-hours each of free play left alone, with the mop penned in, and with chairs around its bucket. None panicked. Penning the mop in earned no star in the first five jobs. In eight more games of 20 minutes, it never scrubbed one patch more than twice running.
+
+I found two small bugs. Neither loses a saved star or Best.
+
+### Bugs
+
+**1. On a phone, a double tap on Jobs can throw away the game in play.** On a touch screen of 375 by 553, with no stars, open First Morning, set down a bucket at (96, 120) and press Begin. Tap the middle of Jobs twice, 0.2 s apart. The job should be kept, since README.md says that the kitchen waits for the list and then goes on, and the player chose nothing from it. Instead the second tap hit Free play, and the job was gone. With every job open, it started The Midnight Feast at 390 by 700, and Rolling Jars at 412 by 800, in both tries at each size. At 360 by 640 and at 320 by 568, one try in two lost the job.
+
+**2. A new bucket can take over a rinse that the mop has set out for.** Begin Yesterday's Water, and pause at 1:11, as soon as the panel says "The mop is off to the nearest bucket." Tap a bucket down at (235, 99), which doesn't block its way, and go on. README.md says that "a nearer bucket waits for the next trip", so it should rinse in the foul one, and come out with 54 spoonfuls of soot, as it does without the tap. Instead it rinsed in the new one, and came out with none. That helps the player here, so the owner may prefer to change the sentence.
+
+### For the owner to decide
+
+- **Should a slow screen slop a bucket sooner?** In a page test, the same steady drag of 360 cells a second slopped at 20 frames a second, and not at 60. Outside the page, slopping began at about 425 cells a second for 60 frames, 350 for 30, 295 for 20 and 185 for 10. README.md says that a job goes the same way for the same moves.
+- **Should a job open with the kitchen out of sight?** On a touch screen of 375 by 553 or 320 by 568, choose First Morning from free play. The page scrolls down to Begin, and none of the floor shows, though this is the time to arrange it. A window of 960 by 1000 loses over half of the floor. At 360 by 640 and on larger phones it stays in view.
+- **Should the kitchen survive a high zoom?** In a window of 320 by 256, which is 1280 by 1024 at 400%, it's 0 pixels wide, and the game goes on unseen. At 426 by 240 it's 86.
+- **Should the letter keys work on a Russian keyboard?** With the key events of that layout, the J key did nothing.
+
+Whoever fixes the earlier review's bug 2 should try its converse too. In The Cider Delivery, set a chair at (235, 147), in front of the barrels. A click on its back, at (235, 112) or (235, 119), doesn't put it away.
