@@ -1,4 +1,5 @@
 import ../rules/mess { bucket_capacity }
+import ./jobs { Job }
 
 const mop_at: Vec2 = vec2(300, 180)
 
@@ -155,4 +156,32 @@ test "a chair that's dragged onto a barrel ends beside it" {
   trial.make([:point(vec2(200, 100)), :press(:chair), :point(vec2(100, 100)), :release])
   expect trial.places()[0] == vec2(100, 100)
   expect 30 <= (trial.places()[1] - vec2(100, 100)).length() < 31
+}
+
+fn in_job(job: Job) -> Trial {
+  Trial { hand: Hand(), furniture: job.set_up().furniture, mess: Mess() }
+}
+
+// Taps with the pointer, or presses Enter twice. Gives how many chairs are then left.
+fn Trial.tap(edit self, at: Vec2, by_key: Bool) -> Int {
+  @make([:point(at)])
+  if by_key { @make([:toggle(:chair), :toggle(:chair)]) } else { @make([:press(:chair), :release]) }
+  @furniture.spare(:chair)
+}
+
+test "a tap on a barrel's lid spares the chair behind it" {
+  by_key = each(false, true)
+  var trial = in_job(:corners)
+  trial.make([:point(vec2(340, 110)), :press(:chair), :point(vec2(285, 129)), :release])
+  expect trial.places().last() == vec2(285, 129)
+  expect trial.tap(vec2(285, 132), by_key) == 1
+  expect trial.tap(vec2(285, 117), by_key) == 2
+}
+
+test "a tap on a chair's back puts it away, though a barrel is behind it" {
+  (by_key, on_back) = (each(false, true), each(vec2(235, 112), vec2(235, 119)))
+  var trial = in_job(:delivery)
+  expect trial.tap(vec2(235, 147), by_key) == 1 and trial.places().last() == vec2(235, 147)
+  expect trial.tap(vec2(235, 95), by_key) == 1
+  expect trial.tap(on_back, by_key) == 2
 }
