@@ -7,6 +7,7 @@ You can't steer the mop. In free play you have three buckets and eight chairs, a
 - **Tap the floor** to set down a chair or a bucket, **drag** either to move it, and **tap a chair** to put it away.
 - The mop rinses after every second patch, in the nearest bucket that it can reach, counting any detour. A bucket slowly settles and refills, and slops over if you hurry it. Chairs fence the mop in or out, and stop rolling jars.
 - **Keys:** C and B choose a chair or a bucket, P pauses, H hurries, S skips to a job's inspection, J lists the jobs and D shows the dirt. While the kitchen has the focus, the arrows move your hand, and Enter picks up or sets down. Enter twice on a chair puts it away.
+- Where pieces overlap in the picture, a press or Enter goes to the one that's drawn on top there, to within three cells. The gaps in a chair's back count as the chair. A press that just misses them all takes the nearest.
 - A bucket that's let go before it has caught up with your hand goes on, and slops just as if you'd held still there. That takes a moment, unless you press again, when it goes the rest of its way at once. It ends on the nearest free spot as it arrives, or if there's none near, on the last one that it passed. A touch that's interrupted leaves a piece where it had got to.
 - The mop keeps to its choice unless it's blocked or its bucket is moved, so a new spill or a nearer bucket waits for the next trip.
 - Furniture can be moved during a pause, and a hurried bucket slops then too.

@@ -3,6 +3,7 @@ import shading { Vec2, vec2 }
 import ../rules/mess { BucketId, Mess, changed_only_at }
 import ../rules/tiles
 import ./furniture { Furniture, Kind, Piece }
+import ./outline
 import ./puddles
 
 // A bucket slops over if it's carried more than this many cells in a tick.
@@ -30,12 +31,15 @@ pub fn Hand.new() -> Hand { Hand {} }
 
 fn Hand.is_holding(self) -> Bool { @grip is some(grip) and grip.left_at is none }
 
-// The piece that it's moving, or else the nearest one whose picture it's over.
+// The piece that it's moving, or else the one that's drawn on top where it points, or else the
+// nearest in reach. Pieces are drawn from far to near.
 pub fn Hand.piece(self, furniture: Furniture) -> Size? {
   if @grip is some(grip) { return grip.index }
   at = try @at
   under = furniture.pieces.filter(piece => is_over(at, piece))
-  furniture.pieces.find(try under.min_by(piece => (piece.at - vec2(0, 10) - at).length()))
+  on_top = under.sorted_by(piece => piece.at.y).last_where(piece => outline.covers(piece, at))
+  nearest = try under.min_by(piece => (piece.at - vec2(0, 10) - at).length())
+  furniture.pieces.find(on_top else nearest)
 }
 
 fn is_over(at: Vec2, piece: Piece) -> Bool {
