@@ -1,3 +1,4 @@
+import ../rules/accounts
 import ../rules/wash { Wash }
 
 fn Kitchen.run(edit self, seconds: Int) {
@@ -387,4 +388,35 @@ test "after half a minute of wild gestures, even off the floor, the mop goes bac
 
     expect kitchen.mop.chore == chore
   }
+}
+
+// How many different patches the mop scrubs in the next minute.
+fn Kitchen.patches_in_a_minute(edit self) -> Size {
+  var scrubbed = Set<Int>()
+  for _ in 0..60 * ticks_per_second {
+    @step()
+    if @mop.chore is :scrubbing { _ = scrubbed.add(@mop.walker.patch()) }
+  }
+
+  scrubbed.size
+}
+
+test "with its bucket fenced off the mop roams for twenty minutes, and rinses once there's a gap" {
+  set_time_limit(10m)
+  var kitchen = Kitchen(1)
+  for post in [vec2(226, 50), vec2(164, 50), vec2(195, 81), vec2(195, 19)] {
+    kitchen.make_all([:point(vec2(100, 30)), :press(:chair), :point(post), :release])
+  }
+
+  expect kitchen.furniture.spare(:chair) == 2
+  for _ in 0..20 {
+    expect kitchen.patches_in_a_minute() >= 5
+    expect kitchen.mop.lacks_bucket(kitchen.furniture) and kitchen.mess.buckets[0].grime() == 0
+    books = Dirt.all.map(kind => accounts.of(kitchen.mess, kind))
+    expect books.all(row => row.floor + row.mop == row.spilled)
+  }
+
+  kitchen.make_all([:point(vec2(195, 81)), :press(:chair), :release])
+  kitchen.run(15)
+  expect kitchen.furniture.spare(:chair) == 3 and kitchen.mess.buckets[0].grime() > 0
 }
