@@ -420,3 +420,31 @@ test "with its bucket fenced off the mop roams for twenty minutes, and rinses on
   kitchen.run(15)
   expect kitchen.furniture.spare(:chair) == 3 and kitchen.mess.buckets[0].grime() > 0
 }
+
+type Plight = no_bucket | bucket_fenced | mop_fenced
+
+// The cat has nothing planned, so no spill comes to wet the mop. Nor has it a drop to begin with.
+test "a mop that has no water to go to keeps smearing dried dirt about, wherever that lies" {
+  set_time_limit(10m)
+  var kitchen = Kitchen(1, layout: Layout { spills: [], pieces: [], plan: some([]) })
+  var rng = random.new(each(0..3))
+  plight = each(Plight.all)
+  kitchen.mess = Mess()
+  for kind in Dirt.all {
+    (x, y) = rng.float32_pair()
+    crust = Wash.by_kind(0, other => if other == kind { 30_000 } else { 0 })
+    puddles.pour(edit kitchen.mess, vec2(x * 200, y * 210), 20, crust)
+  }
+
+  if plight is not :no_bucket {
+    _ = kitchen.furniture.add(:bucket, vec2(375, 15), mop_start)
+    wall = List.filled_by(6, k => vec2(240, F32(18 + k * 35)))
+    corner = [vec2(340, 15), vec2(345, 50), vec2(375, 55)]
+    for post in if plight is :mop_fenced { wall } else { corner.list() } {
+      _ = kitchen.furniture.add(:chair, post, mop_start)
+    }
+  }
+
+  for _ in 0..2 { expect kitchen.patches_in_a_minute() >= 5 }
+  expect kitchen.mop.lacks_bucket(kitchen.furniture)
+}
