@@ -10,6 +10,7 @@ You can't steer the mop. In free play you have three buckets and eight chairs, a
 - Where pieces overlap in the picture, a press or Enter goes to the one that's drawn on top there, to within three cells. The gaps in a chair's back count as the chair. A press that just misses them all takes the nearest.
 - A bucket that's let go before it has caught up with your hand goes on, and slops just as if you'd held still there. That takes a moment, unless you press again, when it goes the rest of its way at once. It ends on the nearest free spot as it arrives, or if there's none near, on the last one that it passed. A touch that's interrupted leaves a piece where it had got to.
 - The mop keeps to its choice unless it's blocked or its bucket is moved, so a new spill or a nearer bucket waits for the next trip.
+- A mop that can reach no bucket goes on smearing dirt about. Whenever it has all but dried out, it gains some clean water, and no dirt comes or goes with that.
 - Furniture can be moved during a pause, and a hurried bucket slops then too.
 - **Show dirt** frames the tiles that were dirty at the last count, which is made once in each of the game's seconds. It stays as you set it from one game to the next, and is off when the page opens.
 - **Best** is the longest run of free play ever made in this browser, in the game's seconds. A run counts as it goes, in any tab, and the time survives Start over, a reload and closing the page. Nothing else is kept but your stars, and Start over doesn't ask first. If the browser won't store it, or what's stored can't be read, Best begins at 0:00 and lasts until the page is left.
@@ -51,18 +52,19 @@ A tile is 30 *cells* wide, and the mop sees it as nine *patches*. The game moves
 
 What's proved below holds in free play and in every job. The proofs don't rule out a crash or a hang, and they don't cover the page. So it's only tested that the page passes on your moves, plays the job that you chose, and shows what the kitchen worked out.
 
-**Each kind of dirt is always accounted for.** It's proved that all that has been spilled is on the floor, in the strands, or in a bucket's water or silt. That total never falls during a game, and only a spill or a job's foul bucket adds to it. It's also proved that the panel's spoonfuls add up, and that each place's figure is within one of the true amount. Water isn't conserved, since the floor dries and the buckets refill.
+**Each kind of dirt is always accounted for.** It's proved that all that has been spilled is on the floor, in the strands, or in a bucket's water or silt. That total never falls during a game, and only a spill or a job's foul bucket adds to it. It's also proved that the panel's spoonfuls add up, and that each place's figure is within one of the true amount. Water isn't conserved, since the floor dries, the buckets refill and a stranded mop is kept damp.
 
 **Dirt goes only where it should.** These are proved:
 
 - Spilling, flowing, wiping, rinsing, slopping, drying, settling and refilling each change only the cells, strands and bucket that take part.
 - A jar adds only its own kind of dirt. Jars and puddles change nothing but the floor.
 - What a strand wipes up goes into no other strand, and no two buckets share their water.
+- Keeping the mop damp adds water to its strands, and changes nothing else. It's done only when its search for a bucket has just failed.
 - The mop leaves the floor alone from the start of its hop into a bucket until it lands again.
 - Nothing slops but the bucket that's in your hand or that you've just let go, and only while it's moving fast.
 - Every 15 ticks, a hundredth of the dirt in each bucket's water sinks as silt, rounded down. The bucket also gains a 350th of a bucketful, up to the brim.
 
-Which cells a jar, a puddle, a strand or a slop reaches is only tested. So is that every strand does wipe, that a hurried bucket does slop, and that letting go of it slops as much as holding still.
+Which cells a jar, a puddle, a strand or a slop reaches is only tested. So is that every strand does wipe, that a mop with no bucket keeps moving, that a hurried bucket does slop, and that letting go of it slops as much as holding still.
 
 **A strand soaks up from a wetter floor, and gives to a drier one.** It's proved that whenever they touch, neither water nor dirt goes the other way, and the drier never ends up the wetter. Some water moves unless they're nearly even, and it takes its share of each kind of dirt, apart from some that clings. A strand counts as wetter near its root, where it's squeezed. How much it's squeezed, and how hard each kind clings, are only tested.
 

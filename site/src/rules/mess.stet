@@ -129,6 +129,17 @@ pub fn Mess.rinse(edit self, bucket: BucketId, soak: Size) {
   rinsing.rinse(edit @strands, edit @buckets[bucket], soak)
 }
 
+// Gives each strand this much clean water, from nowhere.
+pub fn Mess.dampen(edit self, water: Size) {
+  claim identical(self, Mess { ..old self, strands: @strands })
+  claim every k, was in old @strands {
+    @strands[k].water == was.water + water
+      and every kind: Dirt { @strands[k].dirt(kind) == was.dirt(kind) }
+  }
+
+  for edit strand in @strands { strand.water += water }
+}
+
 // ## The buckets
 
 // Stirs dirt into a bucket's water, and books it as spilled.

@@ -126,6 +126,7 @@ pub fn Kitchen.step(edit self) {
   claim never uses Mess.touch except [Strand.wipe]
   claim never uses Strand.wipe except [Mop.step]
   claim never uses Mess.rinse except [Mop.step]
+  claim never uses Mess.dampen except [Mop.step]
   claim never uses Mess.slosh except [Hand.carry]
   claim never uses Mess.settle except [Kitchen.rest_buckets]
   claim never uses Mess.top_up except [Kitchen.rest_buckets]

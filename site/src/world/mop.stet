@@ -15,6 +15,10 @@ import ./walker { Walker }
 // The water that a strand holds after a rinse.
 pub const soak = 700_000
 
+// A strand that holds much less than `parched` moves no dirt. `dew` lasts it most of a minute.
+const parched = 20_000
+const dew = 200_000
+
 const scrubs_per_rinse = 2
 const scrub_ticks = 96
 
@@ -82,6 +86,9 @@ pub fn Mop.step(edit self, edit mess: Mess, furniture: Furniture) {
       or every strand in mess.strands { strand.water > 0 }
   }
 
+  // It gains water from nowhere only when it has just found no way to any bucket.
+  claim before Mess.dampen(_, _) { last Mop.route_to_bucket(_, _) returned none }
+
   // Whenever it sets out for dirt, or finds its way there blocked, it picks the dirtiest patch.
   spec was = old self
   spec had_clear_way = was.chore is :seeking_dirt and not was.walker.is_blocked(furniture.is_open)
@@ -121,15 +128,15 @@ fn Mop.work(edit self, edit mess: Mess, furniture: Furniture) {
     :seeking_dirt if @walker.has_arrived() => @begin(:scrubbing)
     :scrubbing if @chore_ticks == scrub_ticks => {
       @scrubs_since_rinse += 1
-      @choose_chore(mess, furniture)
+      @choose_chore(edit mess, furniture)
     }
-    :seeking_bucket if is_blocked or bucket_ahead is none => @choose_chore(mess, furniture)
+    :seeking_bucket if is_blocked or bucket_ahead is none => @choose_chore(edit mess, furniture)
     :seeking_bucket if @walker.has_arrived() and bucket_ahead is some(bucket) => {
       @dunk_at = furniture.place_of(bucket)
       @begin(:rinsing(bucket))
     }
     :rinsing(bucket) => @swish(edit mess, furniture, bucket)
-    :climbing_out if @dunk == 0 => @choose_chore(mess, furniture)
+    :climbing_out if @dunk == 0 => @choose_chore(edit mess, furniture)
     else => {}
   }
 }
@@ -140,10 +147,15 @@ fn Mop.begin(edit self, chore: Chore) {
   (@chore, @chore_ticks) = (chore, 0)
 }
 
-// A mop that can't get to a bucket carries on with dirty strands.
-fn Mop.choose_chore(edit self, mess: Mess, furniture: Furniture) {
+// A mop that can't get to a bucket carries on with dirty strands, which its spell keeps damp.
+fn Mop.choose_chore(edit self, edit mess: Mess, furniture: Furniture) {
   if @scrubs_since_rinse < scrubs_per_rinse { return @seek_dirt(mess, furniture) }
-  route = @route_to_bucket(furniture) else return @seek_dirt(mess, furniture)
+  route = @route_to_bucket(furniture) else {
+    @seek_dirt(mess, furniture)
+    if mess.strands.sum(strand => strand.water) < parched * strand_count { mess.dampen(dew) }
+    return
+  }
+
   @begin(:seeking_bucket)
   @walker.set_out(route)
 }
