@@ -1,11 +1,12 @@
 import shading { vec2 }
-import test_tabs { css, open_tab, wait }
+import test_tabs { BrowserTab, TestColor, css, open_tab, wait }
 import ./looking {
   average, color_at, colors_around, drag, edges_below, is_bare_tile, is_blue, is_cushion, is_ginger,
   is_jam, is_orange, is_pale_blue, is_soot, is_violet, is_wood, is_yellow, open_kitchen, point_at,
   skip, spoonfuls, twin_after,
 }
 import ./rules/patches
+import ./visiting
 import ./world/kitchen { Kitchen }
 
 with test_tabs
@@ -367,6 +368,43 @@ test "during a pause, a bucket slops just if it's hurried, on any screen" {
   set_time_limit(20m)
   (frame_rate, is_hurried) = (each(240, 20), each(true, false))
   expect slops_while_paused(frame_rate, if is_hurried { 720 } else { 240 }) == is_hurried
+}
+
+// Drags a bucket along the near edge of the floor, with one move in each frame.
+fn drag_steadily(tab: BrowserTab, from: F32, to: F32, cells_per_second: Int, frame_rate: Int) {
+  (stride, length) = (F32(cells_per_second) / F32(frame_rate), (to - from).abs())
+  tab.set_gpu_drawing(false)
+  tab.set_frame_rate(frame_rate)
+  point_at(tab, vec2(from, 190))
+  tab.pointer_down()
+  for frame in 1..=(length / stride).ceil().to_int_clamped(1, 1000) {
+    point_at(tab, vec2(from, 190).mix(vec2(to, 190), min(F32(frame) * stride / length, 1)))
+    wait(1s / frame_rate)
+  }
+
+  tab.pointer_up()
+  tab.set_frame_rate(10)
+  skip(tab, 400ms)
+  expect is_pale_blue(color_at(tab, to - 5, 175))
+}
+
+fn near_edge(tab: BrowserTab) -> List<TestColor> {
+  List.filled_by(12, k => color_at(tab, 160 + F32(k) * 4, 190))
+}
+
+test "a steady drag slops nothing at 360 or 400 cells a second, and slops at 450, on a slow screen" {
+  set_time_limit(30m)
+  (frame_rate, tab) = (each(30, 10), open_kitchen())
+  tab.set_gpu_drawing(false)
+  visiting.choose(tab, :morning)
+  drag(tab, vec2(90, 190), vec2(90, 190))
+  skip(tab, 300ms)
+  dry = near_edge(tab)
+  drag_steadily(tab, 90, 360, 360, frame_rate)
+  drag_steadily(tab, 360, 90, 400, frame_rate)
+  expect near_edge(tab) == dry
+  drag_steadily(tab, 90, 360, 450, frame_rate)
+  expect near_edge(tab) != dry
 }
 
 test "a flick within one frame leaves puddles on its way, and a tap straight after still works" {
