@@ -9,6 +9,7 @@ import ../world/furniture { Kind }
 import ../world/hand { Gesture }
 import ../world/jobs { Job }
 import ../world/kitchen { Kitchen }
+import ./frames { Frames }
 import ./record
 import ./report { Report }
 import ./stars
@@ -124,19 +125,14 @@ task play {
 
 fn play_while_gpu_lasts(edit kitchen: Kitchen, this_job: Job?, canvas: HTMLCanvasElement) {
   this_gpu = @status
-  var grain = Grain(), ticks_due = 0.25, report_due = 0.0
-  var last_frame = await Window.next_frame()
+  var grain = Grain(), report_due = 0.0
+  var frames = Frames(await Window.next_frame())
   loop {
     now = await Window.next_frame()
     if @status != this_gpu { return }
 
-    // A hidden tab gets no frames, so the gap is limited.
     speed = if @is_list_up { 0.0 } else { @pace.speed }
-    ticks_due += min(now - last_frame, 100.0) / 1000.0 * ticks_per_second * speed
-    last_frame = now
-    for gesture in replace(edit @gestures, []) { kitchen.make(gesture) }
-    while ticks_due >= 1.0 {
-      ticks_due -= 1.0
+    for _ in 0..frames.next(now, speed, replace(edit @gestures, []), edit kitchen) {
       if @pace is :paused {
         kitchen.carry()
       } else {
