@@ -8,6 +8,7 @@ You can't steer the mop. In free play you have three buckets and eight chairs, a
 - The mop rinses after every second patch, in the nearest bucket that it can reach, counting any detour. A bucket slowly settles and refills, and slops over if you hurry it. Chairs fence the mop in or out, and stop rolling jars.
 - **Keys:** C and B choose a chair or a bucket, P pauses, H hurries, S skips to a job's inspection, J lists the jobs and D shows the dirt. While the kitchen has the focus, the arrows move your hand, and Enter picks up or sets down. Enter twice on a chair puts it away.
 - Where pieces overlap in the picture, a press or Enter goes to the one that's drawn on top there, to within three cells. The gaps in a chair's back count as the chair. A press that just misses them all takes the nearest.
+- On any screen of 10 frames a second or more, a steady drag slops nothing at 400 cells in each of the game's seconds or slower, and slops at 450 or faster. A tile is 30 cells wide.
 - A bucket that's let go before it has caught up with your hand goes on, and slops just as if you'd held still there. That takes a moment, unless you press again, when it goes the rest of its way at once. It ends on the nearest free spot as it arrives, or if there's none near, on the last one that it passed. A touch that's interrupted leaves a piece where it had got to.
 - The mop keeps to its choice unless it's blocked or its bucket is moved, so a new spill or a nearer bucket waits for the next trip.
 - A mop that can reach no bucket goes on smearing dirt about. Whenever it has all but dried out, it gains some clean water, and no dirt comes or goes with that.
@@ -64,7 +65,7 @@ What's proved below holds in free play and in every job. The proofs don't rule o
 - Nothing slops but the bucket that's in your hand or that you've just let go, and only while it's moving fast.
 - Every 15 ticks, a hundredth of the dirt in each bucket's water sinks as silt, rounded down. The bucket also gains a 350th of a bucketful, up to the brim.
 
-Which cells a jar, a puddle, a strand or a slop reaches is only tested. So is that every strand does wipe, that a mop with no bucket keeps moving, that a hurried bucket does slop, and that letting go of it slops as much as holding still.
+Which cells a jar, a puddle, a strand or a slop reaches is only tested. So is that every strand does wipe, that a mop with no bucket keeps moving, that a hurried bucket does slop and a gentle one doesn't, at 10 to 240 frames a second, and that letting go of it slops as much as holding still.
 
 **A strand soaks up from a wetter floor, and gives to a drier one.** It's proved that whenever they touch, neither water nor dirt goes the other way, and the drier never ends up the wetter. Some water moves unless they're nearly even, and it takes its share of each kind of dirt, apart from some that clings. A strand counts as wetter near its root, where it's squeezed. How much it's squeezed, and how hard each kind clings, are only tested.
 

@@ -20,14 +20,16 @@ fn lost_to_drag(pace: Int, setting: Setting) -> Int {
   report_gap = 1000.0 / F64(setting.reports else setting.frame_rate)
   for frame in 0..2 * setting.frame_rate {
     now = F64(frame) * 1000.0 / F64(setting.frame_rate)
+    var times = List<F64>()
     while gone < length and F64(reported + 1) * report_gap <= now + 0.001 {
       reported += 1
       gone = min(F32(F64(reported * pace) * report_gap / 1000.0 * setting.speed), length)
       gestures.push(:point(start + vec2(gone, 0)))
+      times.push(F64(reported) * report_gap)
       if gone == length { gestures.push(:release) }
     }
 
-    for _ in 0..frames.next(now, setting.speed, replace(edit gestures, []), edit kitchen) {
+    for _ in 0..frames.next(now, setting.speed, replace(edit gestures, []), times, edit kitchen) {
       kitchen.carry()
     }
   }
@@ -85,7 +87,7 @@ test "at 60 frames a second, a bucket slops in just the frames in which it goes 
     (now, water) = (F64(k + 1) * 1000.0 / 60.0, copy kitchen.mess.buckets[0].water)
     hand.x = (hand.x + F32(jerk else 0)).clamp(20, 150)
     gestures: List<Gesture> = if jerk is none { [] } else { [:point(hand)] }
-    expect frames.next(now, 1.0, gestures, edit kitchen) == 1
+    expect frames.next(now, 1.0, gestures, gestures.map(_ => now), edit kitchen) == 1
     kitchen.carry()
     stride = (hand - bucket) * 0.35
     bucket += stride

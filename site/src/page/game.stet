@@ -2,6 +2,7 @@
 import browser
 import gpu
 import graphics
+import shading { Vec2 }
 import ../picture/grain { Grain }
 import ../picture/scene
 import ../world/clock { ticks_per_second }
@@ -49,6 +50,7 @@ pub var can_skip = false
 
 var screen: HTMLCanvasElement? = none
 var gestures: List<Gesture> = []
+var move_times: List<F64> = []
 var games_begun = 0
 
 // It's none in free play.
@@ -59,6 +61,11 @@ pub fn show_on(canvas: HTMLCanvasElement) { @screen = canvas }
 pub fn make(gesture: Gesture) {
   if @pace is :skipping and gesture is :press(_) | :toggle(_) { return }
   if @status is :ready(_) { @gestures.push(gesture) }
+}
+
+pub fn point(at: Vec2, time: F64) {
+  make(:point(at))
+  if @status is :ready(_) { @move_times.push(time) }
 }
 
 pub fn choose(kind: Kind) { @chosen = kind }
@@ -132,7 +139,8 @@ fn play_while_gpu_lasts(edit kitchen: Kitchen, this_job: Job?, canvas: HTMLCanva
     if @status != this_gpu { return }
 
     speed = if @is_list_up { 0.0 } else { @pace.speed }
-    for _ in 0..frames.next(now, speed, replace(edit @gestures, []), edit kitchen) {
+    (made, times) = (replace(edit @gestures, []), replace(edit @move_times, []))
+    for _ in 0..frames.next(now, speed, made, times, edit kitchen) {
       if @pace is :paused {
         kitchen.carry()
       } else {

@@ -19,13 +19,13 @@ pub view Room() {
   // There's only one hand, so a second finger is ignored while the first is down.
   var pointer_id: Int? = none
 
-  fn point(at: Vec2) {
+  fn point(at: Vec2, time: F64) {
     @hand_at = at
-    game.make(:point(at))
+    game.point(at, time)
   }
 
   fn follow(event: PointerEvent) {
-    if (@pointer_id else event.id) == event.id { point(place_of(event)) }
+    if (@pointer_id else event.id) == event.id { point(place_of(event), event.time_stamp) }
   }
 
   fn press(event: PointerEvent) {
@@ -47,12 +47,12 @@ pub view Room() {
     game.make(:leave)
   }
 
-  fn nudge(x: F32, y: F32) {
-    point(tiles.keep_inside(@hand_at + vec2(x, y) * key_stride, 5))
+  fn nudge(event: KeyEvent, x: F32, y: F32) {
+    point(tiles.keep_inside(@hand_at + vec2(x, y) * key_stride, 5), event.time_stamp)
   }
 
   fn grab_or_drop() {
-    point(@hand_at)
+    game.make(:point(@hand_at))
     game.make(:toggle(game.chosen))
   }
 
@@ -67,10 +67,10 @@ pub view Room() {
     on.pointerup={release(event)}
     on.pointercancel={leave(event)}
     on.pointerleave={leave(event)}
-    on.keydown.left.prevent={nudge(-1, 0)}
-    on.keydown.right.prevent={nudge(1, 0)}
-    on.keydown.up.prevent={nudge(0, -1)}
-    on.keydown.down.prevent={nudge(0, 1)}
+    on.keydown.left.prevent={nudge(event, -1, 0)}
+    on.keydown.right.prevent={nudge(event, 1, 0)}
+    on.keydown.up.prevent={nudge(event, 0, -1)}
+    on.keydown.down.prevent={nudge(event, 0, 1)}
     on.keydown.enter={if not event.repeat { grab_or_drop() }}
   ></canvas>
 }
