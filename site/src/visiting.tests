@@ -20,6 +20,17 @@ pub fn open_small() -> BrowserTab {
   tab
 }
 
+// It has a touch screen.
+pub fn open_with_every_job(width: Int, height: Int) -> BrowserTab {
+  tab = small_tab()
+  tab.add_touch_screen()
+  tab.resize(width, height)
+  for job in Job.all { tab.store(:local, "tireless-mop-stars-{job.name}", "1") }
+  tab.visit("/")
+  wait(300ms)
+  tab
+}
+
 pub fn press_at(tab: BrowserTab, point: Vec2) {
   tab.point_at(css("canvas"), F64(point.x + 10) / 2.0, F64(point.y + 92) / 2.0)
   tab.pointer_down()

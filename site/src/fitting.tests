@@ -1,0 +1,64 @@
+// The page in windows of every shape.
+import shading { vec2 }
+import test_tabs { BoundingBox, BrowserTab, css, wait }
+import ./picture/camera
+import ./rules/tiles
+import ./visiting { choose, open_with_every_job }
+import ./world/jobs { Job }
+
+with test_tabs
+
+fn is_inside(box: BoundingBox, width: Int, height: Int) -> Bool {
+  0.0 <= box.x <= F64(width) - box.width and 0.0 <= box.y <= F64(height) - box.height
+}
+
+// Where the 91 tiles are in the window.
+fn floor_box(tab: BrowserTab) -> BoundingBox {
+  canvas = tab.bounding_box(css("canvas"))
+  shown = camera.fitting(vec2(F32(canvas.width), F32(canvas.height)))
+  scale = canvas.width / F64(shown.size.x)
+  BoundingBox {
+    x: canvas.x - F64(shown.top_left.x) * scale,
+    y: canvas.y - F64(shown.top_left.y) * scale,
+    width: F64(tiles.width) * scale,
+    height: F64(tiles.height) * scale,
+  }
+}
+
+// The kitchen is the floor and ten cells on each side of it.
+fn expect_in_view(tab: BrowserTab, width: Int, height: Int) {
+  floor = floor_box(tab)
+  expect floor.width * 410.0 / 390.0 >= 200.0 and is_inside(floor, width, height)
+  expect height < 553 or is_inside(tab.bounding_box("Begin"), width, height)
+  expect not tab.overflows_horizontally(css("html, aside"))
+}
+
+fn start_over(tab: BrowserTab) {
+  tab.click("Start over")
+  wait(300ms)
+}
+
+test "on a short phone or in a square window, a job opens with the floor and Begin in view" {
+  set_time_limit(20m)
+  (width, height) = each((375, 553), (320, 568), (960, 1000))
+  tab = open_with_every_job(width, height)
+  for job in [Job.morning, :feast] {
+    choose(tab, job)
+    expect_in_view(tab, width, height)
+    start_over(tab)
+    expect_in_view(tab, width, height)
+  }
+}
+
+test "at a high zoom a job opens with the floor in view, and Begin can be scrolled to" {
+  set_time_limit(20m)
+  (width, height) = each((320, 256), (426, 240))
+  tab = open_with_every_job(width, height)
+  choose(tab, :morning)
+  expect_in_view(tab, width, height)
+
+  // A finger on the kitchen can't scroll, so some of the panel has to show.
+  expect tab.bounding_box(css("aside")).y <= F64(height) - 48.0
+  tab.scroll_by(css("aside"), 0.0, tab.bounding_box("Begin").y - 100.0)
+  expect is_inside(tab.bounding_box("Begin"), width, height)
+}
