@@ -62,3 +62,55 @@ test "at a high zoom a job opens with the floor in view, and Begin can be scroll
   tab.scroll_by(css("aside"), 0.0, tab.bounding_box("Begin").y - 100.0)
   expect is_inside(tab.bounding_box("Begin"), width, height)
 }
+
+// These include the smallest window, and each side of the sizes at which the layout changes.
+const widths = [320, 375, 544, 545, 553, 700, 1000]
+const heights = [240, 400, 552, 553, 700, 1000]
+
+test "in any window, the job with the most to say opens with the floor and Begin in view" {
+  set_time_limit(30m)
+  tab = open_with_every_job(320, 240)
+  choose(tab, :feast)
+  for width in widths {
+    for height in heights {
+      tab.resize(width, height)
+      start_over(tab)
+      expect_in_view(tab, width, height)
+    }
+  }
+}
+
+fn lose_job(tab: BrowserTab) {
+  tab.press("s")
+  expect test_tabs.becomes_true(2s, () => tab.is_visible("Try again"))
+  tab.scroll_by(css(".verdict"), 0.0, 40.0)
+}
+
+test "however a job is opened, and however far the page was scrolled, the floor is in view" {
+  set_time_limit(30m)
+  (width, height) = each((320, 553), (426, 240), (700, 553))
+  tab = open_with_every_job(width, height)
+  tab.focus("Start over")
+  for key in ["j", "enter"] { tab.press(key) }
+  wait(300ms)
+  expect_in_view(tab, width, height)
+
+  tab.focus("Start over")
+  tab.press("j")
+  wait(600ms)
+  tab.click(Job.cooks_place.label)
+  wait(600ms)
+  expect_in_view(tab, width, height)
+
+  tab.click("Begin")
+  tab.press_in("Start over", "enter")
+  wait(300ms)
+  expect_in_view(tab, width, height)
+  for button in ["Try again", "Next job"] {
+    lose_job(tab)
+    wait(600ms)
+    tab.click(button)
+    wait(300ms)
+    expect_in_view(tab, width, height)
+  }
+}
