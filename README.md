@@ -37,6 +37,7 @@ The first job is open, and a star opens the next. Each has its own spills, furni
 
 - The kitchen waits while the list is up, and then goes on at the pace that it had. Choosing a job or Free play begins it afresh, and Start over sets the same one up again.
 - A job opens paused, so that you can arrange things. Begin starts the clock, and so does anything else that ends a pause, such as P or H. Jobs never count toward Best.
+- In any window of 320 by 240 or more, the kitchen is at least 200 pixels wide, and a job opens with the whole floor in view, however it's opened. So is Begin, if the window is at least 553 high. Where the panel is under the kitchen, a job may shrink the kitchen for that, and puts the title at the foot of the page.
 - Whenever one of the first three jobs opens, Bucket is chosen for you, and for the last three, Chair. Going to free play leaves your choice as it was.
 - **Skip** is there from when a job opens until the cook has come, and works at any pace, even before Begin. It plays out the rest of the job in a few seconds, so she comes just when she would have, and gives the verdict that you'd have got by waiting. Then the mop goes on at the ordinary pace. S does nothing while the list is up.
 - Skip first lets go of the piece in your hand, so a hurried bucket still slops. A chair that you've picked up and not moved stays where it is, and isn't put away. Until she comes, Pause, Hurry and a press on the floor do nothing. The skip waits while the list is up, and you can still leave the job.

@@ -61,6 +61,11 @@ aside > footer button.small { padding-inline: 8px 6px; }
 .dirt-blue_paint { --dirt: #1f8ce4; }
 .dirt-yellow_paint { --dirt: #f7d618; }
 
-@media (max-aspect-ratio: 1) {
-  main { grid-template: 78vw auto / minmax(0, 1fr); min-height: 100dvh; }
+/* The panel goes under the kitchen, and keeps enough of the window for a finger to scroll by. In a
+   job it keeps enough to show Begin, unless the kitchen would then be too small to play in. */
+@media (max-aspect-ratio: 1), (width < 545px) {
+  main { --kept: 64px; grid-template: min(78vw, max(100dvh - var(--kept), 176px)) auto / minmax(0, 1fr); min-height: 100dvh; }
+  main:has(.job) { --kept: 352px; }
+  aside:has(.job) { gap: 10px; padding-top: 12px; }
+  aside:has(.job) > header { order: 1; }
 }

@@ -10,7 +10,7 @@ import ./page/room { Room }
 view Page() {
   <main class="dark" on.keydown={controls.press_key(event)}>
     <Room/>
-    <aside>
+    <aside id="panel">
       <header>
         <h1>"The Tireless Mop"</h1>
         <p>

@@ -51,7 +51,7 @@ pub var can_skip = false
 var screen: HTMLCanvasElement? = none
 var gestures: List<Gesture> = []
 var move_times: List<F64> = []
-var games_begun = 0
+pub var games_begun = 0
 
 // It's none in free play.
 var job: Job? = none

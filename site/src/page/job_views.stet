@@ -78,12 +78,21 @@ pub view JobBoard(job: Job, report: Report) {
 }
 
 view Begin() {
+  // Taking the focus scrolls to this button. If there's no room for both, the floor comes first.
+  task show_floor {
+    restart on game.games_begun
+
+    Window.scroll("panel", 0, 0)
+    Window.scroll_into_view("begin")
+    Window.scroll("html", 0, 0)
+  }
+
   fn begin() {
     game.toggle_pace(:paused)
     Window.focus("room")
   }
 
-  <button class="primary" autofocus on.click={begin()}>"Begin"</button>
+  <button id="begin" class="primary" autofocus on.click={begin()}>"Begin"</button>
 }
 
 // This leaves the focus alone, or an Enter that was meant for a chair could dismiss it.
