@@ -1,28 +1,12 @@
 // The page in windows of every shape.
-import shading { vec2 }
 import test_tabs { BoundingBox, BrowserTab, css, wait }
-import ./picture/camera
-import ./rules/tiles
-import ./visiting { choose, open_with_every_job }
+import ./visiting { choose, floor_box, open_with_every_job }
 import ./world/jobs { Job }
 
 with test_tabs
 
 fn is_inside(box: BoundingBox, width: Int, height: Int) -> Bool {
   0.0 <= box.x <= F64(width) - box.width and 0.0 <= box.y <= F64(height) - box.height
-}
-
-// Where the 91 tiles are in the window.
-fn floor_box(tab: BrowserTab) -> BoundingBox {
-  canvas = tab.bounding_box(css("canvas"))
-  shown = camera.fitting(vec2(F32(canvas.width), F32(canvas.height)))
-  scale = canvas.width / F64(shown.size.x)
-  BoundingBox {
-    x: canvas.x - F64(shown.top_left.x) * scale,
-    y: canvas.y - F64(shown.top_left.y) * scale,
-    width: F64(tiles.width) * scale,
-    height: F64(tiles.height) * scale,
-  }
 }
 
 // The kitchen is the floor and ten cells on each side of it.

@@ -1,6 +1,8 @@
 // Helpers for the tests that choose a job on the page, and read what it says of one.
-import shading { Vec2 }
-import test_tabs { BrowserTab, css, open_blank_tab, wait }
+import shading { Vec2, vec2 }
+import test_tabs { BoundingBox, BrowserTab, css, open_blank_tab, wait }
+import ./picture/camera
+import ./rules/tiles
 import ./world/jobs { Job }
 
 // Long games are far quicker in a tiny window with nothing drawn. It has two cells to a pixel.
@@ -29,6 +31,19 @@ pub fn open_with_every_job(width: Int, height: Int) -> BrowserTab {
   tab.visit("/")
   wait(300ms)
   tab
+}
+
+// Where the 91 tiles are in the window.
+pub fn floor_box(tab: BrowserTab) -> BoundingBox {
+  canvas = tab.bounding_box(css("canvas"))
+  shown = camera.fitting(vec2(F32(canvas.width), F32(canvas.height)))
+  scale = canvas.width / F64(shown.size.x)
+  BoundingBox {
+    x: canvas.x - F64(shown.top_left.x) * scale,
+    y: canvas.y - F64(shown.top_left.y) * scale,
+    width: F64(tiles.width) * scale,
+    height: F64(tiles.height) * scale,
+  }
 }
 
 pub fn press_at(tab: BrowserTab, point: Vec2) {
