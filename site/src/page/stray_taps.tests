@@ -144,3 +144,69 @@ test "two quick clicks on Pause stop the game and set it going again" {
     expect tab.attribute("Pause", "aria-pressed") == is_paused
   }
 }
+
+// All that a stray press could change.
+fn state(tab: BrowserTab) -> List<Text> {
+  tab.texts(css("h2, .cook, .supplies button, [aria-pressed=true], :checked, details[open] li"))
+}
+
+// Each of these is in view after the one before it, and is covered, moved or removed by its press.
+const tour: List<Text> = [
+  "Jobs", "Close", "Jobs", "The Cook's Place", "Begin", "Start over", "Skip", "Try again", "Skip",
+  "Next job", "Skip", "Free play",
+]
+
+test "just after any button has gone from under a press, nothing within 20 pixels of it answers" {
+  set_time_limit(30m)
+  (width, height, by_finger) = each((320, 568, true), (375, 553, false), (667, 331, false))
+  tab = open_with_every_job(width, height)
+  for button in tour {
+    tab.focus(button)
+    first = spot_in(tab.bounding_box(button))
+    if by_finger { tap(tab, first) } else { click(tab, first) }
+    wait(300ms)
+    before = state(tab)
+    for (x, y) in [(0.0, 0.0), (19.0, 0.0), (0.0, -19.0), (-13.0, 13.0)] {
+      second = Spot { x: first.x + x, y: (first.y + y).clamp(1.0, F64(height) - 1.0) }
+      if by_finger { tap(tab, second) } else { click(tab, second) }
+      expect state(tab) == before
+    }
+
+    wait(400ms)
+    expect state(tab) == before
+  }
+}
+
+type Sequel = too_soon | later | farther | by_key
+
+test "a press works once half a second is up, and at once if it's farther off or by a key" {
+  set_time_limit(20m)
+  (tab, sequel) = (open_with_every_job(545, 400), each(Sequel.all))
+  tab.click("Jobs")
+  wait(600ms)
+  first = spot_in(tab.bounding_box("The Cook's Place"), across: 0.25)
+  click(tab, first)
+  wait(if sequel is :later { 510ms } else if sequel is :too_soon { 490ms } else { 200ms })
+  if sequel is :by_key {
+    tab.press_in(css("canvas"), "enter")
+  } else {
+    click(tab, Spot { ..first, x: first.x + (if sequel is :farther { 21.0 } else { 0.0 }) })
+  }
+
+  wait(300ms)
+  expect tab.is_visible(if sequel is :too_soon { "Chair (3 left)" } else { "Chair (2 left)" })
+}
+
+test "a button that has moved still takes a quick second press, and so does a still one's neighbor" {
+  set_time_limit(10m)
+  tab = open_with_every_job(700, 1000)
+  choose(tab, :morning)
+  before = tab.bounding_box("Pause")
+  click(tab, spot_in(before, down: 0.1))
+  moved = tab.bounding_box("Pause")
+  expect moved.y < before.y and tab.attribute("Pause", "aria-pressed") == "false"
+  click(tab, spot_in(moved, across: 0.95, down: 0.9))
+  expect tab.attribute("Pause", "aria-pressed") == "true"
+  click(tab, spot_in(tab.bounding_box("Hurry"), across: 0.05, down: 0.9))
+  expect tab.attribute("Hurry", "aria-pressed") == "true"
+}
