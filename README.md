@@ -7,6 +7,7 @@ You can't steer the mop. In free play you have three buckets and eight chairs, a
 - **Tap the floor** to set down a chair or a bucket, **drag** either to move it, and **tap a chair** to put it away.
 - The mop rinses after every second patch, in the nearest bucket that it can reach, counting any detour. A bucket slowly settles and refills, and slops over if you hurry it. Chairs fence the mop in or out, and stop rolling jars.
 - **Keys:** C and B choose a chair or a bucket, P pauses, H hurries, S skips to a job's inspection, J lists the jobs and D shows the dirt. While the kitchen has the focus, the arrows move your hand, and Enter picks up or sets down. Enter twice on a chair puts it away.
+- **A stray second tap does nothing.** For half a second after the button that you last pressed is covered, moved or removed, a tap or click within 20 pixels of that press is ignored, unless it's on that same button. Each such change starts the half second again, as when the cook comes after Skip. Keys, and presses elsewhere, work at once.
 - Where pieces overlap in the picture, a press or Enter goes to the one that's drawn on top there, to within three cells. The gaps in a chair's back count as the chair. A press that just misses them all takes the nearest.
 - On any screen of 10 frames a second or more, a steady drag slops nothing at 400 cells in each of the game's seconds or slower, and slops at 450 or faster. A tile is 30 cells wide.
 - A bucket that's let go before it has caught up with your hand goes on, and slops just as if you'd held still there. That takes a moment, unless you press again, when it goes the rest of its way at once. It ends on the nearest free spot as it arrives, or if there's none near, on the last one that it passed. A touch that's interrupted leaves a piece where it had got to.
@@ -20,7 +21,7 @@ It's written in Stet, and needs a browser that has WebGPU.
 
     stet run      # serves it at http://127.0.0.1:8080
     stet prove    # proves the claims
-    stet test     # takes up to twenty minutes, since the page's tests draw in software
+    stet test     # takes about half an hour, since the page's tests draw in software
 
 ## Jobs
 
@@ -104,6 +105,8 @@ That a clean bucket helps, when the mop rinses, and which bucket it goes to are 
 
 How the puddles, the jars and the cat move, where the furniture may stand, which piece your hand takes, how many pieces you may set down, and how free play's run is timed are only tested.
 
+Stray taps, and what's in view as a job opens, are only tested, in windows from 320 by 240 up. That a tap counts as stray though a busy page hears of it late has only been tried by hand.
+
 The page's tests read the panel, and look in the picture for the mop, the furniture, the cat, the jars, each kind of dirt, the streaks, the night, the marks on tiles and the cook. The sparks, the ring under your hand and most of the scenery have only been looked at. The page has been run only on Chromium's software GPU.
 
 In a tight cluster of chairs, a jar may overlap one a little. The tips of the strands may reach just past a fence.
@@ -117,6 +120,6 @@ It's in site/src.
 - **rules/** has the water, the dirt, the routes and the cook's verdict, in whole numbers. Start with mess.stet.
 - **world/** moves the mop, the puddles, the cat and the rest, and its claims tie those rules to the game. Start with kitchen.stet. The jobs are in jobs.stet.
 - **picture/** draws them. Start with scene.stet. There are no images.
-- **page/** has the loop, the input, the panel, the list of jobs, and the saving of the best time and the stars.
+- **page/** has the loop and its timing, the input, the panel, the list of jobs, and the saving of the best time and the stars.
 
 The panel uses Stet's look, icons, data table, dialog, tooltips and shortcuts. It leaves out toasts, because the news changes every second or two, and they'd pile up over the page. The list of jobs is six buttons in a fixed order, and so is a plain list and not a data table. The best time and the stars are kept with plain `Storage`, since a `storage.slot` would keep a copy of unreadable text too.

@@ -45,7 +45,7 @@ h1 { margin: 0 0 6px; font-size: 29px; color: #f6d68c; }
 button[aria-pressed="true"] { color: #261b16; background: #f6d68c; }
 details ul { margin: 6px 0 0; padding-inline-start: 18px; font-size: 13px; color: var(--muted-foreground); }
 
-/* These keep to one row, or a second tap on Skip could land on Start over as Begin goes. */
+/* These keep to one row wherever there's room. */
 aside > footer.row { --gap: 4px; }
 aside > footer button.small { padding-inline: 8px 6px; }
 

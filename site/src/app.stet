@@ -1,4 +1,5 @@
 // The page: the kitchen, and a panel beside it.
+import browser
 import widgets/tooltips
 import ./page/controls { Pace, Supplies, Toolbar }
 import ./page/game
@@ -6,9 +7,10 @@ import ./page/job_views { JobBoard, JobList }
 import ./page/panel { Advice, Books, News, Scoreboard }
 import ./page/record
 import ./page/room { Room }
+import ./page/stray_taps
 
 view Page() {
-  <main class="dark" on.keydown={controls.press_key(event)}>
+  <main class="dark" on.mount={stray_taps.guard(element)} on.keydown={controls.press_key(event)}>
     <Room/>
     <aside id="panel">
       <header>

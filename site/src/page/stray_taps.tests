@@ -4,9 +4,6 @@ import ../world/jobs { Job }
 
 with test_tabs
 
-// A place in the window, in pixels.
-data Spot { x: F64, y: F64 }
-
 // `across` and `down` are shares of the box's size.
 fn spot_in(box: BoundingBox, across: F64 = 0.5, down: F64 = 0.5) -> Spot {
   Spot { x: box.x + box.width * across, y: box.y + box.height * down }
@@ -209,4 +206,17 @@ test "a button that has moved still takes a quick second press, and so does a st
   expect tab.attribute("Pause", "aria-pressed") == "true"
   click(tab, spot_in(tab.bounding_box("Hurry"), across: 0.05, down: 0.9))
   expect tab.attribute("Hurry", "aria-pressed") == "true"
+}
+
+test "a finger that lands 25 pixels from its last tap works the button that has just come there" {
+  set_time_limit(10m)
+  tab = open_with_every_job(412, 800)
+  tab.tap("Jobs")
+  wait(600ms)
+  first = spot_in(tab.bounding_box("The Midnight Feast"))
+  tap(tab, first)
+  wait(300ms)
+  expect tab.is_visible("Begin")
+  tap(tab, Spot { ..first, y: first.y + 25.0 })
+  expect not tab.is_visible("Begin")
 }
