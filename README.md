@@ -11,7 +11,7 @@ You can't steer the mop. In free play you have three buckets and eight chairs, a
 - Where pieces overlap in the picture, a press or Enter goes to the one that's drawn on top there, to within three cells. The gaps in a chair's back count as the chair. A press that just misses them all takes the nearest.
 - On any screen of 10 frames a second or more, a steady drag slops nothing at 400 cells in each of the game's seconds or slower, and slops at 450 or faster. A tile is 30 cells wide.
 - A bucket that's let go before it has caught up with your hand goes on, and slops just as if you'd held still there. That takes a moment, unless you press again, when it goes the rest of its way at once. It ends on the nearest free spot as it arrives, or if there's none near, on the last one that it passed. A touch that's interrupted leaves a piece where it had got to.
-- The mop keeps to its choice unless it's blocked or its bucket is moved, so a new spill or a nearer bucket waits for the next trip.
+- The mop keeps to its choice unless it's blocked or its bucket is moved, so a new spill or a nearer bucket waits for the next trip. But a bucket that's set down beside the spot that it's heading for may take over that rinse.
 - A mop that can reach no bucket goes on smearing dirt about. Whenever it has all but dried out, it gains some clean water, and no dirt comes or goes with that.
 - Furniture can be moved during a pause, and a hurried bucket slops then too.
 - **Show dirt** frames the tiles that were dirty at the last count, which is made once in each of the game's seconds. It stays as you set it from one game to the next, and is off when the page opens.

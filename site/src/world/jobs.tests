@@ -1,6 +1,7 @@
 import ../rules/accounts
 import ../rules/inspection { Inspection, judge }
 import ../rules/wash { Dirt }
+import ./hand { Gesture }
 import ./playing { Move, drag, play, tap }
 
 fn winning_play(job: Job) -> List<Move> {
@@ -50,6 +51,20 @@ fn verdict_on(job: Job, moves: [Move]) -> Inspection {
 test "each job earns no star when it's left alone" {
   set_time_limit(10m)
   expect verdict_on(each(Job.all), []).stars == 0
+}
+
+test "left alone, the first three jobs end with 55, 58 and 42 tiles, and the rest are lost early" {
+  set_time_limit(10m)
+  expect Job.all[..3].map(job => verdict_on(job, []).clean_tiles) == [55, 58, 42]
+  expect Job.all[3..].map(job => verdict_on(job, []).seconds) == [15, 42, 11]
+}
+
+test "a new bucket beside the spot that the mop is heading for takes over that rinse" {
+  var kitchen = Job.foul_water.set_up()
+  while kitchen.mop.chore is not :seeking_bucket { kitchen.step() }
+  for gesture in [Gesture.point(vec2(235, 99)), :press(:bucket), :release] { kitchen.make(gesture) }
+  while kitchen.mop.chore is :seeking_bucket { kitchen.step() }
+  expect kitchen.mop.chore == :rinsing(1)
 }
 
 test "each job earns three stars for moves that a person could make" {
