@@ -7,6 +7,7 @@ import ./looking {
 }
 import ./rules/patches
 import ./visiting
+import ./world/handling { bare_floor, ring_around_mop }
 import ./world/kitchen { Kitchen }
 
 with test_tabs
@@ -116,11 +117,7 @@ test "a mop that's fenced in leaves the paint alone, and at night the paint shin
   set_time_limit(40m)
   tab = open_kitchen()
   tab.set_gpu_drawing(false)
-  for k in 0..6 {
-    post = vec2(185, 135) + shading.direction(F32(k) * 1.047) * 38
-    drag(tab, vec2(100, 30), post)
-  }
-
+  for post in ring_around_mop { drag(tab, bare_floor, post) }
   tab.press("h")
   skip(tab, 50s)
   expect tab.is_visible("The mop can't reach a bucket!")

@@ -1,4 +1,5 @@
 import shading { Vec2, vec2 }
+import ../world/handling { make_all, pressing_at, pulling }
 import ../world/layout { Layout }
 
 const start: Vec2 = vec2(40, 190)
@@ -16,7 +17,7 @@ fn with_bucket() -> Kitchen {
 // let go as the drag ends.
 fn lost_to_drag(pace: Int, setting: Setting) -> Int {
   var kitchen = with_bucket(), frames = Frames(-setting.phase)
-  var gestures: List<Gesture> = [:point(start), :press(:chair)], reported = 0, gone: F32 = 0
+  var gestures = pressing_at(start), reported = 0, gone: F32 = 0
   report_gap = 1000.0 / F64(setting.reports else setting.frame_rate)
   for frame in 0..2 * setting.frame_rate {
     now = F64(frame) * 1000.0 / F64(setting.frame_rate)
@@ -80,7 +81,7 @@ test "at 60 frames a second, a bucket slops in just the frames in which it goes 
   jerks: [Jerk?; 30],
 ) {
   var kitchen = with_bucket(), frames = Frames(0.0), hand = start + vec2(50, 0)
-  for gesture in [Gesture.point(start), :press(:chair), :point(hand)] { kitchen.make(gesture) }
+  make_all(edit kitchen, pulling(start, hand))
   for _ in 0..60 { kitchen.carry() }
   var bucket = kitchen.furniture.place_of(0)
   for k, jerk in jerks {

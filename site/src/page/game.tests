@@ -2,7 +2,8 @@ import shading { Vec2, vec2 }
 import test_tabs { BrowserTab, css, wait }
 import ../looking { color_at, edges_below }
 import ../visiting { figures, listed, open_small, press_at, tap_at, verdict }
-import ../world/playing { Move, play, tap }
+import ../world/handling
+import ../world/playing { Move, play }
 import ./report { reason_for }
 
 with test_tabs
@@ -153,10 +154,7 @@ test "a skip of a whole job gives the verdict that waiting does" {
 test "a bucket that's in the hand is let go first, however far behind it is" {
   set_time_limit(20m)
   var twin = Job.morning.set_up()
-  for gesture in [Gesture.point(vec2(96, 120)), :press(:bucket), :point(vec2(344, 164)), :release] {
-    twin.make(gesture)
-  }
-
+  handling.make_all(edit twin, handling.dragging(vec2(96, 120), vec2(344, 164), kind: :bucket))
   play(edit twin, [])
   tab = open_small()
   arrange(tab, [])
@@ -182,11 +180,11 @@ test "a chair that has been picked up and not moved stays on the floor" {
 // These keep the longest job from being lost.
 fn guarding() -> List<Move> {
   [
-    tap(0, :chair, vec2(180, 56)),
-    tap(0, :chair, vec2(190, 90)),
-    tap(0, :chair, vec2(340, 136)),
-    tap(0, :bucket, vec2(80, 130)),
-    tap(0, :bucket, vec2(310, 120)),
+    Move.tap(0, :chair, vec2(180, 56)),
+    Move.tap(0, :chair, vec2(190, 90)),
+    Move.tap(0, :chair, vec2(340, 136)),
+    Move.tap(0, :bucket, vec2(80, 130)),
+    Move.tap(0, :bucket, vec2(310, 120)),
   ]
 }
 

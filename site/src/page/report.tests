@@ -1,25 +1,12 @@
-import shading { Vec2, direction, vec2 }
-import ../world/furniture { Kind }
-import ../world/hand { Gesture }
-
-fn tap(edit kitchen: Kitchen, at: Vec2, kind: Kind = :chair) {
-  for gesture in [Gesture.point(at), :press(kind), :release] { kitchen.make(gesture) }
-}
-
-fn post(k: Int) -> Vec2 { vec2(185, 135) + direction(F32(k) * 1.047) * 38 }
-
-fn set_post(edit kitchen: Kitchen, k: Int) {
-  for gesture in [Gesture.point(vec2(100, 30)), :press(:chair), :point(post(k)), :release] {
-    kitchen.make(gesture)
-  }
-}
+import shading { vec2 }
+import ../world/handling { bringing_chair_to, make_all, ring_around_mop, tapping_at }
 
 fn warns(kitchen: Kitchen) -> Bool { Report(kitchen).mop_news == "The mop can't reach a bucket!" }
 
 // The mop has scrubbed two patches inside a ring of chairs, and is due for a rinse.
 fn fenced_in() -> Kitchen {
   var kitchen = Kitchen(1)
-  for k in 0..6 { set_post(edit kitchen, k) }
+  for post in ring_around_mop { make_all(edit kitchen, bringing_chair_to(post)) }
   expect not warns(kitchen)
   for _ in 0..240 { kitchen.step() }
   expect warns(kitchen)
@@ -28,7 +15,7 @@ fn fenced_in() -> Kitchen {
 
 test "the warning that the mop can't reach a bucket goes when its fence does" {
   var kitchen = fenced_in()
-  for k in 0..6 { tap(edit kitchen, post(k) - vec2(0, 12)) }
+  for post in ring_around_mop { make_all(edit kitchen, tapping_at(post - vec2(0, 12))) }
   kitchen.step()
   expect kitchen.furniture.spare(:chair) == 6 and not warns(kitchen)
 }
@@ -36,14 +23,14 @@ test "the warning that the mop can't reach a bucket goes when its fence does" {
 test "the warning follows each change to the fence, even while the clock is stopped" {
   var kitchen = fenced_in()
   for _ in 0..each(0, 50, 100) { kitchen.step() }
-  k = each(0..6)
-  tap(edit kitchen, post(k) - vec2(0, 12))
+  post = each(ring_around_mop)
+  make_all(edit kitchen, tapping_at(post - vec2(0, 12)))
   expect not warns(kitchen)
-  set_post(edit kitchen, k)
+  make_all(edit kitchen, bringing_chair_to(post))
   expect warns(kitchen)
 
   // Another bucket outside the fence is no help.
-  tap(edit kitchen, vec2(300, 100), kind: :bucket)
+  make_all(edit kitchen, tapping_at(vec2(300, 100), kind: :bucket))
   expect kitchen.furniture.spare(:bucket) == 1 and warns(kitchen)
 }
 

@@ -1,4 +1,5 @@
 import ../rules/mess { bucket_capacity }
+import ./handling { dragging, pressing_at, tapping_at }
 import ./jobs { Job }
 
 const mop_at: Vec2 = vec2(300, 180)
@@ -8,7 +9,7 @@ type Trial { hand: Hand, furniture: Furniture, mess: Mess }
 // Begins with one piece at (50, 50).
 fn Trial.new(kind: Kind) -> Trial {
   var trial = Trial { hand: Hand(), furniture: Furniture(), mess: Mess() }
-  trial.make([:point(vec2(50, 50)), :press(kind), :release])
+  trial.make(tapping_at(vec2(50, 50), kind: kind))
   trial
 }
 
@@ -25,25 +26,25 @@ fn Trial.places(self) -> List<Vec2> { @furniture.pieces.map(piece => piece.at) }
 test "a tap on the floor sets a chair down, and a tap on the chair puts it away" {
   var trial = Trial(:chair)
   expect trial.places() == [vec2(50, 50)]
-  trial.make([:point(vec2(55, 30)), :press(:bucket), :point(vec2(56, 31)), :release])
+  trial.make(dragging(vec2(55, 30), vec2(56, 31), kind: :bucket))
   expect trial.places() == []
 }
 
 test "a tap on the top of a chair's back puts it away" {
   var trial = Trial(:chair)
-  trial.make([:point(vec2(50, 10)), :press(:chair), :release])
+  trial.make(tapping_at(vec2(50, 10)))
   expect trial.places() == []
 }
 
 test "a tap on the counter does nothing" {
   var trial = Trial(:chair)
-  trial.make([:point(vec2(200, -20)), :press(:chair), :release])
+  trial.make(tapping_at(vec2(200, -20)))
   expect trial.places() == [vec2(50, 50)]
 }
 
 test "a piece moves as far as the hand that drags it" {
   var trial = Trial(each(Kind.all))
-  trial.make([:point(vec2(55, 40)), :press(:chair), :point(vec2(155, 70)), :release])
+  trial.make(dragging(vec2(55, 40), vec2(155, 70)))
 
   // A bucket may take half a second to get there.
   if trial.furniture.pieces[0].kind() is :bucket { trial.make(List.filled(29, Gesture.leave)) }
@@ -99,11 +100,11 @@ test "the bucket that's hurried is the one that slops, and it slops along its ow
   hurried = each(0..3)
   var trial = Trial(:chair)
   for k in 0..3 {
-    trial.make([:point(vec2(100, F32(30 + k * 50))), :press(:bucket), :release])
+    trial.make(tapping_at(vec2(100, F32(30 + k * 50)), kind: :bucket))
   }
 
   row = 30 + hurried * 50
-  trial.make([:point(vec2(100, F32(row))), :press(:chair)])
+  trial.make(pressing_at(vec2(100, F32(row))))
   trial.make(List.filled_by(12, k => Gesture.point(vec2(F32(100 + k * 12), F32(row)))))
   on_path = trial.mess.floor[(row - 6) * tiles.width..(row + 6) * tiles.width]
   slopped = on_path.sum(cell => cell.water)
@@ -144,7 +145,7 @@ fn with_barrel() -> Trial {
 test "a tap, a drag and Enter twice on a barrel change nothing" {
   (kind, on_it) = (each(Kind.all), each(vec2(100, 110), vec2(100, 90), vec2(100, 65)))
   var trial = with_barrel()
-  trial.make([:point(on_it), :press(kind), :release])
+  trial.make(tapping_at(on_it, kind: kind))
   trial.make([:press(kind), :point(vec2(200, 100)), :release])
   trial.make([:point(on_it), :toggle(kind), :toggle(kind)])
   expect trial.furniture == with_barrel().furniture and trial.hand.grip is none
@@ -153,7 +154,7 @@ test "a tap, a drag and Enter twice on a barrel change nothing" {
 
 test "a chair that's dragged onto a barrel ends beside it" {
   var trial = with_barrel()
-  trial.make([:point(vec2(200, 100)), :press(:chair), :point(vec2(100, 100)), :release])
+  trial.make(dragging(vec2(200, 100), vec2(100, 100)))
   expect trial.places()[0] == vec2(100, 100)
   expect 30 <= (trial.places()[1] - vec2(100, 100)).length() < 31
 }
@@ -172,7 +173,7 @@ fn Trial.tap(edit self, at: Vec2, by_key: Bool) -> Int {
 test "a tap on a barrel's lid spares the chair behind it" {
   by_key = each(false, true)
   var trial = in_job(:corners)
-  trial.make([:point(vec2(340, 110)), :press(:chair), :point(vec2(285, 129)), :release])
+  trial.make(dragging(vec2(340, 110), vec2(285, 129)))
   expect trial.places().last() == vec2(285, 129)
   expect trial.tap(vec2(285, 132), by_key) == 1
   expect trial.tap(vec2(285, 117), by_key) == 2

@@ -1,43 +1,46 @@
 import ../rules/accounts
 import ../rules/inspection { Inspection, judge }
 import ../rules/wash { Dirt }
-import ./hand { Gesture }
-import ./playing { Move, drag, play, tap }
+import ./handling { make_all, tapping_at }
+import ./playing { Move, play }
 
 fn winning_play(job: Job) -> List<Move> {
   match job {
     :morning => [
-      tap(0, :bucket, vec2(95, 120)),
-      tap(0, :bucket, vec2(345, 165)),
-      drag(0, :bucket, vec2(195, 50), vec2(195, 95)),
+      Move.tap(0, :bucket, vec2(95, 120)),
+      Move.tap(0, :bucket, vec2(345, 165)),
+      Move.drag(0, :bucket, vec2(195, 50), vec2(195, 95)),
     ]
     :foul_water => [
-      tap(0, :bucket, vec2(200, 110)),
-      drag(0, :bucket, vec2(205, 85), vec2(375, 185)),
-      drag(45, :bucket, vec2(375, 185), vec2(60, 110)),
+      Move.tap(0, :bucket, vec2(200, 110)),
+      Move.drag(0, :bucket, vec2(205, 85), vec2(375, 185)),
+      Move.drag(45, :bucket, vec2(375, 185), vec2(60, 110)),
     ]
-    :delivery => [tap(0, :bucket, vec2(320, 110)), drag(0, :bucket, vec2(30, 185), vec2(75, 80))]
+    :delivery => [
+      Move.tap(0, :bucket, vec2(320, 110)),
+      Move.drag(0, :bucket, vec2(30, 185), vec2(75, 80)),
+    ]
     :cooks_place => [
-      tap(0, :bucket, vec2(70, 100)),
-      tap(0, :bucket, vec2(320, 100)),
-      tap(0, :chair, vec2(195, 20)),
-      tap(0, :chair, vec2(195, 55)),
-      tap(0, :chair, vec2(195, 90)),
+      Move.tap(0, :bucket, vec2(70, 100)),
+      Move.tap(0, :bucket, vec2(320, 100)),
+      Move.tap(0, :chair, vec2(195, 20)),
+      Move.tap(0, :chair, vec2(195, 55)),
+      Move.tap(0, :chair, vec2(195, 90)),
     ]
     :corners => [
-      tap(0, :bucket, vec2(260, 110)),
-      drag(0, :bucket, vec2(160, 40), vec2(40, 25)),
-      tap(0, :chair, vec2(335, 140)),
-      tap(0, :chair, vec2(60, 125)),
+      Move.tap(0, :bucket, vec2(260, 110)),
+      Move.drag(0, :bucket, vec2(160, 40), vec2(40, 25)),
+      Move.tap(0, :chair, vec2(335, 140)),
+      Move.tap(0, :chair, vec2(60, 125)),
     ]
     :feast => [
-      tap(0, :bucket, vec2(80, 130)),
-      tap(0, :bucket, vec2(310, 120)),
-      tap(0, :chair, vec2(180, 57)),
-      tap(0, :chair, vec2(190, 90)),
-      tap(0, :chair, vec2(340, 135)),
-      drag(0, :bucket, vec2(255, 130), vec2(240, 160)),
-      drag(100, :chair, vec2(340, 135), vec2(45, 140)),
+      Move.tap(0, :bucket, vec2(80, 130)),
+      Move.tap(0, :bucket, vec2(310, 120)),
+      Move.tap(0, :chair, vec2(180, 57)),
+      Move.tap(0, :chair, vec2(190, 90)),
+      Move.tap(0, :chair, vec2(340, 135)),
+      Move.drag(0, :bucket, vec2(255, 130), vec2(240, 160)),
+      Move.drag(100, :chair, vec2(340, 135), vec2(45, 140)),
     ]
   }
 }
@@ -62,7 +65,7 @@ test "left alone, the first three jobs end with 55, 58 and 42 tiles, and the res
 test "a new bucket beside the spot that the mop is heading for takes over that rinse" {
   var kitchen = Job.foul_water.set_up()
   while kitchen.mop.chore is not :seeking_bucket { kitchen.step() }
-  for gesture in [Gesture.point(vec2(235, 99)), :press(:bucket), :release] { kitchen.make(gesture) }
+  make_all(edit kitchen, tapping_at(vec2(235, 99), kind: :bucket))
   while kitchen.mop.chore is :seeking_bucket { kitchen.step() }
   expect kitchen.mop.chore == :rinsing(1)
 }
@@ -114,7 +117,7 @@ test "the first job is free play's kitchen, up to the end of the cat's first nap
 test "two more buckets earn a star in the first job, and a minute later the verdict stands" {
   set_time_limit(3m)
   var kitchen = Job.morning.set_up()
-  play(edit kitchen, [tap(0, :bucket, vec2(100, 120)), tap(0, :bucket, vec2(290, 120))])
+  play(edit kitchen, [Move.tap(0, :bucket, vec2(100, 120)), Move.tap(0, :bucket, vec2(290, 120))])
   verdict = Inspection { seconds: 60, clean_tiles: 68, spoiled: [], stars: 2 }
   expect kitchen.inspection == verdict and kitchen.score.best_run > 23
 

@@ -1,5 +1,8 @@
 import ../rules/accounts
 import ../rules/wash { Wash }
+import ./handling {
+  bringing_chair_to, dragging, make_all, pressing_at, pulling, ring_around_mop, tapping_at,
+}
 
 fn Kitchen.run(edit self, seconds: Int) {
   for _ in 0..seconds * ticks_per_second { @step() }
@@ -25,10 +28,7 @@ test "a jar that the cat aims at a chair lands beside it" {
 
 test "a jar lands beside a chair that's set at the very center of the cat's ring" {
   var kitchen = Kitchen(1)
-  for gesture in [Gesture.point(kitchen.cat.aim), :press(:chair), :release] {
-    kitchen.make(gesture)
-  }
-
+  make_all(edit kitchen, tapping_at(kitchen.cat.aim))
   while kitchen.mess.spilled.jam == 0 { kitchen.step() }
   expect (kitchen.jars[Int(Dirt.jam)].mark - kitchen.cat.aim).length() == 20
 }
@@ -111,13 +111,9 @@ test "every bucket makes good a dry mop's rinse in 18 seconds" {
 test "no strand of a parched mop comes out spotless from a bucket that's been shaken nearly dry" {
   set_time_limit(3m)
   var kitchen = Kitchen(1)
-  for k in 0..6 {
-    _ = kitchen.furniture.add(:chair, mop_start + shading.direction(F32(k) * 1.047) * 38, mop_start)
-  }
-
+  for post in ring_around_mop { _ = kitchen.furniture.add(:chair, post, mop_start) }
   kitchen.run(120)
-  kitchen.make(:point(vec2(195, 50)))
-  kitchen.make(:press(:bucket))
+  make_all(edit kitchen, pressing_at(vec2(195, 50), kind: :bucket))
   for tick in 0..8 * ticks_per_second {
     kitchen.make(:point(vec2(if tick / 6 % 2 == 0 { 15 } else { 130 }, 15)))
     kitchen.step()
@@ -140,15 +136,11 @@ fn two_seconds_in() -> Kitchen {
   kitchen
 }
 
-fn Kitchen.make_all(edit self, gestures: [Gesture]) {
-  for gesture in gestures { @make(gesture) }
-}
-
 fn Kitchen.pause(edit self, ticks: Int) {
   for _ in 0..ticks { @carry() }
 }
 
-const flick: List<Gesture> = [:point(vec2(195, 50)), :press(:chair), :point(vec2(45, 50))]
+const flick: List<Gesture> = pulling(vec2(195, 50), vec2(45, 50))
 
 fn Kitchen.expect_flick_slopped(self, before: Kitchen) {
   expect @furniture.place_of(0) == vec2(45, 50)
@@ -160,7 +152,7 @@ fn Kitchen.expect_flick_slopped(self, before: Kitchen) {
 test "a bucket that's flicked slops the same however soon it's let go" {
   before = two_seconds_in()
   var kitchen = copy before
-  kitchen.make_all(flick)
+  make_all(edit kitchen, flick)
   kitchen.pause(each(60, 3, 1, 0))
   kitchen.make(:release)
   kitchen.pause(30)
@@ -170,8 +162,9 @@ test "a bucket that's flicked slops the same however soon it's let go" {
 test "a tap in the same frame as a flick sets its chair down, and doesn't cancel the slop" {
   before = two_seconds_in()
   var kitchen = copy before
-  kitchen.make_all(flick)
-  kitchen.make_all([:release, :point(vec2(100, 180)), :press(:chair), :release])
+  make_all(edit kitchen, flick)
+  kitchen.make(:release)
+  make_all(edit kitchen, tapping_at(vec2(100, 180)))
   kitchen.pause(30)
   expect kitchen.furniture.pieces[3] == furniture.Piece { at: vec2(100, 180), bucket: none }
   kitchen.expect_flick_slopped(before)
@@ -180,7 +173,7 @@ test "a tap in the same frame as a flick sets its chair down, and doesn't cancel
 test "a bucket that's carried gently and let go without stopping slops nothing" {
   before = two_seconds_in()
   var kitchen = copy before
-  kitchen.make_all([:point(vec2(195, 50)), :press(:chair)])
+  make_all(edit kitchen, pressing_at(vec2(195, 50)))
   for tick in 1..=38 {
     kitchen.pause(1)
     kitchen.make(:point(vec2(F32(max(195 - tick * 4, 45)), 50)))
@@ -194,7 +187,7 @@ test "a bucket that's carried gently and let go without stopping slops nothing" 
 test "a chair that's flicked slops nothing" {
   before = two_seconds_in()
   var kitchen = copy before
-  kitchen.make_all([:point(vec2(45, 170)), :press(:chair), :point(vec2(195, 170)), :release])
+  make_all(edit kitchen, dragging(vec2(45, 170), vec2(195, 170)))
   kitchen.pause(30)
   expect kitchen.furniture.pieces[1].at == vec2(195, 170) and kitchen.mess == before.mess
 }
@@ -216,7 +209,7 @@ test "letting go of a bucket slops just what holding the hand still would" (
 ) {
   set_time_limit(5m)
   var held = Kitchen(1)
-  held.make_all([:point(vec2(190, 40)), :press(:chair), :point(mop_start + vec2(F32(x), F32(y)))])
+  make_all(edit held, pulling(vec2(190, 40), mop_start + vec2(F32(x), F32(y))))
   var dropped = copy held
   for tick in 0..delay + 30 {
     if tick == delay {
@@ -225,7 +218,7 @@ test "letting go of a bucket slops just what holding the hand still would" (
         :stays => {}
         :moves_on => dropped.make(:point(vec2(300, 20)))
         :leaves => dropped.make(:leave)
-        :lifts_again => dropped.make_all([:point(vec2(300, 20)), :release])
+        :lifts_again => make_all(edit dropped, [:point(vec2(300, 20)), :release])
       }
     }
 
@@ -251,7 +244,7 @@ test "a press that follows a flick acts as it would once the bucket had arrived"
   to = mop_start + vec2(F32(x), F32(y))
   next = each(to, vec2(190, 40), vec2(45, 160))
   var patient = Kitchen(1)
-  patient.make_all([:point(vec2(190, 40)), :press(:chair), :point(to)])
+  make_all(edit patient, pulling(vec2(190, 40), to))
   var hasty = copy patient
   patient.pause(30)
   patient.make(:release)
@@ -259,8 +252,8 @@ test "a press that follows a flick acts as it would once the bucket had arrived"
   hasty.pause(delay)
 
   press = if by_key { Gesture.toggle(:bucket) } else { :press(:bucket) }
-  patient.make_all([:point(next), press])
-  hasty.make_all([:point(next), press])
+  make_all(edit patient, [:point(next), press])
+  make_all(edit hasty, [:point(next), press])
   expect hasty.hand == patient.hand and hasty.furniture == patient.furniture
   expect hasty.mess == patient.mess
 }
@@ -302,9 +295,8 @@ test "whatever is dropped in its way, the mop keeps out of the furniture" (
   set_time_limit(3m)
   var kitchen = Kitchen(1)
   for (kind, x, y) in drags {
-    kitchen.make(:point(kitchen.mop.head.at + vec2(F32(x), F32(y))))
-    kitchen.make(:press(kind))
-    kitchen.make(:point(kitchen.mop.head.at + vec2(F32(y), F32(x))))
+    (head, offset) = (kitchen.mop.head.at, vec2(F32(x), F32(y)))
+    make_all(edit kitchen, pulling(head + offset, head + vec2(offset.y, offset.x), kind: kind))
     for _ in 0..40 {
       kitchen.step()
       expect kitchen.furniture.is_open[kitchen.mop.walker.patch()]
@@ -405,7 +397,7 @@ test "with its bucket fenced off the mop roams for twenty minutes, and rinses on
   set_time_limit(10m)
   var kitchen = Kitchen(1)
   for post in [vec2(226, 50), vec2(164, 50), vec2(195, 81), vec2(195, 19)] {
-    kitchen.make_all([:point(vec2(100, 30)), :press(:chair), :point(post), :release])
+    make_all(edit kitchen, bringing_chair_to(post))
   }
 
   expect kitchen.furniture.spare(:chair) == 2
@@ -416,7 +408,7 @@ test "with its bucket fenced off the mop roams for twenty minutes, and rinses on
     expect books.all(row => row.floor + row.mop == row.spilled)
   }
 
-  kitchen.make_all([:point(vec2(195, 81)), :press(:chair), :release])
+  make_all(edit kitchen, tapping_at(vec2(195, 81)))
   kitchen.run(15)
   expect kitchen.furniture.spare(:chair) == 3 and kitchen.mess.buckets[0].grime() > 0
 }

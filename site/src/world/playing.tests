@@ -11,9 +11,11 @@ const ticks_to_press = 12
 // A move with no `from` is a tap. One at second 0 is made before Begin.
 pub data Move { second: Size, kind: Kind, from: Vec2?, to: Vec2 }
 
-pub fn tap(second: Size, kind: Kind, at: Vec2) -> Move { Move { second, kind, from: none, to: at } }
+pub fn Move.tap(second: Size, kind: Kind, at: Vec2) -> Move {
+  Move { second, kind, from: none, to: at }
+}
 
-pub fn drag(second: Size, kind: Kind, from: Vec2, to: Vec2) -> Move {
+pub fn Move.drag(second: Size, kind: Kind, from: Vec2, to: Vec2) -> Move {
   Move { second, kind, from, to }
 }
 
