@@ -1,12 +1,13 @@
 import shading { vec2 }
 import test_tabs { BrowserTab, TestColor, css, open_tab, wait }
-import ./looking {
-  average, color_at, colors_around, drag, edges_below, is_bare_tile, is_blue, is_cushion, is_ginger,
-  is_jam, is_orange, is_pale_blue, is_soot, is_violet, is_wood, is_yellow, open_kitchen, point_at,
-  skip, spoonfuls, twin_after,
+import ./helpers/looking {
+  average, color_at, colors_around, draw_after, edges_below, is_bare_tile, is_blue, is_cushion,
+  is_ginger, is_jam, is_orange, is_pale_blue, is_soot, is_violet, is_wood, is_yellow, twin_after,
 }
+import ./helpers/opening { choose_job, open_drawn }
+import ./helpers/pressing { drag, point_at, press_at, tap_at }
+import ./helpers/reading { spoonfuls }
 import ./rules/patches
-import ./visiting
 import ./world/handling { bare_floor, ring_around_mop }
 import ./world/kitchen { Kitchen }
 
@@ -14,7 +15,7 @@ with test_tabs
 
 test "dirt shows in its own color, where and when it's spilled" {
   set_time_limit(10m)
-  tab = open_kitchen()
+  tab = open_drawn()
   expect is_blue(color_at(tab, 312, 140))
   expect is_yellow(color_at(tab, 250, 105))
   expect is_bare_tile(color_at(tab, 110, 86))
@@ -23,7 +24,7 @@ test "dirt shows in its own color, where and when it's spilled" {
   // A ring of dashes shows where the jam will land.
   expect any k in 0..8 { is_jam(color_at(tab, 106 + F32(k), 71)) }
 
-  skip(tab, 6s)
+  draw_after(tab, 6s)
   expect is_jam(color_at(tab, 110, 86))
 
   // The blue paint has run out along the grout, between clean tiles.
@@ -32,19 +33,19 @@ test "dirt shows in its own color, where and when it's spilled" {
 
 test "the soot shows on the floor, wherever the cat has thrown it" {
   set_time_limit(40m)
-  tab = open_kitchen()
+  tab = open_drawn()
   in_range = List.filled_by(13 * 12, k => vec2(F32(k % 13), F32(k / 13)) * 12 + 35)
   before = in_range.count(point => is_soot(color_at(tab, point.x, point.y)))
 
   tab.set_gpu_drawing(false)
   tab.press("h")
-  skip(tab, 12s)
+  draw_after(tab, 12s)
   expect in_range.count(point => is_soot(color_at(tab, point.x, point.y))) > before
 }
 
 test "the mop, its strands, its bucket and the chairs are where they begin" {
   set_time_limit(10m)
-  tab = open_kitchen()
+  tab = open_drawn()
   expect any k in 0..10 { is_wood(color_at(tab, 180 + F32(k), 100)) }
   expect edges_below(tab, vec2(192, 125)) > 8
   expect is_pale_blue(color_at(tab, 190, 35))
@@ -56,7 +57,7 @@ test "the mop, its strands, its bucket and the chairs are where they begin" {
 
 test "the far wall has the stove, the window, a jar of each kind and the cat" {
   set_time_limit(10m)
-  tab = open_kitchen()
+  tab = open_drawn()
   expect is_yellow(color_at(tab, 44, -12))
   expect is_pale_blue(color_at(tab, 162, -82))
   expect is_soot(color_at(tab, 82, -49)) and is_jam(color_at(tab, 146, -49))
@@ -64,17 +65,17 @@ test "the far wall has the stove, the window, a jar of each kind and the cat" {
   expect is_ginger(color_at(tab, 198, -52)) and not is_ginger(color_at(tab, 168, -52))
 
   // She walks over to the jam, and knocks it off.
-  skip(tab, 5s)
+  draw_after(tab, 5s)
   expect is_ginger(color_at(tab, 168, -52)) and not is_ginger(color_at(tab, 198, -52))
   expect not is_jam(color_at(tab, 146, -49))
 }
 
 test "the patch that the mop has picked is marked" {
   set_time_limit(10m)
-  tab = open_kitchen()
+  tab = open_drawn()
   corner = patches.center(twin_after(110).mop.walker.goal()) + vec2(5.5, -5.5)
   expect not colors_around(tab, corner, 3).any(is_violet)
-  skip(tab, 1800ms)
+  draw_after(tab, 1800ms)
   expect colors_around(tab, corner, 3).any(is_violet)
 }
 
@@ -84,27 +85,27 @@ test "the mop streaks yellow paint to its bucket, hops in with yellow strands, a
   while twin.mop.dunk < 1 { twin.step() }
 
   // Strokes are combed into the floor only while the GPU is drawing.
-  tab = open_kitchen()
-  skip(tab, Duration.from_ms(twin.ticks * 1000 / 60) - 1300ms)
+  tab = open_drawn()
+  draw_after(tab, Duration.from_ms(twin.ticks * 1000 / 60) - 1300ms)
   wait(1300ms)
   expect edges_below(tab, vec2(222, 92)) > 8
   expect colors_around(tab, vec2(201, 34), 3).any(is_yellow)
     and colors_around(tab, vec2(186, 39), 4).any(is_pale_blue)
 
-  skip(tab, 1500ms)
+  draw_after(tab, 1500ms)
   expect is_yellow(color_at(tab, 186, 36))
 }
 
 test "the mop comes out of its second rinse as murky as the water" {
   set_time_limit(10m)
-  tab = open_kitchen()
+  tab = open_drawn()
   clear = average(colors_around(tab, vec2(189, 35), 3))
 
   // The strands hide this part of the water until the mop has hopped out.
-  skip(tab, 17s)
+  draw_after(tab, 17s)
   expect tab.is_visible("The mop is rinsing.")
   strands = average(colors_around(tab, vec2(189, 35), 3))
-  skip(tab, 900ms)
+  draw_after(tab, 900ms)
   water = average(colors_around(tab, vec2(189, 35), 3))
 
   expect water.g < clear.g - 40 and water.b < clear.b - 80
@@ -115,11 +116,11 @@ test "the mop comes out of its second rinse as murky as the water" {
 
 test "a mop that's fenced in leaves the paint alone, and at night the paint shines" {
   set_time_limit(40m)
-  tab = open_kitchen()
+  tab = open_drawn()
   tab.set_gpu_drawing(false)
   for post in ring_around_mop { drag(tab, bare_floor, post) }
   tab.press("h")
-  skip(tab, 50s)
+  draw_after(tab, 50s)
   expect tab.is_visible("The mop can't reach a bucket!")
   expect color_at(tab, 375, 15).r < 100
   expect color_at(tab, 312, 140).b > 200 or color_at(tab, 250, 105).r > 230
@@ -132,37 +133,37 @@ test "a mop that's fenced in leaves the paint alone, and at night the paint shin
 
 test "a tap sets a chair down or puts it away, and a drag carries the bucket" {
   set_time_limit(10m)
-  tab = open_kitchen()
+  tab = open_drawn()
   tab.set_gpu_drawing(false)
-  drag(tab, vec2(120, 180), vec2(120, 180))
-  drag(tab, vec2(45, 160), vec2(45, 160))
+  tap_at(tab, vec2(120, 180))
+  tap_at(tab, vec2(45, 160))
   drag(tab, vec2(195, 40), vec2(285, 40))
-  skip(tab, 200ms)
+  draw_after(tab, 200ms)
   expect is_cushion(color_at(tab, 124, 169)) and is_bare_tile(color_at(tab, 49, 159))
   expect is_pale_blue(color_at(tab, 280, 35)) and is_bare_tile(color_at(tab, 190, 52))
 }
 
 test "the arrow keys and Enter set a chair down" {
   set_time_limit(10m)
-  tab = open_kitchen()
+  tab = open_drawn()
   tab.set_gpu_drawing(false)
   tab.focus(css("canvas"))
   for _ in 0..6 { tab.press("left") }
   for key in ["enter", "down", "down", "enter"] { tab.press(key) }
-  skip(tab, 200ms)
+  draw_after(tab, 200ms)
   expect is_cushion(color_at(tab, 139, 114))
 }
 
 test "Enter picks up a chair after it has found no bucket left to set down" {
   set_time_limit(10m)
-  tab = open_kitchen()
+  tab = open_drawn()
   tab.set_gpu_drawing(false)
   tab.press("b")
-  for place in [vec2(300, 20), vec2(85, 160)] { drag(tab, place, place) }
+  for place in [vec2(300, 20), vec2(85, 160)] { tap_at(tab, place) }
   for key in ["down", "down", "down", "enter"] { tab.press(key) }
   for key in ["left", "left", "left", "left", "up", "up"] { tab.press(key) }
   for key in ["enter", "up", "up", "up", "enter"] { tab.press(key) }
-  skip(tab, 200ms)
+  draw_after(tab, 200ms)
   expect is_cushion(color_at(tab, 49, 129))
 }
 
@@ -171,11 +172,11 @@ type Mishap = on_the_wall | none_left | started_over | pointer_let_go
 test "however the hand came to be empty, one Enter picks a chair up and the next puts it away" {
   set_time_limit(20m)
   mishap = each(Mishap.all)
-  tab = open_kitchen()
+  tab = open_drawn()
   tab.set_gpu_drawing(false)
   tab.press("b")
   if mishap is :none_left {
-    for place in [vec2(300, 20), vec2(100, 20)] { drag(tab, place, place) }
+    for place in [vec2(300, 20), vec2(100, 20)] { tap_at(tab, place) }
   }
 
   point_at(tab, if mishap is :on_the_wall { vec2(120, -50) } else { vec2(120, 180) })
@@ -195,7 +196,7 @@ test "however the hand came to be empty, one Enter picks a chair up and the next
 
 test "holding Enter down on a chair doesn't put it away" {
   set_time_limit(10m)
-  tab = open_kitchen()
+  tab = open_drawn()
   tab.set_gpu_drawing(false)
   tab.focus(css("canvas"))
   point_at(tab, vec2(45, 160))
@@ -207,7 +208,7 @@ test "holding Enter down on a chair doesn't put it away" {
 
 test "each key that works a control acts once, however long it's held" {
   set_time_limit(10m)
-  tab = open_kitchen()
+  tab = open_drawn()
   tab.set_gpu_drawing(false)
   tab.focus(css("canvas"))
   point_at(tab, vec2(120, 180))
@@ -233,26 +234,25 @@ test "each key that works a control acts once, however long it's held" {
 
 test "the kitchen is as it was when a lost GPU comes back" {
   set_time_limit(10m)
-  tab = open_kitchen()
-  drag(tab, vec2(120, 180), vec2(120, 180))
+  tab = open_drawn()
+  tap_at(tab, vec2(120, 180))
   wait(100ms)
   tab.lose_gpu(missing_for: 1s)
-  skip(tab, 2500ms)
+  draw_after(tab, 2500ms)
   expect is_cushion(color_at(tab, 124, 169)) and is_blue(color_at(tab, 312, 140))
 }
 
 test "a bucket that's let go while the GPU is away doesn't follow the pointer afterward" {
   set_time_limit(10m)
-  tab = open_kitchen()
+  tab = open_drawn()
   tab.set_gpu_drawing(false)
-  point_at(tab, vec2(195, 40))
-  tab.pointer_down()
+  press_at(tab, vec2(195, 40))
   tab.lose_gpu(missing_for: 1s)
   wait(200ms)
   tab.pointer_up()
   wait(2500ms)
   point_at(tab, vec2(285, 40))
-  skip(tab, 300ms)
+  draw_after(tab, 300ms)
   expect is_pale_blue(color_at(tab, 190, 35))
 }
 
@@ -261,10 +261,10 @@ type Ending = lifted | canceled | by_enter
 test "however a hold ends while the GPU is away, the next tap is a fresh one" {
   set_time_limit(20m)
   ending = each(Ending.all)
-  tab = open_kitchen()
+  tab = open_drawn()
   tab.set_gpu_drawing(false)
   match ending {
-    :lifted | :canceled => tab.finger_down(css("canvas"), 260.0, 540.0)
+    :lifted | :canceled => press_at(tab, vec2(120, 178), by: :finger)
     :by_enter => tab.press_in(css("canvas"), "enter")
   }
 
@@ -278,14 +278,14 @@ test "however a hold ends while the GPU is away, the next tap is a fresh one" {
 
   wait(2500ms)
   expect tab.is_visible("Chair (5 left)")
-  drag(tab, vec2(45, 160), vec2(45, 160))
+  tap_at(tab, vec2(45, 160))
   wait(400ms)
   expect tab.is_visible("Chair (6 left)")
 }
 
 test "the panel follows the paint from the floor to the bucket" {
   set_time_limit(10m)
-  tab = open_kitchen()
+  tab = open_drawn()
   expect tab.texts(css("thead th")) == ["Spoonfuls", "Floor", "Mop", "Buckets", "Spilled"]
   expect tab.texts(css(".dirt")) == ["Jam", "Soot", "Blue paint", "Yellow paint"]
   expect tab.texts(css(".news li")) == ["The mop is scrubbing.", "The cat is after the jam!"]
@@ -293,7 +293,7 @@ test "the panel follows the paint from the floor to the bucket" {
   expect spilled > 50 and spoonfuls(tab, 3) == [spilled, 0, 0, spilled]
   expect spoonfuls(tab, 0) == [0, 0, 0, 0]
 
-  skip(tab, 10_400ms)
+  draw_after(tab, 10_400ms)
   expect tab.is_visible("The cat is asleep.") and spoonfuls(tab, 0)[3] > 50
   yellow = spoonfuls(tab, 3)
   expect yellow[2] > 0 and yellow[..3].sum() == yellow[3] == spilled
@@ -304,23 +304,23 @@ test "the panel follows the paint from the floor to the bucket" {
 
 test "a second bucket comes out of the supply, and goes back when the game starts over" {
   set_time_limit(10m)
-  tab = open_kitchen()
+  tab = open_drawn()
   tab.set_gpu_drawing(false)
   tab.click("Bucket (2 left)")
-  drag(tab, vec2(120, 180), vec2(120, 180))
-  skip(tab, 400ms)
+  tap_at(tab, vec2(120, 180))
+  draw_after(tab, 400ms)
   expect is_pale_blue(color_at(tab, 115, 165))
   expect tab.texts(css(".supplies button")) == ["Chair (6 left)", "Bucket (1 left)"]
 
   tab.set_gpu_drawing(false)
   tab.click("Start over")
-  skip(tab, 400ms)
+  draw_after(tab, 400ms)
   expect is_bare_tile(color_at(tab, 115, 165)) and tab.is_visible("Bucket (2 left)")
 }
 
 test "P stops the clock, and Hurry triples it" {
   set_time_limit(10m)
-  tab = open_kitchen()
+  tab = open_drawn()
   tab.set_gpu_drawing(false)
   tab.press("p")
   wait(2s)
@@ -335,15 +335,14 @@ test "P stops the clock, and Hurry triples it" {
 
 // Nothing else changes the picture of the floor while the game is paused.
 fn slops_while_paused(frame_rate: Int, cells_per_second: Int) -> Bool {
-  tab = open_kitchen()
+  tab = open_drawn()
   tab.press("p")
   wait(100ms)
   before = List.filled_by(20, k => color_at(tab, 235 + F32(k), 50))
 
   tab.set_gpu_drawing(false)
   tab.set_frame_rate(frame_rate)
-  point_at(tab, vec2(195, 50))
-  tab.pointer_down()
+  press_at(tab, vec2(195, 50))
   for frame in 1..=110 * frame_rate / cells_per_second {
     point_at(tab, vec2(195 + F32(frame * cells_per_second) / F32(frame_rate), 50))
     wait(1s / frame_rate)
@@ -351,7 +350,7 @@ fn slops_while_paused(frame_rate: Int, cells_per_second: Int) -> Bool {
 
   tab.pointer_up()
   tab.set_frame_rate(10)
-  skip(tab, 300ms)
+  draw_after(tab, 300ms)
   expect is_pale_blue(color_at(tab, 298, 35))
   List.filled_by(20, k => color_at(tab, 235 + F32(k), 50)) != before
 }
@@ -372,8 +371,7 @@ fn drag_steadily(tab: BrowserTab, from: F32, to: F32, cells_per_second: Int, fra
   (stride, length) = (F32(cells_per_second) / F32(frame_rate), (to - from).abs())
   tab.set_gpu_drawing(false)
   tab.set_frame_rate(frame_rate)
-  point_at(tab, vec2(from, 190))
-  tab.pointer_down()
+  press_at(tab, vec2(from, 190))
   for frame in 1..=(length / stride).ceil().to_int_clamped(1, 1000) {
     point_at(tab, vec2(from, 190).mix(vec2(to, 190), min(F32(frame) * stride / length, 1)))
     wait(1s / frame_rate)
@@ -381,7 +379,7 @@ fn drag_steadily(tab: BrowserTab, from: F32, to: F32, cells_per_second: Int, fra
 
   tab.pointer_up()
   tab.set_frame_rate(10)
-  skip(tab, 400ms)
+  draw_after(tab, 400ms)
   expect is_pale_blue(color_at(tab, to - 5, 175))
 }
 
@@ -391,11 +389,11 @@ fn near_edge(tab: BrowserTab) -> List<TestColor> {
 
 test "a steady drag slops nothing at 360 or 400 cells a second, and slops at 450, on a slow screen" {
   set_time_limit(30m)
-  (frame_rate, tab) = (each(30, 10), open_kitchen())
+  (frame_rate, tab) = (each(30, 10), open_drawn())
   tab.set_gpu_drawing(false)
-  visiting.choose(tab, :morning)
-  drag(tab, vec2(90, 190), vec2(90, 190))
-  skip(tab, 300ms)
+  choose_job(tab, :morning)
+  tap_at(tab, vec2(90, 190))
+  draw_after(tab, 300ms)
   dry = near_edge(tab)
   drag_steadily(tab, 90, 360, 360, frame_rate)
   drag_steadily(tab, 360, 90, 400, frame_rate)
@@ -406,22 +404,22 @@ test "a steady drag slops nothing at 360 or 400 cells a second, and slops at 450
 
 test "a flick within one frame leaves puddles on its way, and a tap straight after still works" {
   set_time_limit(10m)
-  tab = open_kitchen()
+  tab = open_drawn()
   tab.press("p")
   wait(100ms)
   splashes = [vec2(142.5, 50), vec2(108, 50), vec2(86, 50)]
   before = splashes.map(at => color_at(tab, at.x, at.y))
 
   drag(tab, vec2(195, 50), vec2(45, 50))
-  drag(tab, vec2(100, 180), vec2(100, 180))
-  skip(tab, 500ms)
+  tap_at(tab, vec2(100, 180))
+  draw_after(tab, 500ms)
   expect is_pale_blue(color_at(tab, 40, 35)) and is_cushion(color_at(tab, 104, 169))
   for k, at in splashes { expect color_at(tab, at.x, at.y).r < before[k].r - 5 }
 }
 
 test "the page fits a phone" {
   set_time_limit(10m)
-  tab = open_kitchen()
+  tab = open_drawn()
   tab.resize(360, 740)
   expect not tab.overflows_horizontally(css("html, aside, .books"))
   expect tab.bounding_box(css("canvas")).width == 360.0

@@ -1,13 +1,10 @@
 // The page in windows of every shape.
-import test_tabs { BoundingBox, BrowserTab, css, wait }
-import ./visiting { choose, floor_box, open_with_every_job }
+import test_tabs { BrowserTab, css, wait }
+import ./helpers/opening { choose_job, load, new_tab, open_with_every_job, start_over, store_star }
+import ./helpers/reading { floor_box, is_inside }
 import ./world/jobs { Job }
 
 with test_tabs
-
-fn is_inside(box: BoundingBox, width: Int, height: Int) -> Bool {
-  0.0 <= box.x <= F64(width) - box.width and 0.0 <= box.y <= F64(height) - box.height
-}
 
 // The kitchen is the floor and ten cells on each side of it.
 fn expect_in_view(tab: BrowserTab, width: Int, height: Int) {
@@ -17,17 +14,12 @@ fn expect_in_view(tab: BrowserTab, width: Int, height: Int) {
   expect not tab.overflows_horizontally(css("html, aside"))
 }
 
-fn start_over(tab: BrowserTab) {
-  tab.click("Start over")
-  wait(300ms)
-}
-
 test "on a short phone or in a square window, a job opens with the floor and Begin in view" {
   set_time_limit(20m)
   (width, height) = each((375, 553), (320, 568), (960, 1000))
   tab = open_with_every_job(width, height)
   for job in [Job.morning, :feast] {
-    choose(tab, job)
+    choose_job(tab, job)
     expect_in_view(tab, width, height)
     start_over(tab)
     expect_in_view(tab, width, height)
@@ -38,7 +30,7 @@ test "at a high zoom a job opens with the floor in view, and Begin can be scroll
   set_time_limit(20m)
   (width, height) = each((320, 256), (426, 240))
   tab = open_with_every_job(width, height)
-  choose(tab, :morning)
+  choose_job(tab, :morning)
   expect_in_view(tab, width, height)
 
   // A finger on the kitchen can't scroll, so some of the panel has to show.
@@ -54,7 +46,7 @@ const heights = [240, 400, 552, 553, 700, 1000]
 test "in any window, the job with the most to say opens with the floor and Begin in view" {
   set_time_limit(30m)
   tab = open_with_every_job(320, 240)
-  choose(tab, :feast)
+  choose_job(tab, :feast)
   for width in widths {
     for height in heights {
       tab.resize(width, height)
@@ -97,4 +89,29 @@ test "however a job is opened, and however far the page was scrolled, the floor 
     wait(300ms)
     expect_in_view(tab, width, height)
   }
+}
+
+fn expect_whole_on_phone(tab: BrowserTab, target: Str) {
+  expect is_inside(tab.bounding_box(target), 360, 640) and not tab.overflows_horizontally(target)
+  expect not tab.overflows_horizontally(css("html, aside"))
+}
+
+test "the list, the brief and the verdict fit a phone" {
+  set_time_limit(20m)
+  tab = new_tab()
+  store_star(tab, :corners)
+  load(tab)
+  choose_job(tab, :feast)
+  tab.resize(360, 640)
+  tab.click("Jobs")
+  expect_whole_on_phone(tab, css("dialog"))
+  tab.click("The Midnight Feast")
+  wait(400ms)
+  expect_whole_on_phone(tab, css(".cook"))
+  expect_whole_on_phone(tab, css("canvas"))
+
+  // A thumb has to scroll down for Hurry, and the verdict brings it back.
+  tab.click("Hurry")
+  wait(4s)
+  expect_whole_on_phone(tab, css(".verdict"))
 }

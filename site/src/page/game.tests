@@ -1,8 +1,10 @@
 import shading { Vec2, vec2 }
 import test_tabs { BrowserTab, css, wait }
-import ../looking { color_at, edges_below }
-import ../visiting { figures, listed, open_small, press_at, tap_at, verdict }
-import ../world/handling
+import ../helpers/looking { color_at, edges_below }
+import ../helpers/opening { choose_job, open_drawn, open_undrawn, reload, store_star }
+import ../helpers/pressing { point_at, press_at, tap_at, three_star_buckets }
+import ../helpers/reading { figures, is_inside, listed, lit_paces, verdict, wait_for_cook }
+import ../world/handling { dragging, make_all }
 import ../world/playing { Move, play }
 import ./report { reason_for }
 
@@ -25,10 +27,8 @@ const three_stars: List<Text> = [
   "3 of 3 stars",
 ]
 
-const for_three: List<Vec2> = [vec2(96, 120), vec2(344, 164)]
-
 fn arrange(tab: BrowserTab, buckets: [Vec2]) {
-  visiting.choose(tab, :morning)
+  choose_job(tab, :morning)
   for place in buckets { tap_at(tab, place) }
 }
 
@@ -38,23 +38,17 @@ fn play_until(tab: BrowserTab, seconds_left: Int) {
   expect figures(tab)[1] == "0:{seconds_left.zero_pad(2)} left"
 }
 
-fn wait_for_cook(tab: BrowserTab) -> List<Text> {
-  expect test_tabs.becomes_true(1500ms, () => verdict(tab) != [])
-  verdict(tab)
-}
-
 fn paces(tab: BrowserTab) -> List<Text> { tab.texts(css("aside > footer button")) }
-fn lit(tab: BrowserTab) -> List<Text> { tab.texts(css("aside > footer [aria-pressed=true]")) }
 
 test "there's no skipping in free play, or while the list is up" {
   set_time_limit(20m)
-  tab = open_small()
+  tab = open_undrawn()
   expect paces(tab) == ["Pause", "Hurry", "Start over"]
   tab.press("s")
   wait(30s)
   expect tab.is_visible("59 of 91 tiles clean") and tab.is_visible("Best 0:23")
 
-  visiting.choose(tab, :morning)
+  choose_job(tab, :morning)
   expect paces(tab) == ["Pause", "Hurry", "Skip", "Start over"]
   expect tab.attribute("Skip", "data-tip") == "Skip to the inspection"
   tab.click("Begin")
@@ -68,7 +62,7 @@ test "there's no skipping in free play, or while the list is up" {
 
 test "a skip of a job that's left alone earns nothing, and Try again brings Skip back" {
   set_time_limit(20m)
-  tab = open_small()
+  tab = open_undrawn()
   arrange(tab, [])
   play_until(tab, 10)
   tab.click("Skip")
@@ -84,14 +78,13 @@ test "a skip of a job that's left alone earns nothing, and Try again brings Skip
 
 test "a skip's stars are kept, and neither a worse skip nor Best is counted against them" {
   set_time_limit(30m)
-  tab = open_small()
+  tab = open_undrawn()
   wait(30s)
-  arrange(tab, for_three)
+  arrange(tab, three_star_buckets)
   play_until(tab, 2)
   tab.press("s")
   expect wait_for_cook(tab) == three_stars
-  tab.reload()
-  wait(300ms)
+  reload(tab)
   tab.click("Jobs")
   expect listed(tab)[..3] == ["3", "0", "0 closed"]
   tab.click("Close")
@@ -107,33 +100,33 @@ test "a skip's stars are kept, and neither a worse skip nor Best is counted agai
 
 test "after a skip from a pause the mop mops on, and more presses change nothing" {
   set_time_limit(20m)
-  tab = open_small()
+  tab = open_undrawn()
   arrange(tab, [vec2(110, 120), vec2(280, 120)])
   play_until(tab, 5)
   for key in ["p", "s", "s"] { tab.press(key) }
   given = wait_for_cook(tab)
   expect given[1] == "60 of 91 tiles were clean. The next star takes 65."
-  expect given.last() == "1 of 3 stars" and lit(tab) == []
+  expect given.last() == "1 of 3 stars" and lit_paces(tab) == []
   news = tab.texts(css(".news li"))
   expect test_tabs.becomes_true(5s, () => tab.texts(css(".news li")) != news)
 
   wait(60s)
   tab.press("s")
   wait(1s)
-  expect verdict(tab) == given and lit(tab) == []
+  expect verdict(tab) == given and lit_paces(tab) == []
 
   // S doesn't even end a pause now.
   for key in ["p", "s"] { tab.press(key) }
   wait(400ms)
-  expect lit(tab) == ["Pause"]
+  expect lit_paces(tab) == ["Pause"]
 }
 
 type Start = before_begin | hurried | by_keyboard
 
 test "a skip of a whole job gives the verdict that waiting does" {
   set_time_limit(20m)
-  (tab, start) = (open_small(), each(Start.all))
-  arrange(tab, for_three)
+  (tab, start) = (open_undrawn(), each(Start.all))
+  arrange(tab, three_star_buckets)
   if start is :hurried {
     tab.press("h")
     wait(1250ms)
@@ -146,30 +139,30 @@ test "a skip of a whole job gives the verdict that waiting does" {
     tab.click("Skip")
   }
 
-  expect lit(tab) == ["Skip"] and not tab.is_visible("Begin")
-  expect wait_for_cook(tab) == three_stars and lit(tab) == []
+  expect lit_paces(tab) == ["Skip"] and not tab.is_visible("Begin")
+  expect wait_for_cook(tab) == three_stars and lit_paces(tab) == []
   expect figures(tab)[1] == "0:00 left" and tab.stored(:local, "tireless-mop-best") is none
 }
 
 test "a bucket that's in the hand is let go first, however far behind it is" {
   set_time_limit(20m)
   var twin = Job.morning.set_up()
-  handling.make_all(edit twin, handling.dragging(vec2(96, 120), vec2(344, 164), kind: :bucket))
+  make_all(edit twin, dragging(vec2(96, 120), vec2(344, 164), kind: :bucket))
   play(edit twin, [])
-  tab = open_small()
+  tab = open_undrawn()
   arrange(tab, [])
   press_at(tab, vec2(96, 120))
-  tab.point_at(css("canvas"), (344.0 + 10.0) / 2.0, (164.0 + 92.0) / 2.0)
+  point_at(tab, vec2(344, 164))
   tab.press("s")
 
   // The button is still down, but the bucket no longer follows.
-  tab.point_at(css("canvas"), 20.0, 60.0)
+  point_at(tab, vec2(30, 28))
   expect wait_for_cook(tab)[1] == twin.inspection.map(it => reason_for(it, Job.morning.terms()))
 }
 
 test "a chair that has been picked up and not moved stays on the floor" {
   set_time_limit(20m)
-  tab = open_small()
+  tab = open_undrawn()
   arrange(tab, [])
   press_at(tab, vec2(45, 160))
   tab.press("s")
@@ -196,9 +189,9 @@ fn reason_by_waiting(moves: [Move]) -> Text? {
 
 // Each step of a test takes a few frames, so only a long job's skip can be caught halfway.
 fn skip_last_job(moves: [Move]) -> BrowserTab {
-  tab = open_small()
-  tab.store(:local, "tireless-mop-stars-corners", "1")
-  visiting.choose(tab, :feast)
+  tab = open_undrawn()
+  store_star(tab, :corners)
+  choose_job(tab, :feast)
   for move in moves {
     tab.press(if move.kind is :chair { "c" } else { "b" })
     tap_at(tab, move.to)
@@ -228,14 +221,14 @@ test "the longest skip gives the verdict that waiting does, whatever happens mea
     :lost_gpu => tab.lose_gpu(missing_for: 1s)
   }
 
-  expect lit(tab) == ["Skip"] and figures(tab)[1] != "3:00 left"
+  expect lit_paces(tab) == ["Skip"] and figures(tab)[1] != "3:00 left"
   wait(3s)
   if meddling is :list {
     expect verdict(tab) == [] and listed(tab)[5] == "0"
     tab.click("Close")
   }
 
-  expect wait_for_cook(tab)[1] == reason_by_waiting(guarding()) and lit(tab) == []
+  expect wait_for_cook(tab)[1] == reason_by_waiting(guarding()) and lit_paces(tab) == []
   expect figures(tab)[1] == "0:00 left" and tab.is_visible("Chair (0 left)")
   expect tab.stored(:local, "tireless-mop-stars-feast") is not none
 
@@ -252,12 +245,12 @@ test "a job that's left during a skip earns nothing, and the next game isn't ski
   if starts_over {
     tab.click("Start over")
     wait(2400ms)
-    expect figures(tab)[1] == "3:00 left" and lit(tab) == ["Pause"]
+    expect figures(tab)[1] == "3:00 left" and lit_paces(tab) == ["Pause"]
   } else {
     tab.press("j")
     tab.click("Free play")
     wait(2400ms)
-    expect tab.is_visible("Best 0:02") and lit(tab) == [] and not tab.is_visible("Skip")
+    expect tab.is_visible("Best 0:02") and lit_paces(tab) == [] and not tab.is_visible("Skip")
   }
 
   expect tab.stored(:local, "tireless-mop-stars-feast") is none
@@ -265,7 +258,7 @@ test "a job that's left during a skip earns nothing, and the next game isn't ski
 
 test "after a skip the picture has the cook, and the lines that the mop combed on the way" {
   set_time_limit(30m)
-  tab = looking.open_kitchen()
+  tab = open_drawn()
   tab.set_gpu_drawing(false)
   arrange(tab, [])
   tab.set_gpu_drawing(true)
@@ -282,7 +275,7 @@ test "after a skip the picture has the cook, and the lines that the mop combed o
 
 test "Skip is beside Pause and Hurry on a phone, and its verdict comes into view" {
   set_time_limit(20m)
-  tab = open_small()
+  tab = open_undrawn()
   arrange(tab, [])
   tab.resize(360, 640)
   boxes = tab.bounding_boxes(css("aside > footer button"))
@@ -291,6 +284,5 @@ test "Skip is beside Pause and Hurry on a phone, and its verdict comes into view
   tab.tap("Skip")
   expect wait_for_cook(tab) == cross
   wait(400ms)
-  box = tab.bounding_box(css(".verdict"))
-  expect 0.0 <= box.y <= 640.0 - box.height
+  expect is_inside(tab.bounding_box(css(".verdict")), 360, 640)
 }

@@ -1,13 +1,17 @@
-import shading { vec2 }
+import shading { Vec2, vec2 }
 import test_tabs { BrowserTab, css, role, wait }
-import ../looking { color_at, drag, is_wood, skip }
-import ../visiting { choose, figures, listed, open_small, press_at, small_tab, tap_at, verdict }
+import ../helpers/looking { color_at, draw_after, is_wood }
+import ../helpers/opening {
+  choose_job, load, new_tab, open_undrawn, resize_for_looking, store_star,
+}
+import ../helpers/pressing { drag, press_at, set_down_buckets, tap_at }
+import ../helpers/reading { figures, listed, verdict }
 
 with test_tabs
 
 test "the kitchen waits for the list, the first job waits for Begin, and left alone it earns nothing" {
   set_time_limit(30m)
-  tab = open_small()
+  tab = open_undrawn()
   wait(30s)
   expect tab.is_visible("Best 0:23")
   tab.press("j")
@@ -21,7 +25,7 @@ test "the kitchen waits for the list, the first job waits for Begin, and left al
   wait(1s)
   expect tab.texts(css("aside")) != before
 
-  choose(tab, :morning)
+  choose_job(tab, :morning)
   for _ in 0..2 {
     expect figures(tab)
       == ["First Morning", "1:00 left", "81 of 91 tiles clean", "Goals 60, 65, 69"]
@@ -45,7 +49,7 @@ test "the kitchen waits for the list, the first job waits for Begin, and left al
   // This time the floor is presentable for far longer than Best.
   tab.click("Try again")
   wait(400ms)
-  set_two_buckets(tab)
+  set_down_buckets(tab, two_star_buckets)
   tab.click("Begin")
   tab.press("h")
   wait(20_200ms)
@@ -74,25 +78,22 @@ const two_stars: List<Text> = [
   "2 of 3 stars",
 ]
 
-fn set_two_buckets(tab: BrowserTab) {
-  tab.press("b")
-  for place in [vec2(100, 120), vec2(290, 120)] { tap_at(tab, place) }
-}
+const two_star_buckets: List<Vec2> = [vec2(100, 120), vec2(290, 120)]
 
 type Manner = slow_screen | fast_screen | hurried | paused_halfway
 
 test "the same moves get the same verdict at any frame rate, hurried, and with a pause" {
   set_time_limit(30m)
   manner = each(Manner.all)
-  tab = open_small()
-  choose(tab, :morning)
+  tab = open_undrawn()
+  choose_job(tab, :morning)
   tab.set_frame_rate(match manner {
     :slow_screen => 20
     :fast_screen => 60
     else => 10
   })
 
-  set_two_buckets(tab)
+  set_down_buckets(tab, two_star_buckets)
   tab.click("Begin")
   if manner is :hurried { tab.press("h") }
   if manner is :paused_halfway {
@@ -114,7 +115,7 @@ test "the same moves get the same verdict at any frame rate, hurried, and with a
 
 test "a job can be chosen, arranged, begun and started over by keys alone" {
   set_time_limit(10m)
-  tab = open_small()
+  tab = open_undrawn()
   tab.press("j")
   tab.press("j")
   expect not tab.is_visible(role(:dialog))
@@ -150,7 +151,7 @@ test "a job can be chosen, arranged, begun and started over by keys alone" {
 
 test "a pause outlasts the list, and a drag that the list cuts short doesn't stick to the hand" {
   set_time_limit(10m)
-  tab = open_small()
+  tab = open_undrawn()
   tab.press("p")
   press_at(tab, vec2(120, 180))
   wait(200ms)
@@ -168,10 +169,10 @@ fn chosen(tab: BrowserTab) -> List<Text> { tab.texts(css(".supplies [aria-presse
 
 test "a job chooses what to set down as it opens, and free play leaves the choice alone" {
   set_time_limit(10m)
-  tab = open_small()
-  for job in Job.all { tab.store(:local, "tireless-mop-stars-{job.name}", "1") }
+  tab = open_undrawn()
+  for job in Job.all { store_star(tab, job) }
   expect chosen(tab) == ["Chair (6 left)"]
-  choose(tab, :morning)
+  choose_job(tab, :morning)
   tap_at(tab, vec2(100, 120))
   wait(400ms)
   expect chosen(tab) == ["Bucket (1 left)"]
@@ -183,12 +184,12 @@ test "a job chooses what to set down as it opens, and free play leaves the choic
 
   for k, job in Job.all {
     tab.press(if k < 3 { "c" } else { "b" })
-    choose(tab, job)
+    choose_job(tab, job)
     expect chosen(tab)[0].starts_with(if k < 3 { "Bucket" } else { "Chair" })
   }
 
   for (key, left) in [("b", "Bucket (2 left)"), ("c", "Chair (6 left)")] {
-    choose(tab, :cooks_place)
+    choose_job(tab, :cooks_place)
     tab.press(key)
     tab.click("Jobs")
     tab.click("Free play")
@@ -198,21 +199,15 @@ test "a job chooses what to set down as it opens, and free play leaves the choic
   }
 }
 
-fn open_last_job() -> BrowserTab {
-  tab = small_tab()
-  tab.store(:local, "tireless-mop-stars-corners", "1")
-  tab.visit("/")
-  wait(300ms)
-  choose(tab, :feast)
-  tab
-}
-
 test "the last job shows its barrels, shields and foul water, and then the cook when it's lost" {
   set_time_limit(20m)
-  tab = open_last_job()
-  tab.resize(820 + 340, 624)
+  tab = new_tab()
+  store_star(tab, :corners)
+  load(tab)
+  choose_job(tab, :feast)
+  resize_for_looking(tab)
   drag(tab, vec2(285, 180), vec2(250, 60))
-  skip(tab, 400ms)
+  draw_after(tab, 400ms)
   expect tab.texts(css(".supplies button")) == ["Chair (3 left)", "Bucket (2 left)"]
   expect tab.texts(css("tbody tr"))[1] == "Soot 0 0 300 300"
   (shield, water) = (color_at(tab, 15, 195), color_at(tab, 250, 115))
@@ -221,7 +216,7 @@ test "the last job shows its barrels, shields and foul water, and then the cook 
 
   tab.set_gpu_drawing(false)
   tab.press("h")
-  skip(tab, 3800ms)
+  draw_after(tab, 3800ms)
   expect figures(tab)[1..3] == ["2:49 left", "69 of 91 tiles clean"]
   expect verdict(tab) == [
     "The cook is cross.",
@@ -232,28 +227,4 @@ test "the last job shows its barrels, shields and foul water, and then the cook 
   ]
   (frame, apron) = (color_at(tab, 181, 80), color_at(tab, 236, -26))
   expect frame.r > 230 and frame.g < 40 and apron.r > 230 and apron.b > 220
-}
-
-fn fits(tab: BrowserTab, target: Str) -> Bool {
-  box = tab.bounding_box(target)
-  not tab.overflows_horizontally(css("html, aside"))
-    and not tab.overflows_horizontally(target)
-    and 0.0 <= box.x <= 360.0 - box.width
-    and 0.0 <= box.y <= 640.0 - box.height
-}
-
-test "the list, the brief and the verdict fit a phone" {
-  set_time_limit(20m)
-  tab = open_last_job()
-  tab.resize(360, 640)
-  tab.click("Jobs")
-  expect fits(tab, css("dialog"))
-  tab.click("The Midnight Feast")
-  wait(400ms)
-  expect fits(tab, css(".cook")) and fits(tab, css("canvas"))
-
-  // A thumb has to scroll down for Hurry, and the verdict brings it back.
-  tab.click("Hurry")
-  wait(4s)
-  expect fits(tab, css(".verdict"))
 }

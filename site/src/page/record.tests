@@ -1,43 +1,13 @@
-import test_tabs { BrowserTab, css, open_blank_tab, wait }
+import test_tabs { BrowserTab, css, wait }
+import ../helpers/opening { load, new_tab, open_undrawn, reload, start_over }
 
 with test_tabs
-
-// These tests read only the panel, so nothing is drawn.
-fn blank_tab() -> BrowserTab {
-  tab = open_blank_tab()
-  tab.add_gpu()
-  tab.resize(400, 300)
-  tab.set_frame_rate(10)
-  tab.set_gpu_drawing(false)
-  tab
-}
-
-fn open_game() -> BrowserTab {
-  tab = blank_tab()
-  begin(tab)
-  tab
-}
-
-fn begin(tab: BrowserTab) {
-  tab.visit("/")
-  wait(300ms)
-}
-
-fn reload(tab: BrowserTab) {
-  tab.reload()
-  wait(300ms)
-}
-
-fn start_over(tab: BrowserTab) {
-  tab.click("Start over")
-  wait(400ms)
-}
 
 fn times(tab: BrowserTab) -> List<Text> { tab.texts(css(".score p"))[1..] }
 
 test "the best time survives Start over, a reload and closing the page" {
   set_time_limit(20m)
-  tab = open_game()
+  tab = open_undrawn()
   wait(30s)
   expect tab.is_visible("Best 0:23")
   start_over(tab)
@@ -47,17 +17,17 @@ test "the best time survives Start over, a reload and closing the page" {
   expect tab.stored_keys(:local) == [key]
 
   tab.close()
-  expect times(open_game()) == ["60 or more for 0:00", "Best 0:23"]
+  expect times(open_undrawn()) == ["60 or more for 0:00", "Best 0:23"]
 }
 
 test "a run counts as it goes, and another tab's shorter one doesn't replace it" {
   set_time_limit(20m)
-  first = open_game()
+  first = open_undrawn()
   wait(12s)
   reload(first)
   expect times(first) == ["60 or more for 0:00", "Best 0:12"]
 
-  second = open_game()
+  second = open_undrawn()
   wait(5s)
   second.press("p")
   wait(19s)
@@ -71,7 +41,7 @@ test "a run counts as it goes, and another tab's shorter one doesn't replace it"
 
 test "while two tabs race for the record, what's stored never goes down" {
   set_time_limit(10m)
-  (first, second) = (open_game(), open_game())
+  (first, second) = (open_undrawn(), open_undrawn())
   second.press("h")
   var seen = List<Int>()
   for _ in 0..21 {
@@ -85,7 +55,7 @@ test "while two tabs race for the record, what's stored never goes down" {
 
 test "a tab that has missed another's save doesn't write over it" {
   set_time_limit(10m)
-  tab = open_game()
+  tab = open_undrawn()
   tab.store(:local, key, "90", is_heard: false)
   wait(2s)
   expect tab.stored(:local, key) == "90" and tab.is_visible("Best 1:30")
@@ -93,9 +63,9 @@ test "a tab that has missed another's save doesn't write over it" {
 
 test "the best time is put back if it's saved over, spoiled or erased while the page is open" {
   set_time_limit(10m)
-  tab = blank_tab()
+  tab = new_tab()
   tab.store(:local, key, "90")
-  begin(tab)
+  load(tab)
   worse: List<Text?> = ["89", "mop", none]
   for text in worse {
     tab.store(:local, key, text)
@@ -106,9 +76,9 @@ test "the best time is put back if it's saved over, spoiled or erased while the 
 
 test "with nonsense stored, or with storage refused, the best time begins at nothing and lasts" {
   set_time_limit(20m)
-  tab = blank_tab()
+  tab = new_tab()
   if each(true, false) { tab.store(:local, key, "mop") } else { tab.set_storage_full(true) }
-  begin(tab)
+  load(tab)
   expect tab.is_visible("Best 0:00")
   wait(30s)
   start_over(tab)
@@ -118,11 +88,11 @@ test "with nonsense stored, or with storage refused, the best time begins at not
 
 test "a stored time that no run could take counts as nonsense" {
   set_time_limit(10m)
-  tab = blank_tab()
+  tab = new_tab()
   nonsense: List<Text> = ["", "null", "-5", "1.5", "1e99", "9".repeat(17), "9".repeat(400)]
   for text in nonsense {
     tab.store(:local, key, text)
-    begin(tab)
+    load(tab)
     expect tab.is_visible("Best 0:00")
   }
 }

@@ -1,19 +1,19 @@
 import shading { Vec2, vec2 }
 import test_tabs { BrowserTab, css, wait }
-import ../visiting { choose, listed, open_small, small_tab, tap_at, verdict }
+import ../helpers/opening { choose_job, load, new_tab, open_undrawn }
+import ../helpers/pressing { set_down_buckets, three_star_buckets }
+import ../helpers/reading { listed, verdict }
 
 with test_tabs
 
 const first_key = "tireless-mop-stars-morning"
 const no_stars: List<Text> = ["0", "0 closed", "0 closed", "0 closed", "0 closed", "0 closed"]
 
-const for_three: List<Vec2> = [vec2(100, 110), vec2(346, 166)]
-const for_one: List<Vec2> = [vec2(110, 110), vec2(300, 110)]
+const one_star_buckets: List<Vec2> = [vec2(110, 110), vec2(300, 110)]
 
 fn begin_first_job(tab: BrowserTab, buckets: [Vec2]) {
-  choose(tab, :morning)
-  tab.press("b")
-  for place in buckets { tap_at(tab, place) }
+  choose_job(tab, :morning)
+  set_down_buckets(tab, buckets)
   tab.press("h")
 }
 
@@ -26,16 +26,11 @@ fn stars_listed(tab: BrowserTab) -> List<Text> {
   found
 }
 
-fn load(tab: BrowserTab) {
-  tab.visit("/")
-  wait(300ms)
-}
-
 test "three stars survive a worse try, one that's left halfway, a reload and another tab's one" {
   set_time_limit(30m)
-  (first, second) = (open_small(), open_small())
+  (first, second) = (open_undrawn(), open_undrawn())
   second.press("p")
-  begin_first_job(first, for_three)
+  begin_first_job(first, three_star_buckets)
   wait(20_200ms)
   expect stars_given(first) == "3 of 3 stars"
 
@@ -43,13 +38,13 @@ test "three stars survive a worse try, one that's left halfway, a reload and ano
   begin_first_job(first, [])
   wait(20_200ms)
   expect stars_given(first) == "0 of 3 stars" and first.is_visible("Next job")
-  begin_first_job(first, for_one)
+  begin_first_job(first, one_star_buckets)
   wait(10s)
   load(first)
   first.press("p")
   expect stars_listed(first) == ["3", "0", "0 closed", "0 closed", "0 closed", "0 closed"]
 
-  begin_first_job(second, for_one)
+  begin_first_job(second, one_star_buckets)
   wait(20_200ms)
   expect stars_given(second) == "1 of 3 stars"
   expect stars_listed(first)[0] == "3" and stars_listed(second)[0] == "3"
@@ -58,13 +53,10 @@ test "three stars survive a worse try, one that's left halfway, a reload and ano
 
 test "when two tabs are inspected at the same moment, the better verdict is kept" {
   set_time_limit(20m)
-  (first, second) = (open_small(), open_small())
-  for tab in [first, second] { choose(tab, :morning) }
-  for (tab, buckets) in [(first, for_three), (second, for_one)] {
-    tab.press("b")
-    for place in buckets { tap_at(tab, place) }
-  }
-
+  (first, second) = (open_undrawn(), open_undrawn())
+  for tab in [first, second] { choose_job(tab, :morning) }
+  set_down_buckets(first, three_star_buckets)
+  set_down_buckets(second, one_star_buckets)
   for tab in [first, second] { tab.press("h") }
   wait(20_200ms)
   expect stars_given(first) == "3 of 3 stars" and stars_given(second) == "1 of 3 stars"
@@ -73,8 +65,8 @@ test "when two tabs are inspected at the same moment, the better verdict is kept
 
 test "a job that's left just before the inspection earns nothing" {
   set_time_limit(20m)
-  tab = open_small()
-  begin_first_job(tab, for_three)
+  tab = open_undrawn()
+  begin_first_job(tab, three_star_buckets)
   wait(19_800ms)
   expect tab.is_visible("0:01 left")
   tab.click("Start over")
@@ -84,9 +76,9 @@ test "a job that's left just before the inspection earns nothing" {
 
 test "a tab that has missed another's save doesn't write over it" {
   set_time_limit(20m)
-  tab = open_small()
+  tab = open_undrawn()
   tab.store(:local, first_key, "2", is_heard: false)
-  begin_first_job(tab, for_one)
+  begin_first_job(tab, one_star_buckets)
   wait(20_200ms)
   expect stars_given(tab) == "1 of 3 stars"
   expect tab.stored(:local, first_key) == "2" and stars_listed(tab)[0] == "2"
@@ -94,7 +86,7 @@ test "a tab that has missed another's save doesn't write over it" {
 
 test "each job's stars are read back, and put back if they're saved over, spoiled or erased" {
   set_time_limit(10m)
-  tab = small_tab()
+  tab = new_tab()
   names: List<Text> = ["morning", "foul_water", "delivery", "cooks_place", "corners", "feast"]
   for k, name in names {
     tab.store(:local, "tireless-mop-stars-{name}", "{3 - k % 3}")
@@ -112,7 +104,7 @@ test "each job's stars are read back, and put back if they're saved over, spoile
 
 test "nonsense counts as no stars, and a Best that's already saved stays" {
   set_time_limit(10m)
-  tab = small_tab()
+  tab = new_tab()
   tab.store(:local, "tireless-mop-best", "90")
   nonsense: List<Text> = ["", "mop", "null", "[3]", "-1", "4", "1.5", "9".repeat(400)]
   for text in nonsense {
@@ -124,10 +116,10 @@ test "nonsense counts as no stars, and a Best that's already saved stays" {
 
 test "if storage is refused, stars last until the page is left" {
   set_time_limit(20m)
-  tab = small_tab()
+  tab = new_tab()
   tab.set_storage_full(true)
   load(tab)
-  begin_first_job(tab, for_one)
+  begin_first_job(tab, one_star_buckets)
   wait(20_200ms)
   tab.click("Free play")
   wait(400ms)

@@ -1,6 +1,7 @@
 import shading { black }
 import test_tabs { wait }
-import ../looking { color_at, is_orange, open_kitchen, twin_after }
+import ../helpers/looking { color_at, is_orange, twin_after }
+import ../helpers/opening { open_drawn }
 import ../world/jobs { Job }
 import ../world/kitchen { Kitchen }
 import ./figures
@@ -53,7 +54,7 @@ test "Show dirt frames just the dirty tiles, leaves their middles bare, and chan
 
 test "D shows the frames, and D again takes them away" with test_tabs {
   set_time_limit(10m)
-  tab = open_kitchen()
+  tab = open_drawn()
   before = color_at(tab, 315, 123.5)
   expect not tab.is_checked("Show dirt") and not is_orange(before)
   tab.press("d")

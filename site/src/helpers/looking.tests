@@ -1,36 +1,11 @@
-// Helpers for the tests that open the page and look at it. Places are in cells.
+// Reads the picture in a tab from `opening.open_drawn`. Places are in cells.
 import shading { Vec2, vec2 }
-import test_tabs { BrowserTab, TestColor, css, open_blank_tab, wait }
-import ./world/kitchen { Kitchen }
+import test_tabs { BrowserTab, TestColor, css, wait }
+import ../world/kitchen { Kitchen }
 
-// At this size the room just fills the canvas beside the panel, with two pixels to a cell.
-pub fn open_kitchen() -> BrowserTab {
-  tab = open_blank_tab()
-  tab.add_gpu()
-  tab.resize(820 + 340, 624)
-  tab.set_frame_rate(10)
-  tab.visit("/")
-  wait(300ms)
-  tab
-}
-
-fn on_canvas(point: Vec2) -> (F64, F64) { (F64(point.x + 10) * 2.0, F64(point.y + 92) * 2.0) }
-
+// These figures are kept apart from the camera's, so that a slip there is seen.
 pub fn color_at(tab: BrowserTab, x: F32, y: F32) -> TestColor {
-  (left, top) = on_canvas(vec2(x, y))
-  tab.color_at(css("canvas"), left, top)
-}
-
-pub fn point_at(tab: BrowserTab, point: Vec2) {
-  (left, top) = on_canvas(point)
-  tab.point_at(css("canvas"), left, top)
-}
-
-pub fn drag(tab: BrowserTab, from: Vec2, to: Vec2) {
-  point_at(tab, from)
-  tab.pointer_down()
-  point_at(tab, to)
-  tab.pointer_up()
+  tab.color_at(css("canvas"), F64(x + 10) * 2.0, F64(y + 92) * 2.0)
 }
 
 pub fn is_bare_tile(color: TestColor) -> Bool { color.r > 170 and color.g > 170 and color.b > 160 }
@@ -52,8 +27,8 @@ pub fn twin_after(ticks: Int) -> Kitchen {
   kitchen
 }
 
-// Lets time pass without the cost of drawing it.
-pub fn skip(tab: BrowserTab, time: Duration) {
+// Lets time pass, and draws only its last two frames.
+pub fn draw_after(tab: BrowserTab, time: Duration) {
   tab.set_gpu_drawing(false)
   wait(time - 200ms)
   tab.set_gpu_drawing(true)
@@ -81,9 +56,4 @@ pub fn average(colors: [TestColor]) -> TestColor {
 pub fn edges_below(tab: BrowserTab, top: Vec2) -> Int {
   blues = List.filled_by(40, k => color_at(tab, top.x, top.y + F32(k) / 2).b)
   List.filled_by(39, k => (blues[k] - blues[k + 1]).abs()).count(jump => jump > 15)
-}
-
-// A row of the books: the floor, the mop, the buckets and all that was spilled.
-pub fn spoonfuls(tab: BrowserTab, row: Int) -> List<Int> {
-  tab.texts(css("tbody tr"))[row].split(' ').list().filter_map(word => word.to_int())
 }
