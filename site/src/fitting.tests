@@ -1,6 +1,8 @@
 // The page in windows of every shape.
 import test_tabs { BrowserTab, css, wait }
-import ./helpers/opening { choose_job, load, new_tab, open_with_every_job, start_over, store_star }
+import ./helpers/opening {
+  choose_job, load, new_tab, open_drawn, open_with_every_job, start_over, store_star,
+}
 import ./helpers/reading { floor_box, is_inside }
 import ./world/jobs { Job }
 
@@ -89,6 +91,14 @@ test "however a job is opened, and however far the page was scrolled, the floor 
     wait(300ms)
     expect_in_view(tab, width, height)
   }
+}
+
+test "the page fits a phone" {
+  set_time_limit(10m)
+  tab = open_drawn()
+  tab.resize(360, 740)
+  expect not tab.overflows_horizontally(css("html, aside, .books"))
+  expect tab.bounding_box(css("canvas")).width == 360.0
 }
 
 fn expect_whole_on_phone(tab: BrowserTab, target: Str) {
