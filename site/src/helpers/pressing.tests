@@ -2,7 +2,7 @@
 import shading { Vec2, vec2 }
 import test_tabs { BoundingBox, BrowserTab, css, role }
 
-pub type Pointer = mouse | finger
+pub type Pointer = mouse | finger | second_finger
 
 // ## In the kitchen
 
@@ -17,6 +17,11 @@ fn on_canvas(tab: BrowserTab, place: Vec2) -> (F64, F64) {
 pub fn point_at(tab: BrowserTab, place: Vec2) {
   (x, y) = on_canvas(tab, place)
   tab.point_at(css("canvas"), x, y)
+}
+
+pub fn slide_finger_to(tab: BrowserTab, place: Vec2) {
+  (x, y) = on_canvas(tab, place)
+  tab.finger_move(css("canvas"), x, y)
 }
 
 // The mouse's button, or the finger, stays down.
@@ -62,11 +67,20 @@ pub fn tap_pixel(tab: BrowserTab, pixel: Pixel, by: Pointer) {
 }
 
 fn press(tab: BrowserTab, target: Str, x: F64, y: F64, by: Pointer) {
-  if by is :finger { return tab.finger_down(target, x, y) }
-  tab.point_at(target, x, y)
-  tab.pointer_down()
+  match by {
+    :mouse => {
+      tab.point_at(target, x, y)
+      tab.pointer_down()
+    }
+    :finger => tab.finger_down(target, x, y)
+    :second_finger => tab.finger_down(target, x, y, finger: 2)
+  }
 }
 
 fn lift(tab: BrowserTab, by: Pointer) {
-  if by is :finger { tab.finger_up() } else { tab.pointer_up() }
+  match by {
+    :mouse => tab.pointer_up()
+    :finger => tab.finger_up()
+    :second_finger => tab.finger_up(finger: 2)
+  }
 }

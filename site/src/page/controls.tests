@@ -1,8 +1,9 @@
 import shading { vec2 }
 import test_tabs { css, wait }
 import ../helpers/looking { color_at, draw_after, is_bare_tile, is_pale_blue }
-import ../helpers/opening { open_drawn }
+import ../helpers/opening { choose_job, open_drawn, open_undrawn, reload, start_over }
 import ../helpers/pressing { point_at, tap_at }
+import ../helpers/reading { lit_paces }
 
 with test_tabs
 
@@ -61,4 +62,40 @@ test "P stops the clock, and Hurry triples it" {
   tab.click("Pause")
   wait(400ms)
   expect tab.is_visible("Best 0:03")
+}
+
+test "Show dirt stays on from one game to the next, and is off after a reload" {
+  set_time_limit(10m)
+  tab = open_undrawn()
+  tab.click("Show dirt")
+  start_over(tab)
+  expect tab.is_checked("Show dirt")
+  choose_job(tab, :morning)
+  expect tab.is_checked("Show dirt")
+  tab.click("Jobs")
+  tab.click("Free play")
+  wait(400ms)
+  expect tab.is_visible("Best 0:00") and tab.is_checked("Show dirt")
+  reload(tab)
+  expect not tab.is_checked("Show dirt")
+}
+
+test "Hurry outlasts the list, no pace outlasts Start over, and a pause doesn't bring Begin back" {
+  set_time_limit(10m)
+  tab = open_undrawn()
+  for button in ["Hurry", "Jobs", "Close"] { tab.click(button) }
+  expect lit_paces(tab) == ["Hurry"]
+  start_over(tab)
+  expect lit_paces(tab) == []
+  tab.click("Pause")
+  start_over(tab)
+  wait(2s)
+  expect lit_paces(tab) == [] and tab.is_visible("60 or more for 0:02")
+
+  choose_job(tab, :morning)
+  expect lit_paces(tab) == ["Pause"] and tab.is_visible("Begin")
+  tab.press("p")
+  wait(1s)
+  tab.press("p")
+  expect lit_paces(tab) == ["Pause"] and not tab.is_visible("Begin")
 }

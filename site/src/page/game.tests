@@ -40,6 +40,16 @@ fn play_until(tab: BrowserTab, seconds_left: Int) {
 
 fn paces(tab: BrowserTab) -> List<Text> { tab.texts(css("aside > footer button")) }
 
+test "at 5 frames a second the game runs at half speed" {
+  set_time_limit(10m)
+  tab = open_undrawn()
+  choose_job(tab, :morning)
+  tab.set_frame_rate(5)
+  tab.click("Begin")
+  wait(21s)
+  expect figures(tab)[1] == "0:50 left"
+}
+
 test "there's no skipping in free play, or while the list is up" {
   set_time_limit(20m)
   tab = open_undrawn()
@@ -206,6 +216,20 @@ test "a skip stops where a job is lost" {
   tab = skip_last_job([])
   expect wait_for_cook(tab)[1] == reason_by_waiting([])
   expect figures(tab)[1..3] == ["2:49 left", "69 of 91 tiles clean"]
+}
+
+test "a star for one job opens just the next, and two stars in the last lead to no Next job" {
+  set_time_limit(20m)
+  tab = skip_last_job(guarding())
+  expect wait_for_cook(tab) == [
+    "The cook is pleased.",
+    "66 of 91 tiles were clean. The next star takes 70.",
+    "Try again",
+    "Free play",
+    "2 of 3 stars",
+  ]
+  tab.click("Jobs")
+  expect listed(tab) == ["0", "0 closed", "0 closed", "0 closed", "1 closed", "2"]
 }
 
 type Meddling = tap_on_chair | pause | hurry | list | lost_gpu

@@ -34,6 +34,12 @@ test "the warning follows each change to the fence, even while the clock is stop
   expect kitchen.furniture.spare(:bucket) == 1 and warns(kitchen)
 }
 
+test "six seconds into free play, the cat regrets nothing" {
+  var kitchen = Kitchen(1)
+  for _ in 0..360 { kitchen.step() }
+  expect Report(kitchen).cat_news == "The cat regrets nothing."
+}
+
 fn reason(clean_tiles: Int, stars: inspection.Stars, spoiled: List<Size> = []) -> Text {
   verdict = Inspection { seconds: 60, clean_tiles, spoiled, stars }
   reason_for(verdict, Terms { seconds: 60, goals: [60, 65, 69] })

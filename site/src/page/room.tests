@@ -1,8 +1,8 @@
 // The pointer and the keys in the kitchen.
 import test_tabs { css, wait }
 import ../helpers/looking { color_at, draw_after, is_bare_tile, is_cushion, is_pale_blue }
-import ../helpers/opening { open_drawn }
-import ../helpers/pressing { drag, point_at, tap_at }
+import ../helpers/opening { open_drawn, open_undrawn, resize_for_looking }
+import ../helpers/pressing { drag, point_at, press_at, slide_finger_to, tap_at }
 
 with test_tabs
 
@@ -79,4 +79,41 @@ test "holding Enter down on a chair doesn't put it away" {
   tab.key_repeat("enter")
   wait(400ms)
   expect tab.is_visible("Chair (6 left)")
+}
+
+test "a right click sets nothing down, and nor does a second finger while the first is down" {
+  set_time_limit(10m)
+  tab = open_undrawn()
+  tab.press("p")
+
+  // The middle of the canvas is on the bucket, so that's moved away first.
+  drag(tab, vec2(195, 50), vec2(285, 50))
+  tab.right_click(css("canvas"))
+  wait(400ms)
+  expect tab.is_visible("Chair (6 left)")
+
+  press_at(tab, vec2(120, 180), by: :finger)
+  tap_at(tab, vec2(300, 180), by: :second_finger)
+  slide_finger_to(tab, vec2(120, 100))
+  tab.finger_up()
+  wait(400ms)
+  expect tab.is_visible("Chair (5 left)")
+  tap_at(tab, vec2(120, 90), by: :finger)
+  wait(400ms)
+  expect tab.is_visible("Chair (6 left)")
+}
+
+test "the arrow keys stop the hand at the floor's edge" {
+  set_time_limit(10m)
+  tab = open_undrawn()
+  tab.press("p")
+  tab.focus(css("canvas"))
+  for _ in 0..30 { tab.press("left") }
+  for key in ["right", "right", "enter", "enter"] { tab.press(key) }
+  resize_for_looking(tab)
+  draw_after(tab, 400ms)
+
+  // These are the two ends of the cushion of a chair at (25, 105).
+  expect is_cushion(color_at(tab, 17, 93)) and is_cushion(color_at(tab, 33, 93))
+  expect tab.is_visible("Chair (5 left)")
 }

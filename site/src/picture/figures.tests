@@ -1,6 +1,7 @@
 import math { tau }
 import shading { Vec2, direction, vec2 }
 import ../world/furniture { Kind }
+import ../world/jobs { Job }
 import ../world/layout { Layout }
 
 const middle: Vec2 = vec2(80, 90)
@@ -86,4 +87,21 @@ test "so it does in any cluster of three" (kinds: [Kind?; 3], first: Degrees, se
     (kinds[1], around[0]),
     (kinds[2], around[1]),
   ]))
+}
+
+// The middle of the hand's ring, to the nearest cell, in The Midnight Feast.
+fn ring_with_hand_at(at: Vec2) -> Vec2? {
+  var kitchen = Job.feast.set_up(), sketch = Sketch()
+  kitchen.make(:point(at))
+  add_hand(edit sketch, kitchen, 0)
+  if sketch.shapes.is_empty() { return none }
+  var sum = Vec2.zero()
+  for dash in sketch.shapes { sum += dash.center }
+  (sum / F32(sketch.shapes.size)).map(part => part.round())
+}
+
+test "the hand rings the player's piece or the bare floor, and not a barrel or the counter" {
+  expect ring_with_hand_at(vec2(255, 120)) == vec2(255, 130)
+  expect ring_with_hand_at(vec2(340, 40)) == vec2(340, 40)
+  expect ring_with_hand_at(vec2(285, 180)) is none and ring_with_hand_at(vec2(340, -30)) is none
 }

@@ -75,6 +75,7 @@ test "each job earns three stars for moves that a person could make" {
   job = each(Job.all)
   verdict = verdict_on(job, winning_play(job))
   expect verdict.stars == 3 and verdict.seconds == job.terms().seconds
+  expect verdict.clean_tiles == [73, 68, 75, 67, 82, 75][Int(job)]
 }
 
 test "in the last three jobs, those moves earn no star without their chairs" {
@@ -146,4 +147,13 @@ test "before Begin, a foul bucket's dirt is in the books under Buckets and Spill
   books = Dirt.all.map(kind => accounts.of(job.set_up().mess, kind))
   expect books.map(row => row.buckets) == spoonfuls
   expect books.all(row => row.mop == 0 and row.floor + row.buckets == row.spilled)
+}
+
+test "when First Morning is left alone, the cook finds each kind of dirt just where it always is" {
+  set_time_limit(3m)
+  var kitchen = Job.morning.set_up()
+  play(edit kitchen, [])
+  books = Dirt.all.map(kind => accounts.of(kitchen.mess, kind))
+  expect books.map(row => (row.floor, row.mop, row.buckets, row.spilled))
+    == [(18, 7, 69, 94), (7, 8, 55, 70), (21, 4, 79, 104), (9, 4, 91, 104)]
 }

@@ -30,3 +30,8 @@ test "a tile's nine patches count together" {
   score.inspect(List.filled(patches.count, most_on_clean_tile / 9 + 1))
   expect (score.clean_tiles(), score.verdict()) == (0, :modern_art)
 }
+
+test "the heading changes at 85, 60 and 42 clean tiles" {
+  headings = [85, 84, 60, 59, 42, 41].map(clean => Score(blots(91 - clean)).verdict().label)
+  expect headings == ["Gleaming", "Presentable", "Presentable", "Streaky", "Streaky", "Modern art"]
+}
