@@ -1,10 +1,10 @@
 // The buttons, and their keys.
 import icons { Icon }
 import widgets/shortcuts { Command }
-import ../world/furniture { Furniture, Kind }
+import ../world/furniture { Choice, Furniture }
 import ./game
 
-type Order = choose(Kind) | pause | hurry | skip | show_dirt | list_jobs
+type Order = choose(Choice) | pause | hurry | skip | show_dirt | list_jobs
 
 const commands: List<Command<Order>> = [
   Command { id: :choose(:bucket), label: "Place buckets", keys: "b" },
@@ -22,7 +22,7 @@ pub fn press_key(event: KeyEvent) {
   if event.repeat { return }
   order = @listener.press(event, commands) else return
   match order {
-    :choose(kind) => game.choose(kind)
+    :choose(choice) => game.choose(choice)
     :pause => game.toggle_pace(:paused)
     :hurry => game.toggle_pace(:hurried)
     :skip => game.skip_to_inspection()
@@ -58,15 +58,15 @@ pub view Supplies(furniture: Furniture) {
   <section class="supplies">
     <p>"Tap the floor to set down a"</p>
     <div class="segmented" role="group" aria-label="What to set down">
-      for kind in Kind.all {
+      for choice in Choice.all {
         <button
-          aria-pressed={game.chosen == kind}
-          data-tip="Place {kind.name}s"
-          data-tip-keys={kind.label.first_bytes(1)}
-          on.click={game.choose(kind)}
+          aria-pressed={game.chosen == choice}
+          data-tip="Place {choice.name}s"
+          data-tip-keys={choice.label.first_bytes(1)}
+          on.click={game.choose(choice)}
         >
-          <Icon name={if kind is :chair { icons.armchair } else { icons.paint_bucket }}/>
-          "{kind.label} ({furniture.spare(kind)} left)"
+          <Icon name={if choice is :chair { icons.armchair } else { icons.paint_bucket }}/>
+          "{choice.label} ({furniture.spare(choice)} left)"
         </button>
       }
     </div>

@@ -1,6 +1,5 @@
 import shading { Vec2, vec2 }
-import ../world/handling { make_all, pressing_at, pulling }
-import ../world/layout { Layout }
+import ../world/handling { kitchen_with, make_all, pressing_at, pulling }
 
 const start: Vec2 = vec2(40, 190)
 const length: F32 = 330
@@ -9,14 +8,10 @@ const length: F32 = 330
 // With none, it does so once a frame.
 data Setting { frame_rate: Int, reports: Int? = none, speed: F64 = 1.0, phase: F64 = 0.0 }
 
-fn with_bucket() -> Kitchen {
-  Kitchen(0, layout: Layout { spills: [], pieces: [(:bucket, start)] })
-}
-
 // The water that a bucket loses to a drag at this many cells in each of the game's seconds. It's
 // let go as the drag ends.
 fn lost_to_drag(pace: Int, setting: Setting) -> Int {
-  var kitchen = with_bucket(), frames = Frames(-setting.phase)
+  var kitchen = kitchen_with([(:bucket(0), start)]), frames = Frames(-setting.phase)
   var gestures = pressing_at(start), reported = 0, gone: F32 = 0
   report_gap = 1000.0 / F64(setting.reports else setting.frame_rate)
   for frame in 0..2 * setting.frame_rate {
@@ -80,7 +75,9 @@ type Jerk = Int where -24 <= it <= 24
 test "at 60 frames a second, a bucket slops in just the frames in which it goes over seven cells" (
   jerks: [Jerk?; 30],
 ) {
-  var kitchen = with_bucket(), frames = Frames(0.0), hand = start + vec2(50, 0)
+  var kitchen = kitchen_with([(:bucket(0), start)])
+  var frames = Frames(0.0)
+  var hand = start + vec2(50, 0)
   make_all(edit kitchen, pulling(start, hand))
   for _ in 0..60 { kitchen.carry() }
   var bucket = kitchen.furniture.place_of(0)

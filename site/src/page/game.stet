@@ -6,7 +6,7 @@ import shading { Vec2 }
 import ../picture/grain { Grain }
 import ../picture/scene
 import ../world/clock { ticks_per_second }
-import ../world/furniture { Kind }
+import ../world/furniture { Choice }
 import ../world/hand { Gesture }
 import ../world/jobs { Job }
 import ../world/kitchen { Kitchen }
@@ -39,7 +39,7 @@ pub var shows_dirt = false
 pub var is_list_up = false
 
 // What a press on the bare floor brings out.
-pub var chosen = Kind.chair
+pub var chosen = Choice.chair
 
 // This is true from when a job opens until its clock is first started.
 pub var is_briefing = false
@@ -68,7 +68,7 @@ pub fn point(at: Vec2, time: F64) {
   if @status is :ready(_) { @move_times.push(time) }
 }
 
-pub fn choose(kind: Kind) { @chosen = kind }
+pub fn choose(choice: Choice) { @chosen = choice }
 
 pub fn toggle_pace(pace: Pace) {
   if @pace is :skipping { return }

@@ -157,7 +157,7 @@ test "a skip of a whole job gives the verdict that waiting does" {
 test "a bucket that's in the hand is let go first, however far behind it is" {
   set_time_limit(20m)
   var twin = Job.morning.set_up()
-  make_all(edit twin, dragging(vec2(96, 120), vec2(344, 164), kind: :bucket))
+  make_all(edit twin, dragging(vec2(96, 120), vec2(344, 164), choice: :bucket))
   play(edit twin, [])
   tab = open_undrawn()
   arrange(tab, [])
@@ -203,7 +203,7 @@ fn skip_last_job(moves: [Move]) -> BrowserTab {
   store_star(tab, :corners)
   choose_job(tab, :feast)
   for move in moves {
-    tab.press(if move.kind is :chair { "c" } else { "b" })
+    tab.press(if move.choice is :chair { "c" } else { "b" })
     tap_at(tab, move.to)
   }
 

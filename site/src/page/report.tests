@@ -30,7 +30,7 @@ test "the warning follows each change to the fence, even while the clock is stop
   expect warns(kitchen)
 
   // Another bucket outside the fence is no help.
-  make_all(edit kitchen, tapping_at(vec2(300, 100), kind: :bucket))
+  make_all(edit kitchen, tapping_at(vec2(300, 100), choice: :bucket))
   expect kitchen.furniture.spare(:bucket) == 1 and warns(kitchen)
 }
 

@@ -57,7 +57,7 @@ pub fn sketch_of(kitchen: Kitchen, light: Light, shows_dirt: Bool) -> Sketch {
 // Rings the piece that a press would pick up, or else the spot that the hand is over.
 fn add_hand(edit sketch: Sketch, kitchen: Kitchen, time: F32) {
   if kitchen.hand.piece(kitchen.furniture) is some(index) {
-    if kitchen.furniture.pieces[index].is_fixed { return }
+    if not kitchen.furniture.pieces[index].is_players() { return }
     sketch.add_dashed_ring(kitchen.furniture.pieces[index].at, 21, hand_color, 0.9, time)
   } else if kitchen.hand.is_over_tiles() and kitchen.hand.at is some(at) {
     sketch.add_dashed_ring(at, furniture.radius, hand_color, 0.5, time)

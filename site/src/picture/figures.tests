@@ -1,8 +1,8 @@
 import math { tau }
 import shading { Vec2, direction, vec2 }
 import ../world/furniture { Kind }
+import ../world/handling { every_kind, kitchen_with }
 import ../world/jobs { Job }
-import ../world/layout { Layout }
 
 const middle: Vec2 = vec2(80, 90)
 
@@ -22,7 +22,7 @@ fn cells_of(piece: Piece, kitchen: Kitchen) -> List<Bool> {
     (point - piece.at).length() < 50 and sketch.shapes.any(shape => shape.coverage(point, 1) > 0.5)
   })
 
-  if piece.bucket is none and not piece.is_fixed {
+  if piece.kind is :chair {
     for cell in side..side * side {
       if shown[cell - side] and point_of(cell).y < piece.at.y - 12 { shown[cell] = true }
     }
@@ -44,17 +44,6 @@ fn on_top(kitchen: Kitchen) -> List<Size?> {
   top
 }
 
-// With no kind, it's a barrel.
-fn with_pieces(pieces: [(Kind?, Vec2)]) -> Kitchen {
-  layout = Layout {
-    spills: [],
-    pieces: pieces.filter_map(((kind, at)) => kind.map(own => (own, at))),
-    barrels: pieces.filter(((kind, _)) => kind is none).map(((_, at)) => at),
-  }
-
-  Kitchen(0, layout: layout)
-}
-
 fn expect_presses_go_on_top(take kitchen: Kitchen) {
   top = on_top(kitchen)
   for cell, shown in top {
@@ -71,18 +60,17 @@ fn expect_presses_go_on_top(take kitchen: Kitchen) {
 
 test "of any two pieces that touch, a press takes the one that's drawn on top, within three cells" {
   set_time_limit(3m)
-  kinds = [some(Kind.chair), some(Kind.bucket), none]
   beside = middle + direction(F32(each(0..16)) * tau / 16) * 30.1
-  expect_presses_go_on_top(with_pieces([(each(kinds), middle), (each(kinds), beside)]))
+  expect_presses_go_on_top(kitchen_with([(each(every_kind), middle), (each(every_kind), beside)]))
 }
 
 type Degrees = Int where 0 <= it < 360
 
-test "so it does in any cluster of three" (kinds: [Kind?; 3], first: Degrees, second: Degrees) {
+test "so it does in any cluster of three" (kinds: [Kind; 3], first: Degrees, second: Degrees) {
   set_time_limit(3m)
   turns = [F32(first), F32(first + 62 + second * 236 / 360)]
   around = turns.map(turn => middle + direction(turn * tau / 360) * 30.1)
-  expect_presses_go_on_top(with_pieces([
+  expect_presses_go_on_top(kitchen_with([
     (kinds[0], middle),
     (kinds[1], around[0]),
     (kinds[2], around[1]),

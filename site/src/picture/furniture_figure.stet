@@ -18,10 +18,10 @@ const enamels: [Rgb; bucket_count] = [srgb(0xe2703f), srgb(0x4aa870), srgb(0x8f7
 
 pub fn add(edit sketch: Sketch, piece: Piece, mess: Mess) {
   sketch.add_round_shadow(piece.at + vec2(-1, 3), radius + 1)
-  match piece.bucket {
-    some(bucket) => add_bucket(edit sketch, piece.at, bucket, mess)
-    none if piece.is_fixed => add_barrel(edit sketch, piece.at)
-    none => add_chair(edit sketch, piece.at)
+  match piece.kind {
+    :chair => add_chair(edit sketch, piece.at)
+    :bucket(bucket) => add_bucket(edit sketch, piece.at, bucket, mess)
+    :barrel => add_barrel(edit sketch, piece.at)
   }
 }
 

@@ -1,5 +1,6 @@
-import ../world/furniture { Furniture, Kind }
+import ../world/furniture { Choice, Furniture }
 import ../world/hand { Hand }
+import ../world/handling { every_kind, kitchen_with }
 
 const middle: Vec2 = vec2(100, 100)
 const mop_at: Vec2 = vec2(300, 180)
@@ -10,16 +11,8 @@ fn piece_under(point: Vec2, edit furniture: Furniture, edit mess: Mess) -> Size?
   hand.piece(furniture)
 }
 
-// With no kind, it's a barrel.
-fn with_one(kind: Kind?) -> Furniture {
-  own = kind else return Furniture(barrels: [middle])
-  var furniture = Furniture()
-  _ = furniture.add(own, middle, mop_at)
-  furniture
-}
-
 test "a piece can be taken by any part that's drawn, and not from floor that's well clear of it" {
-  var furniture = with_one(each(some(Kind.chair), some(Kind.bucket), none))
+  var furniture = kitchen_with([(each(every_kind), middle)]).furniture
   var mess = Mess(), sketch = Sketch()
   add(edit sketch, furniture.pieces[0], mess)
 
@@ -37,8 +30,8 @@ test "a piece can be taken by any part that's drawn, and not from floor that's w
 }
 
 test "of two pieces that touch, each is taken by its own seat or mouth" {
-  var furniture = with_one(each(some(Kind.chair), some(Kind.bucket), none)), mess = Mess()
-  _ = furniture.add(each(Kind.all), middle + direction(F32(each(0..8)) * pi / 4) * 30.1, mop_at)
+  var furniture = kitchen_with([(each(every_kind), middle)]).furniture, mess = Mess()
+  _ = furniture.add(each(Choice.all), middle + direction(F32(each(0..8)) * pi / 4) * 30.1, mop_at)
   for index, piece in copy furniture.pieces {
     expect piece_under(above(piece.at, water_height), edit furniture, edit mess) == index
   }

@@ -22,7 +22,7 @@ fn rinsed_in(water: Size, percent: fn(Dirt) -> Size) -> Mess {
 
 fn drawn(mess: Mess, finish: Finish) -> List<Shape> {
   var sketch = Sketch()
-  furniture_figure.add(edit sketch, Piece { at: middle, bucket: 0 }, mess)
+  furniture_figure.add(edit sketch, Piece { at: middle, kind: :bucket(0) }, mess)
   add(edit sketch, Mop(middle), mess, Light(0, middle))
   sketch.shapes.filter(shape => shape.finish == finish)
 }

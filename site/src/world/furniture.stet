@@ -12,21 +12,26 @@ pub const water_height: F32 = 15
 // part of an open patch is out of reach under a chair.
 const clearance: F32 = 8
 
-pub table Kind | label: Str | height: F32 {
-  chair        | "Chair"    | 26
-  bucket       | "Bucket"   | water_height
+// What a piece is. All three block the way alike.
+pub type Kind = chair | bucket(BucketId) | barrel
+
+pub data Piece { at: Vec2, kind: Kind }
+
+// The player can move chairs and buckets. A barrel is part of the job, and stays where it is.
+pub fn Piece.is_players(self) -> Bool { @kind is not :barrel }
+
+pub fn Piece.bucket(self) -> BucketId? {
+  if @kind is :bucket(bucket) { bucket } else { none }
+}
+
+// What the player can choose to bring out.
+pub table Choice | label: Str {
+  chair          | "Chair"
+  bucket         | "Bucket"
 }
 
 // How many of each the player has, counting those that are on the floor.
 pub data Supply { chairs: Size = 8, buckets: Size = bucket_count } where buckets <= bucket_count
-
-// A piece that has no `bucket` is a chair. If it `is_fixed`, it's drawn as a barrel, and blocks as
-// a chair does, but isn't the player's.
-pub data Piece { at: Vec2, bucket: BucketId?, is_fixed: Bool = false }
-
-pub fn Piece.kind(self) -> Kind {
-  if @bucket is none { :chair } else { :bucket }
-}
 
 // `is_open` says of each patch whether there's room for the mop on it.
 pub type Furniture {
@@ -38,14 +43,14 @@ pub type Furniture {
   claim @is_open.size == patches.count
     and every patch: Patch { @is_open[patch] == has_room(@pieces, patch) }
   // No two pieces share one bucket's water. The buckets are numbered as they come out.
-  claim @pieces.filter_map(piece => piece.bucket)
-    == range_list(0, @pieces.count(piece => piece.kind() == :bucket))
+  claim @pieces.filter_map(piece => piece.bucket())
+    == range_list(0, @pieces.count(piece => piece.kind is :bucket(_)))
   // Nothing moves a barrel, takes one away or adds one, or changes the supply.
   claim every method {
     identical(@barrels(), old @barrels()) and @supply == old @supply
   }
 
-pub spec fn Furniture.barrels(self) -> [Piece] { @pieces.filter(piece => piece.is_fixed) }
+pub spec fn Furniture.barrels(self) -> [Piece] { @pieces.filter(piece => piece.kind is :barrel) }
 
 // No piece's center is within 23 cells of the patch's: 15 for the piece, and 8 for the mop.
 spec fn has_room(pieces: [Piece], patch: Patch) -> Bool {
@@ -55,30 +60,32 @@ spec fn has_room(pieces: [Piece], patch: Patch) -> Bool {
 }
 
 pub fn Furniture.new(supply: Supply = Supply {}, barrels: [Vec2] = []) -> Furniture {
-  pieces = barrels.map(at => Piece { at, bucket: none, is_fixed: true })
+  pieces = barrels.map(at => Piece { at, kind: :barrel })
   Furniture { is_open: open_patches(pieces), pieces, supply }
 }
 
-pub fn Furniture.spare(self, kind: Kind) -> Int {
-  match kind {
-    :chair => @supply.chairs - @pieces.count(piece => piece.kind() == :chair and not piece.is_fixed)
-    :bucket => @supply.buckets - @pieces.count(piece => piece.kind() == :bucket)
+pub fn Furniture.spare(self, choice: Choice) -> Int {
+  match choice {
+    :chair => @supply.chairs - @pieces.count(piece => piece.kind is :chair)
+    :bucket => @supply.buckets - @pieces.count(piece => piece.kind is :bucket(_))
   }
 }
 
 // The nearest bucket that the mop could hop into from this patch.
 pub fn Furniture.bucket_beside(self, patch: Patch) -> BucketId? {
   (center, reach) = (patches.center(patch), radius + clearance + patches.size)
-  beside = @pieces.filter(piece => piece.kind() is :bucket and (piece.at - center).length() < reach)
-  beside.min_by(piece => (piece.at - center).length())?.bucket
+  beside =
+    @pieces.filter(piece => piece.kind is :bucket(_) and (piece.at - center).length() < reach)
+  beside.min_by(piece => (piece.at - center).length())?.bucket()
 }
 
 pub spec fn Furniture.has_bucket_at(self, bucket: BucketId, place: Vec2) -> Bool {
-  any piece in @pieces { piece.bucket == bucket and piece.at == place }
+  any piece in @pieces { piece.kind == :bucket(bucket) and piece.at == place }
 }
 
 pub fn Furniture.place_of(self, bucket: BucketId) -> Vec2 {
-  @pieces.first_where(piece => piece.bucket == bucket)?.at else panic("that bucket isn't out")
+  @pieces.first_where(piece => piece.kind == :bucket(bucket))?.at
+    else panic("that bucket isn't out")
 }
 
 // Slides a point out of any piece that it's within `margin` of.
@@ -97,24 +104,28 @@ pub fn Furniture.push_out(self, point: Vec2, margin: F32) -> Vec2 {
 // ## Rearranging
 
 // Returns the new piece's place in the list, or none if there are no more of its kind.
-pub fn Furniture.add(edit self, kind: Kind, near: Vec2, mop_at: Vec2) -> Size? {
-  if @spare(kind) == 0 { return none }
-  bucket = if kind is :bucket { BucketId.of(@supply.buckets - @spare(kind)) } else { none }
-  @pieces.push(Piece { at: try free_spot(near, @pieces, mop_at), bucket })
+pub fn Furniture.add(edit self, choice: Choice, near: Vec2, mop_at: Vec2) -> Size? {
+  if @spare(choice) == 0 { return none }
+  kind: Kind = match choice {
+    :chair => :chair
+    :bucket => :bucket(@supply.buckets - @spare(choice))
+  }
+
+  @pieces.push(Piece { at: try free_spot(near, @pieces, mop_at), kind })
   @is_open = open_patches(@pieces)
   @pieces.size - 1
 }
 
 pub fn Furniture.move(edit self, index: Size, near: Vec2, mop_at: Vec2) {
-  if @pieces[index].is_fixed { return }
+  if not @pieces[index].is_players() { return }
   others = @pieces[..index] + @pieces[index + 1..]
   @pieces[index].at = free_spot(near, others, mop_at) else return
   @is_open = open_patches(@pieces)
 }
 
-// A bucket can't be put away, since its dirt would leave the kitchen with it.
+// Only a chair can be put away. A bucket's dirt would leave the kitchen with it.
 pub fn Furniture.put_away(edit self, index: Size) {
-  if @pieces[index].kind() is :bucket or @pieces[index].is_fixed { return }
+  if @pieces[index].kind is not :chair { return }
   _ = @pieces.remove(index)
   @is_open = open_patches(@pieces)
 }

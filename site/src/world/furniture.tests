@@ -18,7 +18,7 @@ test "there are three buckets, and they stay once they're out" {
   var furniture = Furniture()
   for _ in 0..5 { _ = furniture.add(:bucket, vec2(55, 55), mop_at) }
   furniture.put_away(1)
-  expect furniture.pieces.filter_map(piece => piece.bucket) == [0, 1, 2]
+  expect furniture.pieces.filter_map(piece => piece.bucket()) == [0, 1, 2]
 }
 
 test "there are eight chairs, and one that's put away can come out again" {
@@ -32,7 +32,7 @@ test "there are eight chairs, and one that's put away can come out again" {
 test "every point under a piece slides to its rim by the shortest way, and no other point moves" {
   (center, margin) = (vec2(55, 55), each(F32(0.5), F32(5)))
   var furniture = Furniture()
-  _ = furniture.add(each(Kind.all), center, mop_at)
+  _ = furniture.add(each(Choice.all), center, mop_at)
   for y in -25..=25 {
     for x in -25..=25 {
       point = center + vec2(F32(x), F32(y))
@@ -44,7 +44,7 @@ test "every point under a piece slides to its rim by the shortest way, and no ot
 }
 
 type Coordinate = Int where -50 <= it <= 450
-type Change = add(Kind) | move(u8) | put_away(u8)
+type Change = add(Choice) | move(u8) | put_away(u8)
 
 test "pieces stay on the floor, off each other and off the mop's patch" (
   changes: List<(Change, Coordinate, Coordinate)>,
@@ -54,7 +54,7 @@ test "pieces stay on the floor, off each other and off the mop's patch" (
   for (change, x, y) in changes {
     (point, count) = (vec2(F32(x), F32(y)), furniture.pieces.size)
     match change {
-      :add(kind) => _ = furniture.add(kind, point, mop_at)
+      :add(choice) => _ = furniture.add(choice, point, mop_at)
       :move(which) => furniture.move(Int(which) % count, point, mop_at)
       :put_away(which) => furniture.put_away(Int(which) % count)
     }
@@ -70,11 +70,11 @@ test "pieces stay on the floor, off each other and off the mop's patch" (
 test "a smaller supply runs out sooner, and barrels aren't part of it" {
   var furniture = Furniture(supply: Supply { chairs: 1, buckets: 2 }, barrels: [vec2(55, 55)])
   expect (furniture.spare(:chair), furniture.spare(:bucket)) == (1, 2)
-  for kind in Kind.all {
-    for _ in 0..4 { _ = furniture.add(kind, vec2(55, 55), mop_at) }
+  for choice in Choice.all {
+    for _ in 0..4 { _ = furniture.add(choice, vec2(55, 55), mop_at) }
   }
 
-  expect furniture.pieces.map(piece => piece.bucket) == [none, none, some(0), some(1)]
+  expect furniture.pieces.map(piece => piece.kind) == [:barrel, :chair, :bucket(0), :bucket(1)]
 }
 
 test "a barrel blocks just as a chair does, and can't be moved or put away" {

@@ -2,7 +2,7 @@
 import shading { Vec2, vec2 }
 import ../rules/mess { BucketId, Mess, changed_only_at }
 import ../rules/tiles
-import ./furniture { Furniture, Kind, Piece }
+import ./furniture { Choice, Furniture, Piece, water_height }
 import ./outline
 import ./puddles
 
@@ -19,14 +19,14 @@ const tap_slack: F32 = 4
 // A piece's picture lies within this many cells of the upright line through its middle.
 const reach: F32 = 18
 
-// A press on bare floor brings out a new piece of that kind. A toggle is a press if the hand is
-// empty, and otherwise a release. `set_down` is a release that never counts as a tap. `lapse`
-// says how long, in ticks, the hand has had for the moves that the next tick will see.
+// A press on bare floor brings out a new piece of the kind that's chosen. A toggle is a press if
+// the hand is empty, and otherwise a release. `set_down` is a release that never counts as a tap.
+// `lapse` says how long, in ticks, the hand has had for the moves that the next tick will see.
 pub type Gesture =
   | point(Vec2)
-  | press(Kind)
+  | press(Choice)
   | release
-  | toggle(Kind)
+  | toggle(Choice)
   | set_down
   | leave
   | lapse(F32)
@@ -75,7 +75,7 @@ pub fn Hand.piece(self, furniture: Furniture) -> Size? {
 }
 
 fn is_over(at: Vec2, piece: Piece) -> Bool {
-  height = (piece.at.y - at.y).clamp(0, piece.kind().height)
+  height = (piece.at.y - at.y).clamp(0, if piece.kind is :bucket(_) { water_height } else { 26 })
   (piece.at - vec2(0, height) - at).length() < reach
 }
 
@@ -97,9 +97,9 @@ pub fn Hand.make(
         grip.is_tap = false
       }
     }
-    :press(kind) | :toggle(kind) if not @is_holding() => {
+    :press(choice) | :toggle(choice) if not @is_holding() => {
       @finish_carry(edit furniture, edit mess, mop_at)
-      @grab(kind, edit furniture, mop_at)
+      @grab(choice, edit furniture, mop_at)
     }
     :press(_) => {}
     :set_down if @grip is some(grip) and grip.is_tap => @grip = none
@@ -109,10 +109,10 @@ pub fn Hand.make(
   }
 }
 
-fn Hand.grab(edit self, kind: Kind, edit furniture: Furniture, mop_at: Vec2) {
+fn Hand.grab(edit self, choice: Choice, edit furniture: Furniture, mop_at: Vec2) {
   at = @at else return
   if @piece(furniture) is some(index) {
-    if furniture.pieces[index].is_fixed { return }
+    if not furniture.pieces[index].is_players() { return }
     @grip = Grip {
       index,
       offset: furniture.pieces[index].at - at,
@@ -121,7 +121,7 @@ fn Hand.grab(edit self, kind: Kind, edit furniture: Furniture, mop_at: Vec2) {
       is_tap: true,
     }
   } else if @is_over_tiles() {
-    index = furniture.add(kind, at, mop_at) else return
+    index = furniture.add(choice, at, mop_at) else return
     @grip = Grip { index, offset: Vec2.zero(), carried: at, seen_at: at, is_tap: false }
   }
 }
@@ -140,7 +140,7 @@ fn Hand.let_go(edit self, edit furniture: Furniture, mop_at: Vec2) {
 fn Hand.land(edit self, edit furniture: Furniture, mop_at: Vec2) {
   grip = @grip else return
   at = grip.left_at else return
-  is_bucket = furniture.pieces[grip.index].kind() is :bucket
+  is_bucket = furniture.pieces[grip.index].kind is :bucket(_)
   if is_bucket and grip.stride(at).length() > steady_speed { return }
   furniture.move(grip.index, at + grip.offset, mop_at)
   @grip = none
@@ -161,7 +161,7 @@ fn Hand.finish_carry(edit self, edit furniture: Furniture, edit mess: Mess, mop_
 
 spec fn Hand.bucket(self, furniture: Furniture) -> BucketId? {
   grip = try @grip
-  furniture.pieces.get(grip.index)?.bucket
+  furniture.pieces.get(grip.index)?.bucket()
 }
 
 // Nothing slops but the bucket that's in the hand, or that it has just let go.
@@ -195,7 +195,7 @@ pub fn Hand.carry(edit self, edit furniture: Furniture, edit mess: Mess, mop_at:
 
     // The hand has to be fast too, since a piece that's carried gently still jumps past others.
     moved = (furniture.pieces[grip.index].at - piece.at).length()
-    if piece.bucket is some(bucket) and moved > steady_speed and grip.is_hurried {
+    if piece.kind is :bucket(bucket) and moved > steady_speed and grip.is_hurried {
       puddles.slosh(edit mess, bucket, piece.at)
     }
   }

@@ -7,9 +7,9 @@ const mop_at: Vec2 = vec2(300, 180)
 type Trial { hand: Hand, furniture: Furniture, mess: Mess }
 
 // Begins with one piece at (50, 50).
-fn Trial.new(kind: Kind) -> Trial {
+fn Trial.new(choice: Choice) -> Trial {
   var trial = Trial { hand: Hand(), furniture: Furniture(), mess: Mess() }
-  trial.make(tapping_at(vec2(50, 50), kind: kind))
+  trial.make(tapping_at(vec2(50, 50), choice: choice))
   trial
 }
 
@@ -26,7 +26,7 @@ fn Trial.places(self) -> List<Vec2> { @furniture.pieces.map(piece => piece.at) }
 test "a tap on the floor sets a chair down, and a tap on the chair puts it away" {
   var trial = Trial(:chair)
   expect trial.places() == [vec2(50, 50)]
-  trial.make(dragging(vec2(55, 30), vec2(56, 31), kind: :bucket))
+  trial.make(dragging(vec2(55, 30), vec2(56, 31), choice: :bucket))
   expect trial.places() == []
 }
 
@@ -43,11 +43,11 @@ test "a tap on the counter does nothing" {
 }
 
 test "a piece moves as far as the hand that drags it" {
-  var trial = Trial(each(Kind.all))
+  var trial = Trial(each(Choice.all))
   trial.make(dragging(vec2(55, 40), vec2(155, 70)))
 
   // A bucket may take half a second to get there.
-  if trial.furniture.pieces[0].kind() is :bucket { trial.make(List.filled(29, Gesture.leave)) }
+  if trial.furniture.pieces[0].kind is :bucket(_) { trial.make(List.filled(29, Gesture.leave)) }
   expect trial.places() == [vec2(150, 80)]
 }
 
@@ -100,7 +100,7 @@ test "the bucket that's hurried is the one that slops, and it slops along its ow
   hurried = each(0..3)
   var trial = Trial(:chair)
   for k in 0..3 {
-    trial.make(tapping_at(vec2(100, F32(30 + k * 50)), kind: :bucket))
+    trial.make(tapping_at(vec2(100, F32(30 + k * 50)), choice: :bucket))
   }
 
   row = 30 + hurried * 50
@@ -121,19 +121,19 @@ test "a click sets down a chair that was picked up by the keyboard, and doesn't 
 }
 
 test "setting down a piece that has been moved is just like letting go of it" {
-  (kind, to) = (each(Kind.all), each(vec2(58, 50), vec2(350, 50)))
-  var set_down = Trial(kind), released = Trial(kind)
+  (choice, to) = (each(Choice.all), each(vec2(58, 50), vec2(350, 50)))
+  var set_down = Trial(choice), released = Trial(choice)
   rest = List.filled(30, Gesture.point(vec2(100, 150)))
-  set_down.make([:press(kind), :point(to), :set_down])
+  set_down.make([:press(choice), :point(to), :set_down])
   set_down.make(rest)
-  released.make([:press(kind), :point(to), :release])
+  released.make([:press(choice), :point(to), :release])
   released.make(rest)
   expect set_down.places() == [to] and set_down.hand.grip is none
   expect set_down.mess == released.mess
 }
 
 test "setting down a piece that hasn't been moved leaves it there, and an empty hand does nothing" {
-  var trial = Trial(each(Kind.all))
+  var trial = Trial(each(Choice.all))
   trial.make([:toggle(:chair), :set_down, :point(vec2(150, 50)), :set_down, :release])
   expect trial.places() == [vec2(50, 50)] and trial.hand.grip is none
 }
@@ -143,11 +143,11 @@ fn with_barrel() -> Trial {
 }
 
 test "a tap, a drag and Enter twice on a barrel change nothing" {
-  (kind, on_it) = (each(Kind.all), each(vec2(100, 110), vec2(100, 90), vec2(100, 65)))
+  (choice, on_it) = (each(Choice.all), each(vec2(100, 110), vec2(100, 90), vec2(100, 65)))
   var trial = with_barrel()
-  trial.make(tapping_at(on_it, kind: kind))
-  trial.make([:press(kind), :point(vec2(200, 100)), :release])
-  trial.make([:point(on_it), :toggle(kind), :toggle(kind)])
+  trial.make(tapping_at(on_it, choice: choice))
+  trial.make([:press(choice), :point(vec2(200, 100)), :release])
+  trial.make([:point(on_it), :toggle(choice), :toggle(choice)])
   expect trial.furniture == with_barrel().furniture and trial.hand.grip is none
   expect (trial.furniture.spare(:chair), trial.furniture.spare(:bucket)) == (8, 3)
 }

@@ -4,12 +4,12 @@ import ../rules/inspection { Terms }
 import ../rules/tiles
 import ../rules/wash { Wash }
 import ./cat { Prank }
-import ./furniture { Kind, Supply }
+import ./furniture { Choice, Supply }
 import ./kitchen { Kitchen }
 import ./layout { Layout, free_play }
 
 // Stars are saved under these names. `first_choice` is chosen for the player as the job opens.
-pub table Job | label: Str           | first_choice: Kind {
+pub table Job | label: Str           | first_choice: Choice {
   morning     | "First Morning"      | :bucket
   foul_water  | "Yesterday's Water"  | :bucket
   delivery    | "The Cider Delivery" | :bucket

@@ -65,7 +65,7 @@ test "left alone, the first three jobs end with 55, 58 and 42 tiles, and the res
 test "a new bucket beside the spot that the mop is heading for takes over that rinse" {
   var kitchen = Job.foul_water.set_up()
   while kitchen.mop.chore is not :seeking_bucket { kitchen.step() }
-  make_all(edit kitchen, tapping_at(vec2(235, 99), kind: :bucket))
+  make_all(edit kitchen, tapping_at(vec2(235, 99), choice: :bucket))
   while kitchen.mop.chore is :seeking_bucket { kitchen.step() }
   expect kitchen.mop.chore == :rinsing(1)
 }
@@ -81,7 +81,7 @@ test "each job earns three stars for moves that a person could make" {
 test "in the last three jobs, those moves earn no star without their chairs" {
   set_time_limit(10m)
   job = each(Job.all[3..])
-  expect verdict_on(job, winning_play(job).filter(move => move.kind is :bucket)).stars == 0
+  expect verdict_on(job, winning_play(job).filter(move => move.choice is :bucket)).stars == 0
 }
 
 test "nothing in a job is left to the cat's whims" {
@@ -99,7 +99,8 @@ test "each job lasts one to three minutes, has rising goals, and begins as it's 
 
 test "barrels, guarded tiles and a foul bucket each turn up in at least two jobs" {
   kitchens = Job.all.map(job => job.set_up())
-  expect kitchens.count(kitchen => kitchen.furniture.pieces.any(piece => piece.is_fixed)) >= 2
+  expect kitchens.count(kitchen => kitchen.furniture.pieces.any(piece => piece.kind is :barrel))
+    >= 2
   expect Job.all.count(job => not job.terms().guarded.is_empty()) >= 2
   expect kitchens.count(kitchen => kitchen.mess.buckets[0].grime() > 0) >= 2
 }

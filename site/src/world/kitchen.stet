@@ -56,7 +56,7 @@ pub type Kitchen {
 pub fn Kitchen.new(seed: Int, layout: Layout = free_play, terms: Terms? = none) -> Kitchen {
   var mess = Mess(), splatter = random.new(0)
   var furniture = Furniture(supply: layout.supply, barrels: layout.barrels)
-  for (kind, at) in layout.pieces { _ = furniture.add(kind, at, mop_start) }
+  for (choice, at) in layout.pieces { _ = furniture.add(choice, at, mop_start) }
   mess.rinse(0, mop.soak)
   mess.foul(0, layout.murk)
   for (kind, at) in layout.spills {

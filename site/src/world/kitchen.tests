@@ -113,7 +113,7 @@ test "no strand of a parched mop comes out spotless from a bucket that's been sh
   var kitchen = Kitchen(1)
   for post in ring_around_mop { _ = kitchen.furniture.add(:chair, post, mop_start) }
   kitchen.run(120)
-  make_all(edit kitchen, pressing_at(vec2(195, 50), kind: :bucket))
+  make_all(edit kitchen, pressing_at(vec2(195, 50), choice: :bucket))
   for tick in 0..8 * ticks_per_second {
     kitchen.make(:point(vec2(if tick / 6 % 2 == 0 { 15 } else { 130 }, 15)))
     kitchen.step()
@@ -166,7 +166,7 @@ test "a tap in the same frame as a flick sets its chair down, and doesn't cancel
   kitchen.make(:release)
   make_all(edit kitchen, tapping_at(vec2(100, 180)))
   kitchen.pause(30)
-  expect kitchen.furniture.pieces[3] == furniture.Piece { at: vec2(100, 180), bucket: none }
+  expect kitchen.furniture.pieces[3] == furniture.Piece { at: vec2(100, 180), kind: :chair }
   kitchen.expect_flick_slopped(before)
 }
 
@@ -265,7 +265,7 @@ fn Kitchen.tend(edit self) {
   if @mop.chore is not :scrubbing { return }
   murk = @mess.buckets.map(bucket => bucket.grime())
   for index, piece in copy @furniture.pieces {
-    bucket = piece.bucket else continue
+    bucket = piece.bucket() else continue
     is_clearest = murk.find_where(other => other == murk.min()) == bucket
     @furniture.move(
       index,
@@ -290,13 +290,13 @@ test "after four minutes the floor is presentable only if someone has tended the
 type Offset = Int where -60 <= it <= 60
 
 test "whatever is dropped in its way, the mop keeps out of the furniture" (
-  drags: [(furniture.Kind, Offset, Offset); 8],
+  drags: [(furniture.Choice, Offset, Offset); 8],
 ) {
   set_time_limit(3m)
   var kitchen = Kitchen(1)
-  for (kind, x, y) in drags {
+  for (choice, x, y) in drags {
     (head, offset) = (kitchen.mop.head.at, vec2(F32(x), F32(y)))
-    make_all(edit kitchen, pulling(head + offset, head + vec2(offset.y, offset.x), kind: kind))
+    make_all(edit kitchen, pulling(head + offset, head + vec2(offset.y, offset.x), choice: choice))
     for _ in 0..40 {
       kitchen.step()
       expect kitchen.furniture.is_open[kitchen.mop.walker.patch()]

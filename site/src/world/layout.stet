@@ -2,14 +2,14 @@
 import shading { Vec2, vec2 }
 import ../rules/wash { Dirt, Wash }
 import ./cat { Prank }
-import ./furniture { Kind, Supply }
+import ./furniture { Choice, Supply }
 
 // Each of the `spills` is a jar that has already been knocked to that place. The `pieces` come out
 // of the `supply`, and `murk` is in the first bucket's water. With no `plan`, the cat does as she
 // likes.
 pub data Layout {
   spills: List<(Dirt, Vec2)>,
-  pieces: List<(Kind, Vec2)>,
+  pieces: List<(Choice, Vec2)>,
   supply: Supply = Supply {},
   barrels: List<Vec2> = [],
   murk: Wash = Wash {},

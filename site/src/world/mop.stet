@@ -172,7 +172,7 @@ fn Mop.seek_dirt(edit self, mess: Mess, furniture: Furniture) {
 fn Mop.route_to_bucket(self, furniture: Furniture) -> List<Patch>? {
   beside = List.filled_by(patches.count, patch => furniture.bucket_beside(patch))
   trips = furniture.pieces.filter_map(piece => {
-    bucket = try piece.bucket
+    bucket = try piece.bucket()
     worth = beside.map(found => if found == bucket { 1 } else { 0 })
     route = routes.to_best(@walker.patch(), furniture.is_open, worth)
     if beside[route[route.size - 1]] != bucket { return none }

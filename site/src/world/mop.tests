@@ -18,8 +18,8 @@ fn Trial.new() -> Trial {
   Trial { mess, mop: Mop(start), furniture: Furniture() }
 }
 
-fn Trial.add(edit self, kind: furniture.Kind, x: F32, y: F32) {
-  _ = @furniture.add(kind, vec2(x, y), @mop.walker.at)
+fn Trial.add(edit self, choice: furniture.Choice, x: F32, y: F32) {
+  _ = @furniture.add(choice, vec2(x, y), @mop.walker.at)
 }
 
 fn Trial.fence_off_right_half(edit self) {

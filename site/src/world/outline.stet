@@ -13,10 +13,10 @@ const bucket = Outline { low: -5, foot: vec2(12.5, 9), high: water_height, head:
 
 // The gaps in a chair count as the chair.
 pub fn covers(piece: Piece, point: Vec2) -> Bool {
-  outline = match piece.kind() {
-    :bucket => bucket
-    :chair if piece.is_fixed => barrel
+  outline = match piece.kind {
     :chair => chair
+    :bucket(_) => bucket
+    :barrel => barrel
   }
 
   up = saturate((piece.at.y - point.y - outline.low) / (outline.high - outline.low))

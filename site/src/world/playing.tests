@@ -1,6 +1,6 @@
 // Helpers that play a game as a person would, by nothing but pointing, pressing and letting go.
 import shading { Vec2 }
-import ./furniture { Kind }
+import ./furniture { Choice }
 import ./hand { Gesture }
 import ./kitchen { Kitchen }
 
@@ -9,14 +9,14 @@ const cells_per_tick: F32 = 3
 const ticks_to_press = 12
 
 // A move with no `from` is a tap. One at second 0 is made before Begin.
-pub data Move { second: Size, kind: Kind, from: Vec2?, to: Vec2 }
+pub data Move { second: Size, choice: Choice, from: Vec2?, to: Vec2 }
 
-pub fn Move.tap(second: Size, kind: Kind, at: Vec2) -> Move {
-  Move { second, kind, from: none, to: at }
+pub fn Move.tap(second: Size, choice: Choice, at: Vec2) -> Move {
+  Move { second, choice, from: none, to: at }
 }
 
-pub fn Move.drag(second: Size, kind: Kind, from: Vec2, to: Vec2) -> Move {
-  Move { second, kind, from, to }
+pub fn Move.drag(second: Size, choice: Choice, from: Vec2, to: Vec2) -> Move {
+  Move { second, choice, from, to }
 }
 
 // There's one for each tick. Pointing at the same place again is holding still.
@@ -24,7 +24,7 @@ fn Move.gestures(self) -> List<Gesture> {
   from = @from else @to
   steps = ((@to - from).length() / cells_per_tick).ceil().to_int_clamped(1, 1000)
   List.filled(ticks_to_press, Gesture.point(from))
-    + [Gesture.press(@kind)]
+    + [Gesture.press(@choice)]
     + List.filled_by(steps, k => Gesture.point(from.mix(@to, F32(k + 1) / F32(steps))))
     + List.filled(ticks_to_press, Gesture.point(@to))
     + [Gesture.release]
