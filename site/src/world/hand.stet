@@ -1,8 +1,8 @@
 // The player's hand, which can touch only the chairs and the buckets.
-import shading { Vec2, vec2 }
+import shading { Vec2 }
 import ../rules/mess { BucketId, Mess, changed_only_at }
 import ../rules/tiles
-import ./furniture { Choice, Furniture, Piece, water_height }
+import ./furniture { Choice, Furniture }
 import ./outline
 import ./puddles
 
@@ -15,9 +15,6 @@ const lenient_speed: F32 = 7.3
 
 // A press counts as a tap unless the hand strays farther than this.
 const tap_slack: F32 = 4
-
-// A piece's picture lies within this many cells of the upright line through its middle.
-const reach: F32 = 18
 
 // A press on bare floor brings out a new piece of the kind that's chosen. A toggle is a press if
 // the hand is empty, and otherwise a release. `set_down` is a release that never counts as a tap.
@@ -63,20 +60,10 @@ pub fn Hand.new() -> Hand { Hand {} }
 
 fn Hand.is_holding(self) -> Bool { @grip is some(grip) and grip.left_at is none }
 
-// The piece that it's moving, or else the one that's drawn on top where it points, or else the
-// nearest in reach. Pieces are drawn from far to near.
+// The piece that it's moving, or else the one that a press would take.
 pub fn Hand.piece(self, furniture: Furniture) -> Size? {
   if @grip is some(grip) { return grip.index }
-  at = try @at
-  under = furniture.pieces.filter(piece => is_over(at, piece))
-  on_top = under.sorted_by(piece => piece.at.y).last_where(piece => outline.covers(piece, at))
-  nearest = try under.min_by(piece => (piece.at - vec2(0, 10) - at).length())
-  furniture.pieces.find(on_top else nearest)
-}
-
-fn is_over(at: Vec2, piece: Piece) -> Bool {
-  height = (piece.at.y - at.y).clamp(0, if piece.kind is :bucket(_) { water_height } else { 26 })
-  (piece.at - vec2(0, height) - at).length() < reach
+  outline.piece_at(try @at, furniture.pieces)
 }
 
 pub fn Hand.is_over_tiles(self) -> Bool { @at is some(at) and tiles.keep_inside(at, 0) == at }

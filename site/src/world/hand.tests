@@ -1,3 +1,4 @@
+import shading { vec2 }
 import ../rules/mess { bucket_capacity }
 import ./handling { dragging, pressing_at, tapping_at }
 import ./jobs { Job }
