@@ -12,20 +12,20 @@ data Setting { frame_rate: Int, reports: Int? = none, speed: F64 = 1.0, phase: F
 // let go as the drag ends.
 fn lost_to_drag(pace: Int, setting: Setting) -> Int {
   var kitchen = kitchen_with([(:bucket(0), start)]), frames = Frames(-setting.phase)
-  var gestures = pressing_at(start), reported = 0, gone: F32 = 0
+  var inputs = pressing_at(start).map(gesture => Input { gesture })
+  var reported = 0, gone: F32 = 0
   report_gap = 1000.0 / F64(setting.reports else setting.frame_rate)
   for frame in 0..2 * setting.frame_rate {
     now = F64(frame) * 1000.0 / F64(setting.frame_rate)
-    var times = List<F64>()
     while gone < length and F64(reported + 1) * report_gap <= now + 0.001 {
       reported += 1
       gone = min(F32(F64(reported * pace) * report_gap / 1000.0 * setting.speed), length)
-      gestures.push(:point(start + vec2(gone, 0)))
-      times.push(F64(reported) * report_gap)
-      if gone == length { gestures.push(:release) }
+      moved_at = F64(reported) * report_gap
+      inputs.push(Input { gesture: :point(start + vec2(gone, 0)), moved_at })
+      if gone == length { inputs.push(Input { gesture: :release }) }
     }
 
-    for _ in 0..frames.next(now, setting.speed, replace(edit gestures, []), times, edit kitchen) {
+    for _ in 0..frames.next(now, setting.speed, replace(edit inputs, []), edit kitchen) {
       kitchen.carry()
     }
   }
@@ -84,13 +84,22 @@ test "at 60 frames a second, a bucket slops in just the frames in which it goes 
   for k, jerk in jerks {
     (now, water) = (F64(k + 1) * 1000.0 / 60.0, copy kitchen.mess.buckets[0].water)
     hand.x = (hand.x + F32(jerk else 0)).clamp(20, 150)
-    gestures: List<Gesture> = if jerk is none { [] } else { [:point(hand)] }
-    expect frames.next(now, 1.0, gestures, gestures.map(_ => now), edit kitchen) == 1
+    moved = Input { gesture: :point(hand), moved_at: now }
+    inputs: List<Input> = if jerk is none { [] } else { [moved] }
+    expect frames.next(now, 1.0, inputs, edit kitchen) == 1
     kitchen.carry()
     stride = (hand - bucket) * 0.35
     bucket += stride
     if (stride.length() - 7).abs() > 0.1 {
       expect (kitchen.mess.buckets[0].water < water) == (stride.length() > 7)
     }
+  }
+}
+
+test "at 60 frames a second each frame has one tick, though the frames come a little unevenly" {
+  var kitchen = kitchen_with([]), frames = Frames(0.0)
+  for frame in 1..=60 {
+    now = F64(frame) * 1000.0 / 60.0 + (if frame % 2 == 0 { 1.0 } else { -1.0 })
+    expect frames.next(now, 1.0, [], edit kitchen) == 1
   }
 }

@@ -2,7 +2,6 @@
 import browser
 import gpu
 import graphics
-import shading { Vec2 }
 import ../picture/grain { Grain }
 import ../picture/scene
 import ../world/clock { ticks_per_second }
@@ -10,7 +9,7 @@ import ../world/furniture { Choice }
 import ../world/hand { Gesture }
 import ../world/jobs { Job }
 import ../world/kitchen { Kitchen }
-import ./frames { Frames }
+import ./frames { Frames, Input }
 import ./record
 import ./report { Report }
 import ./stars
@@ -49,8 +48,7 @@ pub var is_briefing = false
 pub var can_skip = false
 
 var screen: HTMLCanvasElement? = none
-var gestures: List<Gesture> = []
-var move_times: List<F64> = []
+var inputs: List<Input> = []
 pub var games_begun = 0
 
 // It's none in free play.
@@ -58,14 +56,9 @@ var job: Job? = none
 
 pub fn show_on(canvas: HTMLCanvasElement) { @screen = canvas }
 
-pub fn make(gesture: Gesture) {
+pub fn make(gesture: Gesture, moved_at: F64? = none) {
   if @pace is :skipping and gesture is :press(_) | :toggle(_) { return }
-  if @status is :ready(_) { @gestures.push(gesture) }
-}
-
-pub fn point(at: Vec2, time: F64) {
-  make(:point(at))
-  if @status is :ready(_) { @move_times.push(time) }
+  if @status is :ready(_) { @inputs.push(Input { gesture, moved_at }) }
 }
 
 pub fn choose(choice: Choice) { @chosen = choice }
@@ -93,7 +86,7 @@ pub fn open(job: Job?) {
   if job is some(opened) { @chosen = opened.first_choice }
 
   // What the hand did in the last game mustn't move anything in this one.
-  @gestures.clear()
+  @inputs.clear()
 }
 
 pub fn start_over() { open(@job) }
@@ -139,8 +132,7 @@ fn play_while_gpu_lasts(edit kitchen: Kitchen, this_job: Job?, canvas: HTMLCanva
     if @status != this_gpu { return }
 
     speed = if @is_list_up { 0.0 } else { @pace.speed }
-    (made, times) = (replace(edit @gestures, []), replace(edit @move_times, []))
-    for _ in 0..frames.next(now, speed, made, times, edit kitchen) {
+    for _ in 0..frames.next(now, speed, replace(edit @inputs, []), edit kitchen) {
       if @pace is :paused {
         kitchen.carry()
       } else {

@@ -21,7 +21,7 @@ pub view Room() {
 
   fn point(at: Vec2, time: F64) {
     @hand_at = at
-    game.point(at, time)
+    game.make(:point(at), moved_at: time)
   }
 
   fn follow(event: PointerEvent) {

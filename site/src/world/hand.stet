@@ -3,60 +3,36 @@ import shading { Vec2 }
 import ../rules/mess { BucketId, Mess, changed_only_at }
 import ../rules/tiles
 import ./furniture { Choice, Furniture }
+import ./hurry { Haste, is_fast, steady_speed }
 import ./outline
 import ./puddles
-
-// A bucket slops over if it's carried more than this many cells in a tick.
-const steady_speed: F32 = 7
-
-// In a long frame the hand may go this far for each tick after the first, since the frame's timing
-// may be a little out.
-const lenient_speed: F32 = 7.3
 
 // A press counts as a tap unless the hand strays farther than this.
 const tap_slack: F32 = 4
 
 // A press on bare floor brings out a new piece of the kind that's chosen. A toggle is a press if
 // the hand is empty, and otherwise a release. `set_down` is a release that never counts as a tap.
-// `lapse` says how long, in ticks, the hand has had for the moves that the next tick will see.
-pub type Gesture =
-  | point(Vec2)
-  | press(Choice)
-  | release
-  | toggle(Choice)
-  | set_down
-  | leave
-  | lapse(F32)
+pub type Gesture = point(Vec2) | press(Choice) | release | toggle(Choice) | set_down | leave
 
 // The piece hangs `offset` from `carried`, which trails behind the hand. A bucket that's let go
-// in a hurry carries on toward `left_at`, as if the hand had held still there. `seen_at` is
-// where the last tick found the hand. It `is_hurried` from a fast move until the piece slows down.
+// in a hurry carries on toward `left_at`, as if the hand had held still there.
 pub data Grip {
   index: Size,
   offset: Vec2,
   carried: Vec2,
-  seen_at: Vec2,
+  haste: Haste,
   is_tap: Bool,
-  is_hurried: Bool = false,
   left_at: Vec2? = none,
 }
 
 fn Grip.stride(self, toward: Vec2) -> Vec2 { (toward - @carried) * 0.35 }
 
-// On a slow screen even a gentle hand moves in jumps, and the piece darts after it. So a hurry is
-// judged by how far the hand went in the time that it had.
-fn Grip.watch(edit self, at: Vec2, lapse: F32) {
-  if (at - @seen_at).length() > steady_speed + max(lapse - 1, 0) * lenient_speed {
-    @is_hurried = true
-  }
-
-  if @stride(at).length() <= steady_speed { @is_hurried = false }
-  @seen_at = at
-}
-
+// `lapse` is how many ticks it has had for its latest moves, as hurry.stet times them.
 pub type Hand { pub readonly at: Vec2? = none, pub readonly grip: Grip? = none, lapse: F32 = 1 }
 
 pub fn Hand.new() -> Hand { Hand {} }
+
+pub fn Hand.set_lapse(edit self, ticks: F32) { @lapse = ticks }
 
 fn Hand.is_holding(self) -> Bool { @grip is some(grip) and grip.left_at is none }
 
@@ -92,7 +68,6 @@ pub fn Hand.make(
     :set_down if @grip is some(grip) and grip.is_tap => @grip = none
     :release | :toggle(_) | :set_down => @let_go(edit furniture, mop_at)
     :leave => self = Hand { grip: if @is_holding() { none } else { @grip }, lapse: @lapse }
-    :lapse(ticks) => @lapse = ticks
   }
 }
 
@@ -104,12 +79,12 @@ fn Hand.grab(edit self, choice: Choice, edit furniture: Furniture, mop_at: Vec2)
       index,
       offset: furniture.pieces[index].at - at,
       carried: at,
-      seen_at: at,
+      haste: Haste(at),
       is_tap: true,
     }
   } else if @is_over_tiles() {
     index = furniture.add(choice, at, mop_at) else return
-    @grip = Grip { index, offset: Vec2.zero(), carried: at, seen_at: at, is_tap: false }
+    @grip = Grip { index, offset: Vec2.zero(), carried: at, haste: Haste(at), is_tap: false }
   }
 }
 
@@ -128,7 +103,7 @@ fn Hand.land(edit self, edit furniture: Furniture, mop_at: Vec2) {
   grip = @grip else return
   at = grip.left_at else return
   is_bucket = furniture.pieces[grip.index].kind is :bucket(_)
-  if is_bucket and grip.stride(at).length() > steady_speed { return }
+  if is_bucket and is_fast(grip.stride(at)) { return }
   furniture.move(grip.index, at + grip.offset, mop_at)
   @grip = none
 }
@@ -173,16 +148,14 @@ pub fn Hand.carry(edit self, edit furniture: Furniture, edit mess: Mess, mop_at:
 
   @land(edit furniture, mop_at)
   at = (@grip?.left_at else @at) else return
-  if edit @grip is some(grip) { grip.watch(at, @lapse) }
+  if edit @grip is some(grip) { grip.haste.judge_move(at, @lapse, grip.stride(at)) }
   if edit @grip is some(grip) and not grip.is_tap and (at - grip.carried).length() > 0.1 {
     stride = grip.stride(at)
     grip.carried += stride
     piece = furniture.pieces[grip.index]
     furniture.move(grip.index, grip.carried + grip.offset, mop_at)
-
-    // The hand has to be fast too, since a piece that's carried gently still jumps past others.
-    moved = (furniture.pieces[grip.index].at - piece.at).length()
-    if piece.kind is :bucket(bucket) and moved > steady_speed and grip.is_hurried {
+    moved = furniture.pieces[grip.index].at - piece.at
+    if piece.kind is :bucket(bucket) and grip.haste.slops(moved) {
       puddles.slosh(edit mess, bucket, piece.at)
     }
   }

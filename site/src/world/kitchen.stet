@@ -102,6 +102,13 @@ pub fn Kitchen.make(edit self, gesture: Gesture) {
   @hand.make(gesture, edit @furniture, edit @mess, @mop.walker.at)
 }
 
+// Says how many ticks the hand has had for the moves that the next tick will see.
+pub fn Kitchen.time_hand(edit self, lapse: F32) {
+  claim identical(self, Kitchen { ..old self, hand: @hand })
+
+  @hand.set_lapse(lapse)
+}
+
 // This is part of every step, and can also be done while the clock is stopped.
 pub fn Kitchen.carry(edit self) { @hand.carry(edit @furniture, edit @mess, @mop.walker.at) }
 
