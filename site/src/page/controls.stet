@@ -78,7 +78,7 @@ pub view Pace() {
   <footer class="row">
     <button
       class="small"
-      aria-pressed={game.pace == :paused}
+      aria-pressed={game.progress.pace() is some(:paused)}
       data-tip="Stop the clock"
       data-tip-keys="P"
       on.click={game.toggle_pace(:paused)}
@@ -87,17 +87,17 @@ pub view Pace() {
     </button>
     <button
       class="small"
-      aria-pressed={game.pace == :hurried}
+      aria-pressed={game.progress.pace() is some(:hurried)}
       data-tip="Three times as fast"
       data-tip-keys="H"
       on.click={game.toggle_pace(:hurried)}
     >
       <Icon name={icons.fast_forward}/>"Hurry"
     </button>
-    if game.can_skip {
+    if game.progress.can_skip() {
       <button
         class="small"
-        aria-pressed={game.pace == :skipping}
+        aria-pressed={game.progress is :skipping(_)}
         data-tip="Skip to the inspection"
         data-tip-keys="S"
         on.click={game.skip_to_inspection()}

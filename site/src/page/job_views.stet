@@ -72,7 +72,7 @@ pub view JobBoard(job: Job, report: Report) {
       if not @terms.guarded.is_empty() {
         <small class="muted">"If a tile with a shield gets dirty, the job is lost."</small>
       }
-      if game.is_briefing { <Begin/> }
+      if game.progress is :briefing(_) { <Begin/> }
     }
   </section>
 }
