@@ -1,7 +1,7 @@
 // The page: the kitchen, and a panel beside it.
 import browser
 import widgets/tooltips
-import ./page/controls { Pace, Supplies, Toolbar }
+import ./page/controls { PaceButtons, Supplies, Toolbar }
 import ./page/game
 import ./page/job_views { JobBoard, JobList }
 import ./page/panel { Advice, Books, News, Scoreboard }
@@ -30,7 +30,7 @@ view Page() {
         <Supplies furniture={report.furniture}/>
         <News report={report}/>
         <Books accounts={report.accounts}/>
-        <Pace/>
+        <PaceButtons/>
         <Advice/>
       }
     </aside>

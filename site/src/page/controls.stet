@@ -74,7 +74,7 @@ pub view Supplies(furniture: Furniture) {
   </section>
 }
 
-pub view Pace() {
+pub view PaceButtons() {
   <footer class="row">
     <button
       class="small"

@@ -111,7 +111,7 @@ fn play_while_gpu_lasts(edit kitchen: Kitchen, this_job: Job?, canvas: HTMLCanva
     if @status != this_gpu { return }
 
     take_due_ticks(edit kitchen, edit grain, edit frames, now)
-    if kitchen.inspection is not none { @progress = @progress.after_verdict() }
+    if kitchen.verdict is not none { @progress = @progress.after_verdict() }
     save_score(kitchen, this_job)
     refresh_panel(kitchen, this_job, now, edit report_due)
     graphics.resize_to_display(canvas)
@@ -145,7 +145,7 @@ fn tick(edit kitchen: Kitchen, edit grain: Grain) {
 
 fn save_score(kitchen: Kitchen, job: Job?) {
   match job {
-    some(played) => stars.count(played, kitchen.inspection?.stars else 0)
+    some(played) => stars.count(played, kitchen.verdict?.stars else 0)
     none => record.count(kitchen.score.best_run)
   }
 }
@@ -164,7 +164,7 @@ fn skip_ahead(edit kitchen: Kitchen, edit grain: Grain) {
   for _ in 0..seconds_skipped_per_frame {
     await sleep(0ms)
     for _ in 0..ticks_per_second {
-      if @is_list_up or kitchen.inspection is not none { return }
+      if @is_list_up or kitchen.verdict is not none { return }
       tick(edit kitchen, edit grain)
     }
   }

@@ -167,7 +167,7 @@ test "a bucket that's in the hand is let go first, however far behind it is" {
 
   // The button is still down, but the bucket no longer follows.
   point_at(tab, vec2(30, 28))
-  expect wait_for_cook(tab)[1] == twin.inspection.map(it => reason_for(it, Job.morning.terms()))
+  expect wait_for_cook(tab)[1] == twin.verdict.map(it => reason_for(it, Job.morning.terms()))
 }
 
 test "a chair that has been picked up and not moved stays on the floor" {
@@ -194,7 +194,7 @@ fn guarding() -> List<Move> {
 fn reason_by_waiting(moves: [Move]) -> Text? {
   var twin = Job.feast.set_up()
   play(edit twin, moves)
-  twin.inspection.map(waited => reason_for(waited, Job.feast.terms()))
+  twin.verdict.map(waited => reason_for(waited, Job.feast.terms()))
 }
 
 // Each step of a test takes a few frames, so only a long job's skip can be caught halfway.

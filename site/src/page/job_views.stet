@@ -1,7 +1,7 @@
 // The list of jobs, and the panel for the one that's being played.
 import icons { Icon }
 import widgets/dialog
-import ../rules/inspection { Inspection, Stars }
+import ../rules/inspection { Stars, Verdict }
 import ../rules/tiles
 import ../world/jobs { Job }
 import ./game
@@ -49,8 +49,8 @@ view StarRow(earned: Stars) {
 // Once the cook has come, the figures stay as she found them.
 pub view JobBoard(job: Job, report: Report) {
   live terms = job.terms()
-  live clean_tiles = report.inspection?.clean_tiles else report.score.clean_tiles()
-  live seconds = report.inspection?.seconds else report.seconds
+  live clean_tiles = report.verdict?.clean_tiles else report.score.clean_tiles()
+  live seconds = report.verdict?.seconds else report.seconds
 
   <section class="score job" aria-label="Job">
     <h2>{job.label}</h2>
@@ -65,8 +65,8 @@ pub view JobBoard(job: Job, report: Report) {
     <p>"Goals {@terms.goals[0]}, {@terms.goals[1]}, {@terms.goals[2]}"</p>
   </section>
   <section class="cook" aria-live="polite">
-    if report.inspection is some(verdict) {
-      <Verdict job={job} verdict={verdict}/>
+    if report.verdict is some(verdict) {
+      <VerdictCard job={job} verdict={verdict}/>
     } else {
       <p>{jobs.brief(job)}</p>
       if not @terms.guarded.is_empty() {
@@ -96,7 +96,7 @@ view Begin() {
 }
 
 // This leaves the focus alone, or an Enter that was meant for a chair could dismiss it.
-view Verdict(job: Job, verdict: Inspection) {
+view VerdictCard(job: Job, verdict: Verdict) {
   <div id="verdict" class="verdict" on.mount={Window.scroll_into_view("verdict")}>
     <header>
       <h3>

@@ -3,18 +3,18 @@ import icons { Icon }
 import extra/data_table { column }
 import ../rules/accounts { Account }
 import ../rules/tiles
-import ../world/score { Score, Verdict }
+import ../world/score { Heading, Score }
 import ./report { Report, as_minutes }
 
 pub view Scoreboard(score: Score, best: Size) {
   <section class="score" aria-label="Score">
-    <h2>{score.verdict().label}</h2>
+    <h2>{score.heading().label}</h2>
     <p>"{score.clean_tiles()} of {tiles.count} tiles clean"</p>
-    <div class="gauge" class.is-short={score.clean_tiles() < Verdict.presentable.least_clean}>
+    <div class="gauge" class.is-short={score.clean_tiles() < Heading.presentable.least_clean}>
       <div class="filled" style.width="{score.clean_tiles() * 100 / tiles.count}%"></div>
-      <div class="goal" style.left="{Verdict.presentable.least_clean * 100 / tiles.count}%"></div>
+      <div class="goal" style.left="{Heading.presentable.least_clean * 100 / tiles.count}%"></div>
     </div>
-    <p>"{Verdict.presentable.least_clean} or more for {as_minutes(score.run)}"</p>
+    <p>"{Heading.presentable.least_clean} or more for {as_minutes(score.run)}"</p>
     <p>"Best {as_minutes(best)}"</p>
   </section>
 }

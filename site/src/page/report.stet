@@ -1,6 +1,6 @@
 // What the panel says about the kitchen.
 import ../rules/accounts { Account }
-import ../rules/inspection { Inspection, Terms }
+import ../rules/inspection { Terms, Verdict }
 import ../rules/tiles
 import ../rules/wash { Dirt }
 import ../world/furniture { Furniture }
@@ -10,7 +10,7 @@ import ../world/score { Score }
 
 pub data Report {
   job: Job?,
-  inspection: Inspection?,
+  verdict: Verdict?,
   seconds: Size,
   score: Score,
   furniture: Furniture,
@@ -22,7 +22,7 @@ pub data Report {
 pub fn Report.new(kitchen: Kitchen, job: Job? = none) -> Report {
   Report {
     job,
-    inspection: kitchen.inspection,
+    verdict: kitchen.verdict,
     seconds: kitchen.seconds(),
     score: kitchen.score,
     furniture: kitchen.furniture,
@@ -50,7 +50,7 @@ fn cat_news(kitchen: Kitchen) -> Text {
   }
 }
 
-pub fn reason_for(verdict: Inspection, terms: Terms) -> Text {
+pub fn reason_for(verdict: Verdict, terms: Terms) -> Text {
   if not verdict.spoiled.is_empty() {
     places =
       verdict.spoiled.map(tile => "row {tile / tiles.across + 1}, column {tile % tiles.across + 1}")

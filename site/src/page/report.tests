@@ -41,7 +41,7 @@ test "six seconds into free play, the cat regrets nothing" {
 }
 
 fn reason(clean_tiles: Int, stars: inspection.Stars, spoiled: List<Size> = []) -> Text {
-  verdict = Inspection { seconds: 60, clean_tiles, spoiled, stars }
+  verdict = Verdict { seconds: 60, clean_tiles, spoiled, stars }
   reason_for(verdict, Terms { seconds: 60, goals: [60, 65, 69] })
 }
 

@@ -2,7 +2,7 @@
 // room's light, so that her face can be read at night.
 import math { pi, tau }
 import shading { Rgb, Vec2, direction, sin, srgb, vec2 }
-import ../rules/inspection { Inspection, Stars }
+import ../rules/inspection { Stars, Verdict }
 import ./shapes { Shape, box, cone, disc, oval, rod }
 import ./sketch { Sketch }
 
@@ -18,7 +18,7 @@ const spoon: Rgb = srgb(0xb9803f)
 const gold: Rgb = srgb(0xf5b50a)
 const unearned: Rgb = srgb(0xc9c4ba)
 
-pub fn add(edit sketch: Sketch, verdict: Inspection, time: F32) {
+pub fn add(edit sketch: Sketch, verdict: Verdict, time: F32) {
   is_pleased = verdict.is_pleased()
   parts = body() + arms(is_pleased, time) + head(feet + vec2(0, -58), is_pleased)
   for part in parts + bubble(feet + vec2(62, -70), verdict.stars) { sketch.add(part.unlit()) }

@@ -1,6 +1,6 @@
 fn drawn(stars: Stars) -> Sketch {
   var sketch = Sketch()
-  add(edit sketch, Inspection { seconds: 60, clean_tiles: 70, spoiled: [], stars }, 0)
+  add(edit sketch, Verdict { seconds: 60, clean_tiles: 70, spoiled: [], stars }, 0)
   sketch
 }
 

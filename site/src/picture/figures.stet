@@ -1,6 +1,6 @@
 // Puts everything that stands in the kitchen into one sketch.
 import shading { Rgb, srgb }
-import ../rules/inspection { Inspection }
+import ../rules/inspection { Verdict }
 import ../world/cat { Cat }
 import ../world/furniture { Piece }
 import ../world/jars { Jar }
@@ -46,7 +46,7 @@ pub fn sketch_of(kitchen: Kitchen, light: Light, shows_dirt: Bool) -> Sketch {
     for tile in kitchen.score.dirty_tiles() { marks.add_dirty(edit sketch, tile) }
   }
 
-  if kitchen.inspection is some(verdict) {
+  if kitchen.verdict is some(verdict) {
     for tile in verdict.spoiled { marks.add_spoiled(edit sketch, tile, light.time) }
   }
 
@@ -64,14 +64,14 @@ fn add_hand(edit sketch: Sketch, kitchen: Kitchen, time: F32) {
   }
 }
 
-type Figure = mop | piece(Piece) | jar(Jar) | cook(Inspection)
+type Figure = mop | piece(Piece) | jar(Jar) | cook(Verdict)
 
 fn far_to_near(kitchen: Kitchen) -> List<(F32, Figure)> {
   // A mop that's hopping into a bucket is drawn over it, even if it comes from behind.
   var figures: List<(F32, Figure)> = [(kitchen.mop.head.at.y + kitchen.mop.height(), :mop)]
   for piece in kitchen.furniture.pieces { figures.push((piece.at.y, :piece(piece))) }
   for jar in kitchen.jars { figures.push((jar.at.y, :jar(jar))) }
-  if kitchen.inspection is some(verdict) { figures.push((cook_figure.feet.y, :cook(verdict))) }
+  if kitchen.verdict is some(verdict) { figures.push((cook_figure.feet.y, :cook(verdict))) }
   figures.sorted_by(((depth, _)) => depth)
 }
 

@@ -77,7 +77,7 @@ test "just a job's guarded tiles have a border and a shield" {
 test "the tile that lost a job is pointed out, even after it has come clean" {
   set_time_limit(3m)
   var kitchen = Job.feast.set_up()
-  while kitchen.inspection is none {
+  while kitchen.verdict is none {
     if kitchen.ticks % 60 == 59 {
       expect tiles_marked(drawn(kitchen, false), vec2(2, 20), red) == []
     }
@@ -85,7 +85,7 @@ test "the tile that lost a job is pointed out, even after it has come clean" {
     kitchen.step()
   }
 
-  expect kitchen.inspection?.spoiled == [32] and dirty_tiles(kitchen).has(32)
+  expect kitchen.verdict?.spoiled == [32] and dirty_tiles(kitchen).has(32)
   expect tiles_marked(drawn(kitchen, false), vec2(2, 20), red) == [32]
   while not kitchen.score.is_clean[32] { kitchen.step() }
   expect tiles_marked(drawn(kitchen, false), vec2(2, 20), red) == [32]

@@ -8,13 +8,13 @@ pub data Terms { seconds: Size, goals: [Int; 3], guarded: List<Size> = [] }
   where seconds > 0 and guarded.all(tile => tile < tiles.count)
 
 // `spoiled` has the guarded tiles that were dirty when she came, after `seconds`.
-pub data Inspection { seconds: Size, clean_tiles: Int, spoiled: List<Size>, stars: Stars }
+pub data Verdict { seconds: Size, clean_tiles: Int, spoiled: List<Size>, stars: Stars }
 
-pub fn Inspection.is_pleased(self) -> Bool { @stars > 0 }
+pub fn Verdict.is_pleased(self) -> Bool { @stars > 0 }
 
 // She comes just if time is up or a guarded tile is dirty, and names each one that is. She gives a
 // star for each goal that the clean tiles reach, unless the job is lost.
-pub spec fn is_just(found: Inspection?, terms: Terms, seconds: Int, is_clean: [Bool]) -> Bool {
+pub spec fn is_just(found: Verdict?, terms: Terms, seconds: Int, is_clean: [Bool]) -> Bool {
   is_lost = any tile in terms.guarded { is_clean.get(tile) == false }
   verdict = found else return not is_lost and seconds < terms.seconds
   clean_tiles = is_clean.count(clean => clean)
@@ -35,7 +35,7 @@ spec fn star_for(goal: Int, clean_tiles: Int) -> Int {
 }
 
 // This is asked at each second's count, and is none if the job goes on.
-pub fn judge(terms: Terms, seconds: Size, is_clean: [Bool]) -> Inspection? {
+pub fn judge(terms: Terms, seconds: Size, is_clean: [Bool]) -> Verdict? {
   require is_clean.size == tiles.count
   claim is_just(result, terms, seconds, is_clean)
 
@@ -51,5 +51,5 @@ pub fn judge(terms: Terms, seconds: Size, is_clean: [Bool]) -> Inspection? {
   if spoiled.is_empty() and seconds < terms.seconds { return none }
   clean_tiles = is_clean.count(clean => clean)
   stars = if spoiled.is_empty() { terms.goals.count(goal => clean_tiles >= goal) } else { 0 }
-  Inspection { seconds, clean_tiles, spoiled, stars }
+  Verdict { seconds, clean_tiles, spoiled, stars }
 }

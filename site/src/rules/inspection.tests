@@ -11,5 +11,5 @@ test "the cook waits until time is up, however clean or dirty the unguarded tile
 test "a guarded tile that's dirty at any count, even the last, loses the job" {
   seconds = each(1, 59, 60)
   expect judge(terms, seconds, floor_with([0, 2, 40]))
-    == Inspection { seconds, clean_tiles: 88, spoiled: [0, 2], stars: 0 }
+    == Verdict { seconds, clean_tiles: 88, spoiled: [0, 2], stars: 0 }
 }

@@ -2,7 +2,7 @@
 // methods, so its books balance whatever they do.
 import ./rinsing
 import ./tiles { Cell }
-import ./wash { Dirt, Room, Wash, total }
+import ./wash { Capacity, Dirt, Wash, total }
 
 pub const strand_count = 56
 pub const bucket_count = 3
@@ -92,7 +92,7 @@ pub fn Mess.evaporate(edit self, cell: Cell, most: Size) {
 
 // ## The strands
 
-pub fn Mess.touch(edit self, strand: StrandId, cell: Cell, room: Room) {
+pub fn Mess.touch(edit self, strand: StrandId, cell: Cell, capacity: Capacity) {
   claim identical(self, Mess { ..old self, floor: @floor, strands: @strands })
   claim changed_only_at(old @floor, @floor, [cell])
   claim changed_only_at(old @strands, @strands, [strand])
@@ -101,10 +101,10 @@ pub fn Mess.touch(edit self, strand: StrandId, cell: Cell, room: Room) {
     cell: old @floor[cell],
     strand_after: @strands[strand],
     cell_after: @floor[cell],
-    room,
+    capacity,
   })
 
-  wash.trade(edit @strands[strand], edit @floor[cell], room)
+  wash.trade(edit @strands[strand], edit @floor[cell], capacity)
 }
 
 pub fn Mess.rinse(edit self, bucket: BucketId, soak: Size) {

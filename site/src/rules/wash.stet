@@ -91,11 +91,17 @@ pub fn Wash.drain(edit self, water: Size) -> Wash {
 }
 
 // How many cells' worth of water a strand holds when it's just as wet as they are. Squeezing a
-// strand leaves it less room, which makes it wetter.
-pub type Room = Int where 1 <= it <= 10_000
+// strand lowers that, which makes it wetter.
+pub type Capacity = Int where 1 <= it <= 10_000
 
 // A strand and a cell, before and after they touch.
-pub spec data Touch { strand: Wash, cell: Wash, strand_after: Wash, cell_after: Wash, room: Room }
+pub spec data Touch {
+  strand: Wash,
+  cell: Wash,
+  strand_after: Wash,
+  cell_after: Wash,
+  capacity: Capacity,
+}
 
 pub spec fn is_fair(touch: Touch) -> Bool {
   touch.balances()
@@ -113,19 +119,20 @@ spec fn Touch.balances(self) -> Bool {
 
 // Neither water nor dirt goes from the drier to the wetter, and the drier never ends up the wetter.
 spec fn Touch.goes_to_the_drier(self) -> Bool {
-  if @cell.water * @room > @strand.water {
-    is_part_of(@cell_after, @cell) and @cell_after.water * @room >= @strand_after.water
+  if @cell.water * @capacity > @strand.water {
+    is_part_of(@cell_after, @cell) and @cell_after.water * @capacity >= @strand_after.water
   } else {
-    is_part_of(@cell, @cell_after) and @cell_after.water * @room <= @strand_after.water
+    is_part_of(@cell, @cell_after) and @cell_after.water * @capacity <= @strand_after.water
   }
 }
 
 spec fn Touch.moves_water_unless_nearly_even(self) -> Bool {
-  (@cell.water * @room - @strand.water).abs() < 4 * @room or @cell_after.water != @cell.water
+  (@cell.water * @capacity - @strand.water).abs() < 4 * @capacity
+    or @cell_after.water != @cell.water
 }
 
 spec fn Touch.carries_dirt(self) -> Bool {
-  if @cell.water * @room > @strand.water {
+  if @cell.water * @capacity > @strand.water {
     lost_its_share(@cell, @cell_after)
   } else {
     lost_its_share(@strand, @strand_after)
@@ -133,19 +140,19 @@ spec fn Touch.carries_dirt(self) -> Bool {
 }
 
 // A strand touches a cell, and the wetter of the two gives half of what would make them even.
-pub fn trade(edit strand: Wash, edit cell: Wash, room: Room) {
+pub fn trade(edit strand: Wash, edit cell: Wash, capacity: Capacity) {
   claim is_fair(Touch {
     strand: old strand,
     cell: old cell,
     strand_after: strand,
     cell_after: cell,
-    room,
+    capacity,
   })
 
-  surplus = cell.water * room - strand.water
+  surplus = cell.water * capacity - strand.water
   if surplus > 0 {
-    strand.add(cell.drain(surplus / (2 * room + 2)))
+    strand.add(cell.drain(surplus / (2 * capacity + 2)))
   } else {
-    cell.add(strand.drain(-surplus / (2 * room + 2)))
+    cell.add(strand.drain(-surplus / (2 * capacity + 2)))
   }
 }

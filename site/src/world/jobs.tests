@@ -1,5 +1,5 @@
 import ../rules/accounts
-import ../rules/inspection { Inspection, judge }
+import ../rules/inspection { Verdict, judge }
 import ../rules/wash { Dirt }
 import ./handling { make_all, tapping_at }
 import ./playing { Move, play }
@@ -45,10 +45,10 @@ fn winning_play(job: Job) -> List<Move> {
   }
 }
 
-fn verdict_on(job: Job, moves: [Move]) -> Inspection {
+fn verdict_on(job: Job, moves: [Move]) -> Verdict {
   var kitchen = job.set_up()
   play(edit kitchen, moves)
-  kitchen.inspection else panic("the cook never came")
+  kitchen.verdict else panic("the cook never came")
 }
 
 test "each job earns no star when it's left alone" {
@@ -120,11 +120,11 @@ test "two more buckets earn a star in the first job, and a minute later the verd
   set_time_limit(3m)
   var kitchen = Job.morning.set_up()
   play(edit kitchen, [Move.tap(0, :bucket, vec2(100, 120)), Move.tap(0, :bucket, vec2(290, 120))])
-  verdict = Inspection { seconds: 60, clean_tiles: 68, spoiled: [], stars: 2 }
-  expect kitchen.inspection == verdict and kitchen.score.best_run > 23
+  verdict = Verdict { seconds: 60, clean_tiles: 68, spoiled: [], stars: 2 }
+  expect kitchen.verdict == verdict and kitchen.score.best_run > 23
 
   for _ in 0..60 * 60 { kitchen.step() }
-  expect kitchen.score.clean_tiles() != 68 and kitchen.inspection == verdict
+  expect kitchen.score.clean_tiles() != 68 and kitchen.verdict == verdict
 }
 
 test "in any job, a count that equals a goal earns its star, and one tile fewer doesn't" {

@@ -1,7 +1,7 @@
 // The whole world. It knows nothing of the page or the GPU.
 import random { Rng }
 import shading { Vec2, vec2 }
-import ../rules/inspection { Inspection, Terms, is_just, judge }
+import ../rules/inspection { Terms, Verdict, is_just, judge }
 import ../rules/mess { BucketId, Mess, bucket_capacity, bucket_count }
 import ../rules/patches
 import ../rules/wash { Dirt }
@@ -22,7 +22,7 @@ const ticks_per_settling = 15
 const refill = bucket_capacity / 350
 
 // `jars` has one for each kind of dirt, in the order of `Dirt.all`. Free play has no `terms`, and
-// so never has an `inspection`.
+// so never has a `verdict`.
 pub type Kitchen {
   pub readonly mess: Mess,
   pub readonly mop: Mop,
@@ -32,7 +32,7 @@ pub type Kitchen {
   pub readonly hand: Hand = Hand(),
   pub readonly score: Score,
   pub readonly terms: Terms?,
-  pub readonly inspection: Inspection? = none,
+  pub readonly verdict: Verdict? = none,
   pub readonly ticks: Size = 0,
   splatter: Rng,
   whims: Rng,
@@ -45,11 +45,11 @@ pub type Kitchen {
   claim every method {
     @terms == old @terms
       and identical(@furniture.barrels(), old @furniture.barrels())
-      and (old @inspection is none or @inspection == old @inspection)
+      and (old @verdict is none or @verdict == old @verdict)
   }
   // The cook comes only in a job, and only as its clock moves.
-  claim @terms is not none or @inspection is none
-  claim every method except [step, count_tiles] { @inspection == old @inspection }
+  claim @terms is not none or @verdict is none
+  claim every method except [step, count_tiles] { @verdict == old @verdict }
 
 // A layout always opens the same way. The seed decides only what a cat who has no plan does after
 // her first nap.
@@ -117,8 +117,8 @@ pub fn Kitchen.step(edit self) {
 
   // In a job, she judges the floor as it is at the end of each second's last tick, and at no other.
   claim @ticks == old @ticks + 1
-  claim if old @inspection is none and @terms is some(terms) {
-    if @ticks % 60 == 0 { @is_judged(terms) } else { @inspection is none }
+  claim if old @verdict is none and @terms is some(terms) {
+    if @ticks % 60 == 0 { @is_judged(terms) } else { @verdict is none }
   }
 
   // The mop takes one step, among the furniture as the hand has just left it.
@@ -152,16 +152,16 @@ pub fn Kitchen.step(edit self) {
 
 spec fn Kitchen.is_judged(self, terms: Terms) -> Bool {
   grime = range_list(0, patches.count).map(patch => survey.grime_on(@mess, patch))
-  is_count_of(@score.is_clean, grime) and is_just(@inspection, terms, @ticks / 60, @score.is_clean)
+  is_count_of(@score.is_clean, grime) and is_just(@verdict, terms, @ticks / 60, @score.is_clean)
 }
 
 fn Kitchen.count_tiles(edit self) {
-  claim identical(self, Kitchen { ..old self, score: @score, inspection: @inspection })
-  claim if old @inspection is none and @terms is some(terms) { @is_judged(terms) }
+  claim identical(self, Kitchen { ..old self, score: @score, verdict: @verdict })
+  claim if old @verdict is none and @terms is some(terms) { @is_judged(terms) }
 
-  @score.inspect(survey.grime_by_patch(@mess))
-  if @inspection is none and @terms is some(terms) {
-    @inspection = judge(terms, @seconds(), @score.is_clean)
+  @score.recount(survey.grime_by_patch(@mess))
+  if @verdict is none and @terms is some(terms) {
+    @verdict = judge(terms, @seconds(), @score.is_clean)
   }
 }
 

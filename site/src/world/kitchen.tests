@@ -42,19 +42,14 @@ test "the score counts seconds" {
 test "the cook comes at the very tick when time is up, and nothing changes her verdict afterward" {
   var kitchen = Kitchen(1, terms: Terms { seconds: 3, goals: [60, 70, 91] })
   for _ in 0..179 { kitchen.step() }
-  expect kitchen.inspection is none
+  expect kitchen.verdict is none
   kitchen.step()
-  verdict = Inspection {
-    seconds: 3,
-    clean_tiles: kitchen.score.clean_tiles(),
-    spoiled: [],
-    stars: 2,
-  }
+  verdict = Verdict { seconds: 3, clean_tiles: kitchen.score.clean_tiles(), spoiled: [], stars: 2 }
 
-  expect kitchen.inspection == verdict
+  expect kitchen.verdict == verdict
 
   kitchen.run(10)
-  expect kitchen.score.clean_tiles() < 70 and kitchen.inspection == verdict
+  expect kitchen.score.clean_tiles() < 70 and kitchen.verdict == verdict
 }
 
 // The jam lands on this tile just before the sixth count.
@@ -64,12 +59,11 @@ test "a guarded tile that gets dirty loses the job at that second's count, even 
   terms = Terms { seconds: each(60, 6), goals: [10, 20, 30], guarded: [0, under_jam] }
   var kitchen = Kitchen(1, terms: terms)
   for _ in 0..359 { kitchen.step() }
-  expect kitchen.inspection is none
+  expect kitchen.verdict is none
   kitchen.step()
   clean_tiles = kitchen.score.clean_tiles()
   expect clean_tiles > 30
-  expect kitchen.inspection
-    == Inspection { seconds: 6, clean_tiles, spoiled: [under_jam], stars: 0 }
+  expect kitchen.verdict == Verdict { seconds: 6, clean_tiles, spoiled: [under_jam], stars: 0 }
 }
 
 test "every bucket settles by about half in 17 seconds" {

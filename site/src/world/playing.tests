@@ -47,5 +47,5 @@ pub fn play(edit kitchen: Kitchen, moves: [Move]) {
     free_at = kitchen.ticks + 60
   }
 
-  while kitchen.inspection is none { kitchen.step() }
+  while kitchen.verdict is none { kitchen.step() }
 }

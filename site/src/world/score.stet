@@ -1,11 +1,12 @@
-// How the floor would strike the cook, if she came in now.
+// The count of clean tiles, which is made once a second, and free play's run.
 import ../rules/patches
 import ../rules/tiles
 
 // A tile is clean if it has no more dirt than a faint wash all over it would leave.
 const most_on_clean_tile = 300 * tiles.tile_size * tiles.tile_size
 
-pub table Verdict | label: Str    | least_clean: Int {
+// What the panel calls the floor in free play.
+pub table Heading | label: Str    | least_clean: Int {
   gleaming        | "Gleaming"    | 85
   presentable     | "Presentable" | 60
   streaky         | "Streaky"     | 42
@@ -37,13 +38,13 @@ pub fn Score.dirty_tiles(self) -> List<Size> {
   dirty
 }
 
-pub fn Score.verdict(self) -> Verdict {
-  Verdict.all.first_where(verdict => @clean_tiles() >= verdict.least_clean)
+pub fn Score.heading(self) -> Heading {
+  Heading.all.first_where(heading => @clean_tiles() >= heading.least_clean)
     else panic("the last one always fits")
 }
 
 // This is called once a second.
-pub fn Score.inspect(edit self, grime_by_patch: [Int]) {
+pub fn Score.recount(edit self, grime_by_patch: [Int]) {
   claim is_count_of(@is_clean, grime_by_patch)
 
   @just_cleaned.clear()
@@ -52,7 +53,7 @@ pub fn Score.inspect(edit self, grime_by_patch: [Int]) {
     @is_clean[tile] = is_clean
   }
 
-  @run = if @verdict() is :gleaming | :presentable { @run + 1 } else { 0 }
+  @run = if @heading() is :gleaming | :presentable { @run + 1 } else { 0 }
   @best_run = max(@best_run, @run)
 }
 

@@ -12,26 +12,26 @@ fn blots(count: Int) -> List<Int> {
 
 test "a run lasts while 60 tiles are clean, and the best one is remembered" {
   var score = Score(blots(0))
-  for dirty in [0, 31, 31] { score.inspect(blots(dirty)) }
-  expect (score.clean_tiles(), score.verdict(), score.run) == (60, :presentable, 3)
+  for dirty in [0, 31, 31] { score.recount(blots(dirty)) }
+  expect (score.clean_tiles(), score.heading(), score.run) == (60, :presentable, 3)
 
-  score.inspect(blots(32))
-  expect (score.verdict(), score.run, score.best_run) == (:streaky, 0, 3)
+  score.recount(blots(32))
+  expect (score.heading(), score.run, score.best_run) == (:streaky, 0, 3)
   expect score.dirty_tiles() == List.filled_by(32, tile => tile)
 
-  score.inspect(blots(30))
+  score.recount(blots(30))
   expect (score.run, score.best_run) == (1, 3) and score.just_cleaned == [30, 31]
 }
 
 test "a tile's nine patches count together" {
   var score = Score(blots(0))
-  score.inspect(List.filled(patches.count, most_on_clean_tile / 9))
-  expect (score.clean_tiles(), score.verdict()) == (91, :gleaming)
-  score.inspect(List.filled(patches.count, most_on_clean_tile / 9 + 1))
-  expect (score.clean_tiles(), score.verdict()) == (0, :modern_art)
+  score.recount(List.filled(patches.count, most_on_clean_tile / 9))
+  expect (score.clean_tiles(), score.heading()) == (91, :gleaming)
+  score.recount(List.filled(patches.count, most_on_clean_tile / 9 + 1))
+  expect (score.clean_tiles(), score.heading()) == (0, :modern_art)
 }
 
 test "the heading changes at 85, 60 and 42 clean tiles" {
-  headings = [85, 84, 60, 59, 42, 41].map(clean => Score(blots(91 - clean)).verdict().label)
+  headings = [85, 84, 60, 59, 42, 41].map(clean => Score(blots(91 - clean)).heading().label)
   expect headings == ["Gleaming", "Presentable", "Presentable", "Streaky", "Streaky", "Modern art"]
 }

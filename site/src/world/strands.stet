@@ -3,14 +3,14 @@ import math { tau }
 import shading { Vec2, direction, random, sin }
 import ../rules/mess { Mess, StrandId, changed_only_at, strand_count }
 import ../rules/tiles
-import ../rules/wash { Room }
+import ../rules/wash { Capacity }
 import ./furniture { Furniture }
 
 pub const joint_count = 9
 
 // The mop's weight squeezes a strand near its root, so that part tends to wet the floor, and the
 // loose tip tends to soak it up again.
-const room_at_joint: [Room; joint_count] = [350, 350, 350, 450, 650, 900, 1200, 1400, 1400]
+const capacity_at_joint: [Capacity; joint_count] = [350, 350, 350, 450, 650, 900, 1200, 1400, 1400]
 
 // The place that the strands hang from. `curl` is how far their tips lag behind as it turns, and
 // `spread` is the share of their length that they lie out to.
@@ -65,10 +65,10 @@ pub fn Strand.wipe(self, edit mess: Mess) {
 
   for k in 2..joint_count {
     (from, to) = (@before[k], @joints[k])
-    room = room_at_joint[k] * (45 + @looseness(k) * 130).to_int_clamped(1, 200) / 100
+    capacity = capacity_at_joint[k] * (45 + @looseness(k) * 130).to_int_clamped(1, 200) / 100
     touches = ((to - from).length() + 1).to_int_clamped(1, 6)
     for touch in 1..=touches {
-      mess.touch(@id, tiles.cell_at(from.mix(to, F32(touch) / F32(touches))), room)
+      mess.touch(@id, tiles.cell_at(from.mix(to, F32(touch) / F32(touches))), capacity)
     }
   }
 }
