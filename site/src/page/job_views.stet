@@ -5,6 +5,7 @@ import ../rules/inspection { Stars, Verdict }
 import ../rules/tiles
 import ../world/jobs { Job }
 import ./game
+import ./panel { Gauge }
 import ./report { Report, as_minutes, reason_for }
 import ./stars
 
@@ -55,12 +56,7 @@ pub view JobBoard(job: Job, report: Report) {
   <section class="score job" aria-label="Job">
     <h2>{job.label}</h2>
     <p role="timer">"{as_minutes(@terms.seconds - @seconds)} left"</p>
-    <div class="gauge" class.is-short={@clean_tiles < @terms.goals[0]}>
-      <div class="filled" style.width="{@clean_tiles * 100 / tiles.count}%"></div>
-      for goal in @terms.goals {
-        <div class="goal" style.left="{goal * 100 / tiles.count}%"></div>
-      }
-    </div>
+    <Gauge clean_tiles={@clean_tiles} goals={@terms.goals}/>
     <p>"{@clean_tiles} of {tiles.count} tiles clean"</p>
     <p>"Goals {@terms.goals[0]}, {@terms.goals[1]}, {@terms.goals[2]}"</p>
   </section>

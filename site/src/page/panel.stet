@@ -10,13 +10,20 @@ pub view Scoreboard(score: Score, best: Size) {
   <section class="score" aria-label="Score">
     <h2>{score.heading().label}</h2>
     <p>"{score.clean_tiles()} of {tiles.count} tiles clean"</p>
-    <div class="gauge" class.is-short={score.clean_tiles() < Heading.presentable.least_clean}>
-      <div class="filled" style.width="{score.clean_tiles() * 100 / tiles.count}%"></div>
-      <div class="goal" style.left="{Heading.presentable.least_clean * 100 / tiles.count}%"></div>
-    </div>
+    <Gauge clean_tiles={score.clean_tiles()} goals={[Heading.presentable.least_clean]}/>
     <p>"{Heading.presentable.least_clean} or more for {as_minutes(score.run)}"</p>
     <p>"Best {as_minutes(best)}"</p>
   </section>
+}
+
+// It has a mark for each goal, and changes color when it's short of the first.
+pub view Gauge(clean_tiles: Int, goals: [Int]) {
+  <div class="gauge" class.is-short={clean_tiles < goals[0]}>
+    <div class="filled" style.width="{clean_tiles * 100 / tiles.count}%"></div>
+    for goal in goals {
+      <div class="goal" style.left="{goal * 100 / tiles.count}%"></div>
+    }
+  </div>
 }
 
 pub view News(report: Report) {
