@@ -1,7 +1,6 @@
 // When a bucket is hurried, and so slops. On a slow screen even a gentle hand moves in jumps, and
-// the bucket darts after it, so the bucket's own speed isn't enough to go by. There are three
-// steps: time the hand, judge whether it went too far in that time, and see whether the bucket kept
-// up.
+// the bucket darts after it, so the bucket's own speed isn't enough to go by. The rule has
+// three steps. frames.stet takes the first in each frame, and `Hand.carry` the others at each tick.
 import shading { Vec2 }
 import ./clock { ticks_in }
 

@@ -1,15 +1,13 @@
 // Which piece a press takes, going by the outline that each one has in the picture. figures.tests
-// and furniture_figure.tests hold these figures to the drawings.
+// and furniture_figure.tests hold these numbers to the drawings.
 import shading { Vec2, mix, saturate, vec2 }
 import ./furniture { Kind, Piece, water_height }
 
 // A piece has an upright line through its middle, from the floor to its `top`. A press has to come
-// within this many cells of that line, which takes in the piece and a little of the floor around
-// it.
+// within this many cells of that line, which takes in the piece and a little floor around it.
 const reach: F32 = 18
 
-// A near miss is measured to the point this far up that line, which is about where a piece seems
-// to be.
+// A near miss is measured to the point this far up that line, where a piece seems to be.
 const middle_height: F32 = 10
 
 // What's drawn is, to within a cell or two, an oval at each of the heights `low` and `high`, and
