@@ -1,7 +1,7 @@
-import test_tabs { css, open_tab }
+import test_tabs { css, open_tab, wait }
 import ./helpers/looking { draw_after, twin_after }
-import ./helpers/opening { open_drawn }
-import ./helpers/reading { spoonfuls }
+import ./helpers/opening { open_drawn, open_undrawn }
+import ./helpers/reading { spoonfuls, wait_for_cook }
 
 with test_tabs
 
@@ -26,4 +26,28 @@ test "the panel follows the paint from the floor to the bucket" {
 
 test "a browser with no GPU is told so" {
   expect open_tab("/").is_visible("This page needs WebGPU.")
+}
+
+test "the first try in README.md goes as it says" {
+  set_time_limit(20m)
+  tab = open_undrawn()
+  for key in ["j", "enter"] { tab.press(key) }
+  wait(400ms)
+  for _ in 0..3 { tab.press("shift+tab") }
+  for (arrow, times) in [("left", 10), ("right", 20)] {
+    for _ in 0..times { tab.press(arrow) }
+    for _ in 0..2 { tab.press("enter") }
+  }
+
+  tab.press("s")
+  pleased = wait_for_cook(tab)
+  expect pleased[..2]
+    == ["The cook is pleased.", "69 of 91 tiles were clean, which meets every goal."]
+  expect pleased[4..] == ["Next job", "3 of 3 stars"]
+
+  tab.click("Try again")
+  wait(400ms)
+  tab.press("s")
+  expect wait_for_cook(tab)[..2]
+    == ["The cook is cross.", "55 of 91 tiles were clean, and she wanted 60."]
 }
